@@ -1,0 +1,45 @@
+// These tests run the real main on a simulated network and clock.
+import server/scenarios { checkpoint, send_sigterm, write_bytes }
+
+fn with_server(scenario: fn()) {
+  scenarios.run(main, settings: ["--listen", "127.0.0.1:8090"], scenario)
+}
+
+// Sends text on the named connection, which stays open, and returns what arrives within a second.
+fn send(connection: Str, text: Str) -> Text {
+  write_bytes(connection, text, 1s).bytes().utf8_lossy()
+}
+
+fn receive(connection: Str) -> Text { send(connection, "") }
+
+test "a typo is forgiven, and quit closes the connection" with scenarios {
+  with_server(() => {
+    expect receive("ann").starts_with("DIRECTIONS FOR A CENTURY HENCE\n")
+    expect send("ann", "\r\nhlep\r\n") == "That isn't a command. Type `help` for the list.\n"
+    expect send("ann", "help\n").starts_with("Commands:\n")
+
+    reply = write_bytes("ann", "quit\nhelp\n", 1s)
+    expect reply.bytes() == "Fair winds.\n"
+    expect reply.is_closed()
+  })
+}
+
+test "a line that's too long closes the connection" with scenarios {
+  with_server(() => {
+    _ = receive("ann")
+    reply = write_bytes("ann", "x".repeat(300) + "\n", 1s)
+    expect reply.bytes() == "That line is too long.\n"
+    expect reply.is_closed()
+  })
+}
+
+test "a shutdown doesn't wait for an idle client" with scenarios {
+  with_server(() => {
+    _ = send("ann", "help\n")
+    since = checkpoint()
+    send_sigterm()
+    expect since.exit_codes() == [0]
+    elapsed_ms = checkpoint().at - since.at
+    expect elapsed_ms < 1000
+  })
+}

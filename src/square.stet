@@ -1,0 +1,45 @@
+// The squares of the map, from A1 in the northwest to P12 in the southeast.
+
+pub const width = 16
+pub const height = 12
+const letters = "ABCDEFGHIJKLMNOP"
+
+pub type Column = Int where 0 <= it < width
+pub type Row = Int where 0 <= it < height
+pub data Square { column: Column, row: Row }
+
+// Every square, in reading order.
+pub const all_squares: List<Square> =
+  List.filled_by(width * height, index => Square { column: index % width, row: index / width })
+
+pub fn column_letter(column: Column) -> Text { letters[column..column + 1] }
+
+pub Square is Shown {
+  fn text(self) -> Text { "{column_letter(@column)}{@row + 1}" }
+}
+
+// Reads a name such as "F7" or "f7".
+pub fn Square.parse(name: Str) -> Square? {
+  column = try Column.of(Int((try name.get(0)).lower_ascii()) - 'a')
+  number = try name[1..].parse_digits(10)
+  if number < 1 or number > height { return none }
+  Square { column, row: Int(number) - 1 }
+}
+
+// A pace leads to any of the eight squares around, so a diagonal step is one pace too.
+pub fn Square.paces_to(self, other: Square) -> Int {
+  max((@column - other.column).abs(), (@row - other.row).abs())
+}
+
+// The squares that are one pace away. There are fewer than eight at the edge of the map.
+pub fn Square.neighbors(self) -> List<Square> { all_squares.filter(other => @paces_to(other) == 1) }
+
+test "a square's name reads back" (square: Square) {
+  expect Square.parse("{square}") == square
+  expect all_squares.count(other => other == square) == 1
+}
+
+expect Square.parse("p12") == Square { column: 15, row: 11 }
+
+expect Square.parse(each("", "a", "a0", "a13", "q1", "7f", "a+1", "é1", "a99999999999999999999"))
+  is none

@@ -49,6 +49,11 @@ pub fn Phrase.covers(self, island: Island, square: Square) -> Bool {
 
 // The squares that every line covers.
 pub fn picked_out(lines: [Phrase], island: Island) -> Set<Square> {
+  claim every square: Square {
+    result.has(square)
+      == (island.land.has(square) and every line in lines { describes(line, island, square) })
+  }
+
   island.land.filter(square => lines.all(line => line.covers(island, square)))
 }
 

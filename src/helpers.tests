@@ -1,4 +1,5 @@
 import ./island { Island, Kind }
+import ./round { Round, Seat }
 import ./square { Square }
 
 pub fn at(name: Str) -> Square { Square.parse(name) else panic("not a square") }
@@ -30,4 +31,30 @@ pub fn cove() -> Island {
     ~....T~
     ~..A..~
     """)
+}
+
+// The same cove after the arch has toppled, a palm has grown on B4, and the sea has taken C5.
+pub fn later_cove() -> Island {
+  sketch("""
+    ~~~~~~~
+    ~P...P~
+    ~.....~
+    ~P...T~
+    ~.~R..~
+    """)
+}
+
+pub fn burier(team: Str) -> Seat { Seat { team, role: :burier } }
+
+pub fn partner(team: Str) -> Seat { Seat { team, role: :partner } }
+
+// A round on the cove. Red has buried on D4 and blue on D2, and gold has buried nothing.
+pub fn buried_round() -> Round {
+  var round = Round(["red", "blue", "gold"], cove(), later_cove())
+  round.write(burier("red"), :bearing(:north, :arch))
+  round.write(burier("red"), :bearing(:west, :tower))
+  round.bury(burier("red"), at("D4"), 1)
+  round.write(burier("blue"), :halfway(:palm, :palm))
+  round.bury(burier("blue"), at("D2"), 0)
+  round
 }

@@ -1,0 +1,103 @@
+// One round, from the surfacing to the last dig. Its secrets are private fields, so the rest of the
+// server can only learn them through the methods here, which ask who wants to know.
+import ./chest { Chest, singles_out }
+import ./island { Island }
+import ./phrase { Phrase }
+import ./square { Square }
+
+pub const max_note_lines = 4
+
+pub type Role = burier | partner
+pub data Seat { team: Text, role: Role }
+pub type Stage = burying | digging
+
+pub type Refusal = not_burying | note_full | no_such_line
+
+pub type Round {
+  pub readonly teams: List<Text>,
+  pub readonly stage: Stage = :burying,
+  old_map: Island,
+  later_map: Island,
+  drafts: Map<Text, List<Phrase>> = Map(),
+  chests: Map<Text, Chest> = Map(),
+}
+  // Each note picked out its chest's square, and no other, on the day that it was written.
+  claim every _, buried in @chests { singles_out(buried.note, @old_map, buried.square) }
+
+  // Chests never move, and neither their notes nor the maps ever change.
+  claim every method {
+    identical(@old_map, old @old_map)
+      and identical(@later_map, old @later_map)
+      and every team, buried in old @chests { @chests.get(team) == buried }
+  }
+
+pub fn Round.new(teams: [Text], old_map: Island, later_map: Island) -> Round {
+  Round { teams, old_map, later_map }
+}
+
+pub fn Round.sink(edit self) {
+  require @stage is :burying
+
+  @stage = :digging
+}
+
+// Burying
+
+fn Round.may_bury(self, seat: Seat) -> Bool {
+  @stage is :burying and seat.role is :burier and not @chests.has(seat.team)
+}
+
+// The lines that a burier has written so far.
+pub fn Round.draft(self, seat: Seat) -> List<Phrase> {
+  if not @may_bury(seat) { fail Refusal.not_burying }
+  @drafts.get(seat.team) else []
+}
+
+pub fn Round.write(edit self, seat: Seat, line: Phrase) {
+  lines = @draft(seat)
+  if lines.size >= max_note_lines { fail Refusal.note_full }
+  @drafts[seat.team] = lines + [line]
+}
+
+// Lines are numbered from 1.
+pub fn Round.erase(edit self, seat: Seat, number: Int) {
+  var lines = @draft(seat)
+  if number < 1 or number > lines.size { fail Refusal.no_such_line }
+  _ = lines.remove(number - 1)
+  @drafts[seat.team] = lines
+}
+
+pub fn Round.bury(edit self, seat: Seat, square: Square, roll: Size) {
+  claim if succeeds { @chests.get(seat.team)?.square == square }
+
+  @chests[seat.team] = chest.bury(@old_map, square, @draft(seat), roll)
+}
+
+// What each player may know
+
+pub fn Round.visible_map(self, seat: Seat) -> Island? {
+  // A partner who saw the old map could simply solve the note on it.
+  claim if seat.role is :partner and result is some(map) { identical(map, @later_map) }
+
+  // A burier who saw the later map would know which landmarks last.
+  claim if @stage is :burying and result is some(map) { identical(map, @old_map) }
+
+  if @stage is not :burying { return @later_map }
+  if seat.role is :burier { @old_map } else { none }
+}
+
+// What `seat` holds of a team's note.
+pub fn Round.clue(self, seat: Seat, team: Str) -> List<Phrase>? {
+  claim (result is none) == (@stage is :burying or not @chests.has(team))
+  claim if result is some(lines) and @chests.get(team) is some(buried) {
+    if seat.team == team {
+      lines == buried.note
+    } else {
+      lines == [buried.torn_line] and buried.note.has(lines[0])
+    }
+  }
+
+  if @stage is :burying { return none }
+  buried = try @chests.get(team)
+  if seat.team == team { buried.note } else { [buried.torn_line] }
+}

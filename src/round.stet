@@ -2,16 +2,18 @@
 // server can only learn them through the methods here, which ask who wants to know.
 import ./chest { Chest, singles_out }
 import ./island { Island }
+import ./outcome { Dig, Outcome }
 import ./phrase { Phrase }
 import ./square { Square }
 
 pub const max_note_lines = 4
+pub const digs_each = 2
 
 pub type Role = burier | partner
 pub data Seat { team: Text, role: Role }
-pub type Stage = burying | digging
+pub type Stage = burying | digging | over
 
-pub type Refusal = not_burying | note_full | no_such_line
+pub type Refusal = not_burying | note_full | no_such_line | not_digging | already_dug
 
 pub type Round {
   pub readonly teams: List<Text>,
@@ -20,7 +22,12 @@ pub type Round {
   later_map: Island,
   drafts: Map<Text, List<Phrase>> = Map(),
   chests: Map<Text, Chest> = Map(),
+  digs: List<Dig> = [],
+  passed: Set<Seat> = Set(),  // who has given up the rest of this stage
 }
+  // Nobody gets extra digs.
+  claim every dig in @digs { @digs.count(other => other.seat == dig.seat) <= digs_each }
+
   // Each note picked out its chest's square, and no other, on the day that it was written.
   claim every _, buried in @chests { singles_out(buried.note, @old_map, buried.square) }
 
@@ -39,12 +46,29 @@ pub fn Round.sink(edit self) {
   require @stage is :burying
 
   @stage = :digging
+  @passed.clear()
 }
+
+// Ends the digging, and gives up the round's secrets.
+pub fn Round.finish(edit self) -> Outcome {
+  require @stage is :digging
+  claim @stage is :over and identical(result.chests, old @chests) and result.digs == old @digs
+
+  @stage = :over
+  Outcome { teams: @teams, old_map: @old_map, later_map: @later_map, chests: @chests, digs: @digs }
+}
+
+pub fn Round.is_waiting_for(self, seat: Seat) -> Bool { @may_bury(seat) or @digs_left(seat) > 0 }
+
+pub fn Round.pass(edit self, seat: Seat) { @passed.add(seat) }
 
 // Burying
 
 fn Round.may_bury(self, seat: Seat) -> Bool {
-  @stage is :burying and seat.role is :burier and not @chests.has(seat.team)
+  @stage is :burying
+    and seat.role is :burier
+    and not @chests.has(seat.team)
+    and not @passed.has(seat)
 }
 
 // The lines that a burier has written so far.
@@ -71,6 +95,28 @@ pub fn Round.bury(edit self, seat: Seat, square: Square, roll: Size) {
   claim if succeeds { @chests.get(seat.team)?.square == square }
 
   @chests[seat.team] = chest.bury(@old_map, square, @draft(seat), roll)
+}
+
+// Digging
+
+pub fn Round.dug_by(self, seat: Seat) -> List<Square> {
+  @digs.filter(dig => dig.seat == seat).map(dig => dig.square)
+}
+
+// A player with no chest to look for has no digs.
+pub fn Round.digs_left(self, seat: Seat) -> Int {
+  if @stage is not :digging or @passed.has(seat) { return 0 }
+  if not @chests.any((owner, _) => outcome.may_find(seat, owner)) { return 0 }
+  digs_each - @digs.count(dig => dig.seat == seat)
+}
+
+// Takes a dig, without saying what it found. A dig may be in the sea, which can cover a chest.
+pub fn Round.dig(edit self, seat: Seat, square: Square) {
+  claim @digs == if succeeds { old @digs + [Dig { seat, square }] } else { old @digs }
+
+  if @digs_left(seat) <= 0 { fail Refusal.not_digging }
+  if @dug_by(seat).has(square) { fail Refusal.already_dug }
+  @digs.push(Dig { seat, square })
 }
 
 // What each player may know

@@ -48,3 +48,39 @@ test "a partner gets the whole note, and all rivals get the same torn line" {
   expect round.clue(rival, "red") == [:bearing(:west, :tower)]
   expect round.clue(rival, "gold") is none
 }
+
+test "each player has two digs, on different squares, while the island is back" {
+  var round = buried_round()
+  digger = each(partner("red"), burier("red"))
+  expect round.dig(digger, at("A1")) fails Refusal.not_digging
+
+  round.sink()
+  round.dig(digger, at("A1"))
+  expect round.dig(digger, at("A1")) fails Refusal.already_dug
+  expect round.is_waiting_for(digger)
+
+  round.dig(digger, at("D4"))
+  expect round.dig(digger, at("D2")) fails Refusal.not_digging
+  expect not round.is_waiting_for(digger)
+
+  expect round.finish().digs.size == 2
+  expect round.dig(partner("blue"), at("D2")) fails Refusal.not_digging
+}
+
+test "a burier who passes buries nothing, but still digs" {
+  var round = buried_round()
+  round.pass(burier("gold"))
+  expect not round.is_waiting_for(burier("gold"))
+  expect round.write(burier("gold"), :shore) fails Refusal.not_burying
+
+  round.sink()
+  expect round.digs_left(burier("gold")) == 2
+}
+
+test "a burier with no rival chest to look for isn't waited for" {
+  var round = Round(["blue"], cove(), later_cove())
+  round.write(burier("blue"), :halfway(:palm, :palm))
+  round.bury(burier("blue"), at("D2"), 0)
+  round.sink()
+  expect round.is_waiting_for(partner("blue")) and not round.is_waiting_for(burier("blue"))
+}

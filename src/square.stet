@@ -34,6 +34,20 @@ pub fn Square.paces_to(self, other: Square) -> Int {
 // The squares that are one pace away. There are fewer than eight at the edge of the map.
 pub fn Square.neighbors(self) -> List<Square> { all_squares.filter(other => @paces_to(other) == 1) }
 
+// Names squares in reading order, as many as fit on a line.
+pub fn list_squares(squares: Set<Square>) -> Text {
+  if squares.is_empty() { return "no square" }
+  names = all_squares.filter(square => squares.has(square)).map(square => "{square}")
+  shown = names.first_items(12)
+  rest = if shown.size < names.size { " and {names.size - shown.size} more" } else { "" }
+  shown.join(" ") + rest
+}
+
+expect list_squares(Set()) == "no square"
+
+expect list_squares(Set.of(all_squares.reversed()))
+  == "A1 B1 C1 D1 E1 F1 G1 H1 I1 J1 K1 L1 and 180 more"
+
 test "a square's name reads back" (square: Square) {
   expect Square.parse("{square}") == square
   expect all_squares.count(other => other == square) == 1

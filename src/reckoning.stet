@@ -1,0 +1,59 @@
+// The report that everyone gets after the digging: each note read on both maps, and who found what.
+import ./chart { Marks }
+import ./chest { Chest }
+import ./drift { Change }
+import ./outcome { Outcome }
+import ./phrase { Phrase, picked_out }
+import ./square { list_squares }
+import ./wording
+
+pub fn report(outcome: Outcome) -> Text {
+  outcome.teams.map(team => report_team(outcome, team)).join("\n\n")
+}
+
+fn report_team(outcome: Outcome, team: Str) -> Text {
+  buried = outcome.chests.get(team) else return "--- Team {team} buried nothing ---"
+  read_now = picked_out(buried.note, outcome.later_map)
+  cross: Marks = Map.of_pairs([(buried.square, "X")])
+  var marks: Marks = Map.of(read_now.keys(), square => (square, "*"))
+  marks[buried.square] = "X"
+
+  var lines: List<Text> = [
+    "--- Team {team}'s chest lies on {buried.square} ---",
+    chart.side_by_side("   THEN  X chest", "   NOW  X chest  * false lead"),
+    chart.side_by_side(chart.draw(outcome.old_map, cross), chart.draw(outcome.later_map, marks)),
+  ]
+  for line in buried.note { lines.append(report_line(outcome, buried, line)) }
+  lines.push("Read today, the whole note picks out {list_squares(read_now)}.")
+  if not outcome.later_map.land.has(buried.square) { lines.push("The sea now covers the chest.") }
+
+  shares = outcome.finders(team).map(finder => "{finder} (+{outcome.share(team, finder)})")
+  lines.push(if shares.is_empty() { "Nobody found it." } else { "Found by {shares.join(", ")}." })
+  lines.join("\n")
+}
+
+fn report_line(outcome: Outcome, buried: Chest, line: Phrase) -> List<Text> {
+  moved = drift.measure(line, outcome.old_map, outcome.later_map)
+  torn = if line == buried.torn_line { " (torn off)" } else { "" }
+  verdict = if moved.after.has(buried.square) { "still true" } else { "NO LONGER TRUE" }
+  var lines: List<Text> = [
+    "\"{wording.say(line)}\"{torn}: {verdict}",
+    "    covered {moved.before.size.with_noun("square")} then, and {moved.after.size} now",
+  ]
+  for change in moved.changes { lines.push("    {describe(change)}") }
+
+  lost = moved.before.difference(moved.after)
+  gained = moved.after.difference(moved.before)
+  if not lost.is_empty() { lines.push("    lost {list_squares(lost)}") }
+  if not gained.is_empty() { lines.push("    gained {list_squares(gained)}") }
+  lines
+}
+
+fn describe(change: Change) -> Text {
+  match change {
+    :toppled(kind, square) => "the {kind.name} on {square} toppled into a ruin"
+    :drowned(kind, square) => "the sea took the {kind.name} on {square}"
+    :appeared(kind, square) => "a look-alike {kind.name} appeared on {square}"
+    :worn_coast => "the coast wore back"
+  }
+}

@@ -1,0 +1,46 @@
+import ./helpers { at, buried_round, burier, partner }
+
+fn played() -> Outcome {
+  var round = buried_round()
+  round.sink()
+  round.dig(partner("blue"), at("D2"))
+  round.dig(burier("gold"), at("D2"))
+  round.finish()
+}
+
+test "the report says where each line drifted, and why" {
+  expect report(played()).contains("""
+    "north of the arch": NO LONGER TRUE
+        covered 3 squares then, and 0 now
+        the arch on D5 toppled into a ruin
+        lost D2 D3 D4
+    "west of the tower" (torn off): still true
+        covered 4 squares then, and 4 now
+    Read today, the whole note picks out no square.
+    Nobody found it.
+    """)
+  expect report(played()).ends_with("""
+    "halfway between two palms" (torn off): still true
+        covered 1 square then, and 3 now
+        a look-alike palm appeared on B4
+        gained B3 D3
+    Read today, the whole note picks out D2 B3 D3.
+    Found by blue (+30), gold (+30).
+
+    --- Team gold buried nothing ---
+    """)
+}
+
+test "the chest is marked on both maps, and false leads on the later one" {
+  expect report_team(played(), "blue").lines()[4..6].join("\n") == """
+     2 ~ P . .X. P ~ ~ ~ ~ ~ ~ ~ ~ ~ ~       2 ~ P . .X. P ~ ~ ~ ~ ~ ~ ~ ~ ~ ~
+     3 ~ . . . . . ~ ~ ~ ~ ~ ~ ~ ~ ~ ~       3 ~ .*. .*. . ~ ~ ~ ~ ~ ~ ~ ~ ~ ~
+    """
+}
+
+test "a chest that the sea has covered can still be found" {
+  var outcome = played()
+  outcome.later_map.land.swap_remove(at("D2"))
+  expect report_team(outcome, "blue")
+    .ends_with("The sea now covers the chest.\nFound by blue (+30), gold (+30).")
+}

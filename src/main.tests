@@ -1,5 +1,6 @@
 // These tests run the real main on a simulated network and clock.
-import server/scenarios { checkpoint, send_sigterm, write_bytes }
+import tasks
+import server/scenarios { checkpoint, close, send_sigterm, write_bytes }
 
 fn with_server(scenario: fn()) {
   scenarios.run(main, settings: ["--listen", "127.0.0.1:8090"], scenario)
@@ -30,6 +31,39 @@ test "a line that's too long closes the connection" with scenarios {
     reply = write_bytes("ann", "x".repeat(300) + "\n", 1s)
     expect reply.bytes() == "That line is too long.\n"
     expect reply.is_closed()
+  })
+}
+
+// Joins on a connection named after the player, and returns the line that rejoins.
+fn join(name: Str, team: Str) -> Text {
+  reply = send(name, "join {name} {team}\n")
+  line = reply.lines().first_where(line => line.starts_with("  rejoin ")) else panic("no key")
+  "{line}\n"
+}
+
+test "of the players who join a team at once, two get seats" with scenarios {
+  with_server(() => {
+    replies = simulate(only: [], () => tasks.map_index(4, i => send("p{i}", "join p{i} red\n")))
+    expect replies.count(reply => reply.contains("Welcome to team red")) == 2
+    expect replies.count(reply => reply.contains("That team has two players already.")) == 2
+  })
+}
+
+test "a key takes a seat back, and a wrong one closes the connection" with scenarios {
+  with_server(() => {
+    rejoin = join("ann", "red")
+    _ = join("bob", "red")
+    close("ann")
+    expect receive("bob") == "* ann (red) lost their connection.\n"
+    expect send("bob", "who\n") == "  red: 0 doubloons (ann [away] and bob)\n"
+    expect write_bytes("eve", "rejoin 1234\n", 1s).is_closed()
+
+    expect send("phone", rejoin).contains("Welcome back.")
+    expect receive("bob") == "* ann (red) is back.\n"
+
+    expect send("laptop", rejoin).contains("Welcome back.")
+    expect write_bytes("phone", "", 1s).is_closed()
+    expect send("bob", "who\n") == "* ann (red) is back.\n  red: 0 doubloons (ann and bob)\n"
   })
 }
 

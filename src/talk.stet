@@ -20,7 +20,7 @@ pub const options: listener.Options = listener.Options {
 unique type Session { client: ClientId } cleanup disconnect(client)
 
 fn disconnect(client: ClientId) {
-  shared_state.change(Shared, (state, _) => state.disconnect(client))
+  shared_state.change(Shared, (state, tx) => state.disconnect(edit tx, client, Clock.monotonic()))
 }
 
 pub fn handle_connection(edit connection: listener.Connection) {
@@ -40,7 +40,10 @@ pub fn handle_connection(edit connection: listener.Connection) {
 
     line = bytes.utf8_lossy()
     if line.is_blank() { continue }
-    shared_state.change(Shared, (state, tx) => state.handle_line(edit tx, client, line))
+    shared_state.change(
+      Shared,
+      (state, tx) => state.handle_line(edit tx, client, line, Clock.monotonic()),
+    )
   }
 }
 

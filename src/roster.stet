@@ -1,0 +1,86 @@
+// Who is playing: each player's seat and connection, and each team's score.
+import sha256
+import ./clients { ClientId }
+import ./outcome { max_teams }
+import ./round { Role, Seat }
+
+const grace = 1m  // how long a lost connection is waited for
+
+// Everyone sees a name, so it mustn't be able to pass for a message or control a terminal.
+pub type Name = Text where 1 <= it.size <= 16, it.bytes.all(byte => byte is 'a'..='z' | '0'..='9')
+
+pub type Presence = here(ClientId) | away(expected_by: MonotonicTime)
+
+pub type Player {
+  pub readonly name: Name,
+  pub readonly seat: Seat,
+  pub readonly presence: Presence,
+  key: Text,
+}
+
+pub fn Player.is_gone(self, now: MonotonicTime) -> Bool {
+  @presence is :away(expected_by) and now >= expected_by
+}
+
+pub type Refusal = already_joined | name_taken | team_full | too_many_teams | wrong_key
+
+pub type Roster {
+  pub readonly players: List<Player> = [],
+  pub readonly doubloons: Map<Text, Int> = Map(),  // for each team that has a player
+}
+  claim @doubloons.size <= max_teams
+
+  // No two players share a seat, and so its secrets.
+  claim every player in @players { @players.count(other => other.seat == player.seat) == 1 }
+
+pub fn Roster.new() -> Roster { Roster {} }
+
+fn Roster.find(self, client: ClientId) -> Int? {
+  @players.find_where(player => player.presence == :here(client))
+}
+
+pub fn Roster.player_at(self, client: ClientId) -> Player? { @players[try @find(client)] }
+
+pub fn Roster.player_in(self, seat: Seat) -> Player? {
+  @players.first_where(player => player.seat == seat)
+}
+
+// A team's first player buries first. `key` is the secret that gets the seat back.
+pub fn Roster.join(edit self, client: ClientId, name: Name, team: Name, key: Str) {
+  if @find(client) is not none { fail Refusal.already_joined }
+  if @players.any(player => player.name == name) { fail Refusal.name_taken }
+  if @doubloons.size >= max_teams and not @doubloons.has(team) { fail Refusal.too_many_teams }
+  role = Role.all.first_where(role => @player_in(Seat { team, role }) is none)
+    else fail Refusal.team_full
+
+  @players.push(Player { name, seat: Seat { team, role }, presence: :here(client), key })
+  if not @doubloons.has(team) { @doubloons[team] = 0 }
+}
+
+// Moves a player to a new connection, and returns where they were.
+pub fn Roster.rejoin(edit self, client: ClientId, key: Str) -> Presence {
+  if @find(client) is not none { fail Refusal.already_joined }
+  index = @players.find_where(player => sha256.constant_time_eq(player.key, key))
+    else fail Refusal.wrong_key
+  replace(edit @players[index].presence, :here(client))
+}
+
+pub fn Roster.lose_connection(edit self, client: ClientId, now: MonotonicTime) {
+  if @find(client) is some(index) { @players[index].presence = :away(now + grace) }
+}
+
+pub fn Roster.quit(edit self, client: ClientId, now: MonotonicTime) {
+  if @find(client) is some(index) { @players[index].presence = :away(now) }
+}
+
+// Frees the seats of those who have gone. The teams that are `playing` keep theirs, or a rival
+// could sit down in one and read the whole note.
+pub fn Roster.free_seats(edit self, playing: [Text], now: MonotonicTime) {
+  claim every player in old @players {
+    if playing.has(player.seat.team) { @players.has(player) }
+  }
+
+  @players.retain(player => playing.has(player.seat.team) or not player.is_gone(now))
+  teams = @players.map(player => player.seat.team)
+  @doubloons.retain((team, _) => teams.has(team))
+}

@@ -1,7 +1,7 @@
 // Who is playing: each player's seat and connection, and each team's score.
 import sha256
 import ./clients { ClientId }
-import ./outcome { max_teams }
+import ./outcome { Outcome, max_teams }
 import ./round { Role, Seat }
 
 const grace = 1m  // how long a lost connection is waited for
@@ -83,4 +83,30 @@ pub fn Roster.free_seats(edit self, playing: [Text], now: MonotonicTime) {
   @players.retain(player => playing.has(player.seat.team) or not player.is_gone(now))
   teams = @players.map(player => player.seat.team)
   @doubloons.retain((team, _) => teams.has(team))
+}
+
+// Pays the teams that played a round, and has each pair change places for the next.
+pub fn Roster.settle(edit self, finished: Outcome) {
+  for team in finished.teams {
+    edit purse = @doubloons.get(team) else panic("a team keeps its seats until its round is over")
+    purse += finished.winnings(team)
+  }
+
+  @players = @players.map(player => {
+    if finished.teams.has(player.seat.team) {
+      Player { ..player, seat: player.seat.mate() }
+    } else {
+      player
+    }
+  })
+}
+
+pub fn Roster.clear_scores(edit self) {
+  for _, edit purse in @doubloons { purse = 0 }
+}
+
+// The teams that have both of their players among `players`.
+pub fn whole_teams(players: [Player]) -> List<Text> {
+  seats = players.map(player => player.seat)
+  seats.filter(seat => seat.role is :burier and seats.has(seat.mate())).map(seat => seat.team)
 }

@@ -11,6 +11,12 @@ pub const digs_each = 2
 
 pub type Role = burier | partner
 pub data Seat { team: Text, role: Role }
+
+// The team's other seat.
+pub fn Seat.mate(self) -> Seat {
+  Seat { team: @team, role: if @role is :burier { :partner } else { :burier } }
+}
+
 pub type Stage = burying | digging | over
 
 pub type Refusal = not_burying | note_full | no_such_line | not_digging | already_dug

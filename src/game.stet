@@ -1,0 +1,132 @@
+// A voyage of several rounds: when each starts and moves on. The caller supplies the time.
+import random { Rng }
+import ./outcome { Outcome }
+import ./roster { Player, Roster }
+import ./round { Round }
+import ./sea
+
+pub const countdown = 2m   // how long a team that's ready waits for the others
+pub const last_call = 30s  // how long before a deadline the warning comes
+
+pub data Settings { rounds: Int, bury_time: Duration, dig_time: Duration }
+
+pub type Event = counting_down | surfaced | running_out | returned | reckoned(Outcome)
+
+pub type Game {
+  pub readonly settings: Settings,
+  pub roster: Roster,
+  pub round: Round? = none,                      // There's none between rounds.
+  pub readonly round_number: Int = 0,            // of the round that began last
+  pub readonly deadline: MonotonicTime? = none,  // for the countdown, or the round's stage
+  has_warned: Bool = false,
+  ready: Set<Text> = Set(),  // the names of the players who want the next round
+  rng: Rng,
+}
+
+pub fn Game.new(settings: Settings, seed: Int) -> Game {
+  Game { settings, roster: Roster(), rng: random.new(seed) }
+}
+
+pub fn Game.is_voyage_over(self) -> Bool { @round is none and @round_number == @settings.rounds }
+
+// A team that wasn't whole when the round began sits it out.
+pub fn Game.is_playing(self, player: Player) -> Bool {
+  @round is some(current) and current.teams.has(player.seat.team)
+}
+
+// Returns false if the player was ready already.
+pub fn Game.mark_ready(edit self, player: Player) -> Bool {
+  require @round is none
+
+  @ready.add(player.name)
+}
+
+// The players who have yet to do their part.
+pub fn Game.awaited(self, now: MonotonicTime) -> List<Player> {
+  present = @roster.players.filter(player => not player.is_gone(now))
+  current = @round else return present.filter(player => not @ready.has(player.name))
+  present.filter(player => @is_playing(player) and current.is_waiting_for(player.seat))
+}
+
+// Takes the next step, if one is due. Call it until it returns none.
+pub fn Game.advance(edit self, now: MonotonicTime) -> Event? {
+  // Whatever the players do, no stage outlasts its deadline.
+  claim if old @round is some(was) and old @deadline is some(limit) and now >= limit {
+    if was.stage is :burying {
+      @round?.stage == :digging and @deadline == now + @settings.dig_time
+    } else {
+      @round is none
+    }
+  }
+
+  @roster.free_seats(@round?.teams else [], now)
+  if @round is none { @gather(now) } else { @play(now) }
+}
+
+fn Game.is_due(self, now: MonotonicTime) -> Bool {
+  @awaited(now).is_empty() or (@deadline is some(limit) and now >= limit)
+}
+
+fn Game.gather(edit self, now: MonotonicTime) -> Event? {
+  players = @roster.players
+  if players.is_empty() { @round_number = 0 }
+  @ready.retain(name => players.any(player => player.name == name))
+
+  if roster.whole_teams(players.filter(player => @ready.has(player.name))).is_empty() {
+    @deadline = none
+    return none
+  }
+
+  if @is_due(now) {
+    @start_round(now)
+    return :surfaced
+  }
+
+  if @deadline is not none { return none }
+  @deadline = now + countdown
+  :counting_down
+}
+
+fn Game.start_round(edit self, now: MonotonicTime) {
+  if @is_voyage_over() {
+    @round_number = 0
+    @roster.clear_scores()
+  }
+
+  old_map = sea.raise_island(edit @rng)
+  later_map = sea.a_century_later(old_map, edit @rng)
+  @round = Round(roster.whole_teams(@roster.players), old_map, later_map)
+  @round_number += 1
+  @ready.clear()
+  @start_stage(now, @settings.bury_time)
+}
+
+fn Game.start_stage(edit self, now: MonotonicTime, length: Duration) {
+  @deadline = now + length
+  @has_warned = length <= last_call  // So short a stage needs no warning.
+}
+
+fn Game.play(edit self, now: MonotonicTime) -> Event? {
+  if not @is_due(now) {
+    if @has_warned or not @is_near_deadline(now) { return none }
+    @has_warned = true
+    return :running_out
+  }
+
+  edit current = @round else panic("no round is being played")
+  if current.stage is :burying {
+    current.sink()
+    @start_stage(now, @settings.dig_time)
+    return :returned
+  }
+
+  finished = current.finish()
+  @roster.settle(finished)
+  @round = none
+  @deadline = none
+  :reckoned(finished)
+}
+
+fn Game.is_near_deadline(self, now: MonotonicTime) -> Bool {
+  @deadline is some(limit) and limit - now <= last_call
+}

@@ -1,0 +1,112 @@
+import ./clients { ClientId }
+import ./helpers { burier }
+import ./phrase { Direction, Phrase, picked_out }
+import ./island { Kind }
+import ./square { Square }
+
+// Ann and bob are red, and cat and dan are blue. Each one's client is their position.
+fn two_teams() -> Game {
+  var game = Game(Settings { rounds: 2, bury_time: 5m, dig_time: 3m }, 1)
+  for index, name in ["ann", "bob", "cat", "dan"] {
+    game.roster.join(ClientId(index), name, if index < 2 { "red" } else { "blue" }, name)
+  }
+
+  game
+}
+
+fn Game.make_ready(edit self, count: Size) {
+  for player in copy @roster.players[..count] { _ = @mark_ready(player) }
+}
+
+fn Game.begin(edit self, now: MonotonicTime) {
+  @make_ready(4)
+  expect @advance(now) is :surfaced
+}
+
+// Red buries a chest with a one-line note, and digs it up. Blue lets its time run out.
+fn Game.play_red_win(edit self, now: MonotonicTime) {
+  red = burier("red")
+  edit burying = @round else panic("no round")
+  (line, square) = sure_line(burying.visible_map(red) else panic("no map"))
+  burying.write(red, line)
+  burying.bury(red, square, 0)
+  expect @advance(now + 5m) is :returned
+
+  edit digging = @round else panic("no round")
+  digging.dig(red.mate(), square)
+  expect @advance(now + 8m) is :reckoned(_)
+}
+
+fn sure_line(map: island.Island) -> (Phrase, Square) {
+  for direction in Direction.all {
+    line = Phrase.paced(1, direction, Kind.arch)
+    if picked_out([line], map).keys() is [square] { return (line, square) }
+  }
+
+  panic("the arch has no land beside it")
+}
+
+test "a ready team waits two minutes for the others, and a lone player sits out" {
+  var game = two_teams()
+  now = Clock.monotonic()
+  game.roster.join(ClientId(4), "eve", "gold", "eve")
+  game.make_ready(1)
+  expect game.advance(now) is none
+
+  game.make_ready(2)
+  expect game.advance(now) is :counting_down
+  expect game.advance(now + 119s) is none
+  expect game.advance(now + 2m) is :surfaced
+  expect game.roster.players.map(player => game.is_playing(player))
+    == [true, true, true, true, false]
+}
+
+test "the countdown stops if the ready team breaks up" {
+  var game = two_teams()
+  now = Clock.monotonic()
+  game.make_ready(2)
+  expect game.advance(now) is :counting_down
+  game.roster.quit(ClientId(0), now)
+  expect game.advance(now + 2m) is none
+}
+
+test "each stage ends at its deadline, after one warning" {
+  var game = two_teams()
+  now = Clock.monotonic()
+  game.begin(now)
+  expect game.advance(now + 269s) is none
+  expect game.advance(now + 270s) is :running_out
+  expect game.advance(now + 299s) is none
+  expect game.advance(now + 5m) is :returned
+  expect game.advance(now + 5m) is :reckoned(_)  // There's nothing to dig for.
+}
+
+test "a round waits a minute for a lost connection, and keeps the seat to its end" {
+  var game = two_teams()
+  now = Clock.monotonic()
+  game.begin(now)
+  game.roster.quit(ClientId(0), now)
+  game.roster.lose_connection(ClientId(2), now)
+  expect game.advance(now + 59s) is none
+  expect game.advance(now + 1m) is :returned
+  expect game.roster.join(ClientId(9), "eve", "red", "eve") fails :team_full
+
+  expect game.advance(now + 1m) is :reckoned(_)
+  expect game.advance(now + 1m) is none
+  game.roster.join(ClientId(9), "eve", "red", "eve")
+}
+
+test "partners take turns to bury, and scores last for one voyage" {
+  var game = two_teams()
+  now = Clock.monotonic()
+  for name in ["ann", "bob"] {
+    expect not game.is_voyage_over()
+    game.begin(now)
+    expect game.roster.player_in(burier("red"))?.name == name
+    game.play_red_win(now)
+  }
+
+  expect game.is_voyage_over() and game.roster.doubloons.values() == [120, 0]
+  game.begin(now)
+  expect game.round_number == 1 and game.roster.doubloons.values() == [0, 0]
+}

@@ -1,7 +1,18 @@
 // What a player can type.
 import ./roster { Name }
 
-pub type Command = help | who | join(name: Name, team: Name) | rejoin(key: Text) | quit
+pub type Command =
+  | help
+  | who
+  | join(name: Name, team: Name)
+  | rejoin(key: Text)
+  | ready
+  | look
+  | play(Move)
+  | quit
+
+// The commands that only make sense in a round.
+pub type Move = | pass
 
 pub type BadCommand = unknown | bad_name
 
@@ -9,6 +20,9 @@ pub const help = """
   Commands:
     join NAME TEAM     take a seat; a team is two players
     rejoin KEY         take your seat back on a new connection
+    ready              ask for the next round
+    look               where things stand, with your map if you have one
+    pass               give up burying, or the rest of your digs
     who                the teams and their scores
     help               this list
     quit               leave
@@ -23,6 +37,9 @@ pub fn parse(line: Str) -> Command {
     ["join", name, team] => :join(parse_name(name), parse_name(team))
     ["join", ..] => fail BadCommand.bad_name
     ["rejoin", key] => :rejoin(key)
+    ["ready"] => :ready
+    ["look"] => :look
+    ["pass"] => :play(:pass)
     ["quit"] => :quit
     else => fail BadCommand.unknown
   }

@@ -1,9 +1,13 @@
 // These tests run the real main on a simulated network and clock.
 import tasks
-import server/scenarios { checkpoint, close, send_sigterm, write_bytes }
+import server/scenarios { checkpoint, close, send_sigterm, wait, write_bytes }
 
 fn with_server(scenario: fn()) {
-  scenarios.run(main, settings: ["--listen", "127.0.0.1:8090"], scenario)
+  scenarios.run(
+    main,
+    settings: ["--listen", "127.0.0.1:8090", "--seed", "1", "--rounds", "2"],
+    scenario,
+  )
 }
 
 // Sends text on the named connection, which stays open, and returns what arrives within a second.
@@ -64,6 +68,42 @@ test "a key takes a seat back, and a wrong one closes the connection" with scena
     expect send("laptop", rejoin).contains("Welcome back.")
     expect write_bytes("phone", "", 1s).is_closed()
     expect send("bob", "who\n") == "* ann (red) is back.\n  red: 0 doubloons (ann and bob)\n"
+  })
+}
+
+const everyone: List<Text> = ["ann", "bob", "cat", "dan"]
+
+// Starts a round in which ann buries for red and cat for blue, and returns what each player saw.
+fn start_round() -> List<Text> {
+  for index, name in everyone {
+    _ = join(name, if index < 2 { "red" } else { "blue" })
+  }
+
+  tasks.map(everyone, name => send(name, "ready\n") + receive(name))
+}
+
+test "a round begins when everyone is ready, and only buriers see the island" with scenarios {
+  with_server(() => {
+    seen = start_round()
+    expect seen.all(text => text.contains("=== Round 1 of 2: the island surfaces ==="))
+    expect seen.map(text => text.contains("~ ~")) == [true, false, true, false]
+    expect not send("bob", "look\n").contains("~ ~")
+
+    expect send("eve", "look\n").ends_with("First type `join NAME TEAM`.\n")
+    expect send("eve", "join eve gold\n").contains("A round is under way.")
+    expect send("eve", "pass\n") == "You aren't in a round. Type `look`.\n"
+    expect send("eve", "ready\n") == "A round is under way already.\n"
+  })
+}
+
+test "the island sinks on time, though a burier never answers" with scenarios {
+  with_server(() => {
+    _ = start_round()
+    _ = send("ann", "pass\n")
+    wait(280s)
+    expect receive("bob") == "* ann (red) is done.\n* 0:30 left. Waiting for cat.\n"
+    wait(20s)
+    expect receive("bob").contains("--- Team blue buried nothing ---")
   })
 }
 

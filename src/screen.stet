@@ -1,5 +1,9 @@
 // What players read.
-import ./roster { Roster }
+import ./briefing
+import ./clients { ClientId }
+import ./game { Event, Game }
+import ./reckoning
+import ./roster { Player, Roster }
 
 pub const welcome = """
   DIRECTIONS FOR A CENTURY HENCE
@@ -10,6 +14,66 @@ pub const welcome = """
   it, and everyone digs.
   Type `join NAME TEAM` to play, or `help` for the commands.
   """
+
+// What to tell each connected player of an event that has just happened.
+pub fn news(voyage: Game, event: Event, now: MonotonicTime) -> List<(ClientId, Text)> {
+  headline = match event {
+    :counting_down =>
+      "* The island surfaces in {time_left(voyage, now)}, or when everyone is ready."
+    :running_out => "* {time_left(voyage, now)} left. {waiting_for(voyage, now)}"
+    :surfaced =>
+      "\n=== Round {voyage.round_number} of {voyage.settings.rounds}: the island surfaces ==="
+    :returned => "\n=== The island sinks. A century passes, and it comes back changed ==="
+    :reckoned(outcome) => "\n=== The reckoning ===\n{reckoning.report(outcome)}\n"
+  }
+
+  voyage.roster.players.filter_map(player => {
+    :here(client) = player.presence else return none
+    is_brief = event is :counting_down | :running_out
+    (client, if is_brief { headline } else { "{headline}\n{look(voyage, player, now)}" })
+  })
+}
+
+// Where things stand for one player.
+pub fn look(voyage: Game, player: Player, now: MonotonicTime) -> Text {
+  situation = match voyage.round {
+    none => between_rounds(voyage)
+    some(current) if voyage.is_playing(player) => briefing.describe(current, player.seat)
+    some(_) => "A round is under way. If your team has two players, it will be in the next."
+  }
+
+  if voyage.awaited(now).is_empty() { return situation }
+  clock = if voyage.deadline is none { "" } else { "{time_left(voyage, now)} left. " }
+  "{situation}\n{clock}{waiting_for(voyage, now)}"
+}
+
+fn between_rounds(voyage: Game) -> Text {
+  scores = standings(voyage.roster)
+  if not voyage.is_voyage_over() {
+    return "{scores}\nType `ready` for round {voyage.round_number + 1} of {voyage.settings.rounds}."
+  }
+
+  purses = voyage.roster.doubloons
+  winners = purses.filter((_, purse) => purse == purses.values().max()).keys()
+  verdict = if winners is [team] {
+    "Team {team} wins!"
+  } else {
+    "It's a tie: {winners.join(", ")}."
+  }
+
+  "{scores}\nThe voyage is over. {verdict}\nType `ready` for a new one."
+}
+
+// Minutes and seconds, rounded up. A deadline can pass just before the game notices it.
+fn time_left(voyage: Game, now: MonotonicTime) -> Text {
+  deadline = voyage.deadline else panic("nothing is being timed")
+  seconds = max((deadline - now).ms().ceil_div(1000), 0)
+  "{seconds / 60}:{(seconds % 60).zero_pad(2)}"
+}
+
+fn waiting_for(voyage: Game, now: MonotonicTime) -> Text {
+  "Waiting for {voyage.awaited(now).map(player => player.name).join(", ")}."
+}
 
 // The teams, richest first.
 pub fn standings(players: Roster) -> Text {

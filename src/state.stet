@@ -3,18 +3,22 @@
 import codec
 import shared_state { SharedState, Tx, Visitor }
 import ./clients { ClientId, Clients }
-import ./command { Command }
-import ./roster { Name, Roster }
+import ./command { Command, Move }
+import ./game { Game }
+import ./moves
+import ./roster { Name, Player }
 import ./screen
 
 pub shared port Shared = SharedState<State>
 
-pub type State { pub clients: Clients, roster: Roster }
+pub type State { pub clients: Clients, game: Game }
+
+data Refused { reason: Text }
 
 fn State.visit_tables(edit self, edit visitor: Visitor) { @clients.visit_tables(edit visitor) }
 
-pub fn new() -> SharedState<State> {
-  shared_state.new(State { clients: Clients(), roster: Roster() }, State.visit_tables)
+pub fn new(take voyage: Game) -> SharedState<State> {
+  shared_state.new(State { clients: Clients(), game: voyage }, State.visit_tables)
 }
 
 pub fn State.connect(edit self, edit tx: Tx) -> ClientId {
@@ -25,58 +29,108 @@ pub fn State.connect(edit self, edit tx: Tx) -> ClientId {
 
 pub fn State.disconnect(edit self, edit tx: Tx, client: ClientId, now: MonotonicTime) {
   @announce(edit tx, client, "lost their connection")
-  @roster.lose_connection(client, now)
+  @game.roster.lose_connection(client, now)
   @clients.close(client)
 }
 
 pub fn State.handle_line(edit self, edit tx: Tx, client: ClientId, line: Str, now: MonotonicTime) {
   request = command.parse(line) catch e { return @clients.tell(edit tx, client, e.advice()) }
-  @roster.free_seats([], now)
-  @run(edit tx, client, request, now) catch refusal {
-    if refusal is :wrong_key {
-      @clients.dismiss(edit tx, client, screen.no_seat(refusal))
-    } else {
-      @clients.tell(edit tx, client, screen.no_seat(refusal))
+  @run(edit tx, client, request, now) catch e {
+    match e {
+      roster.Refusal(:wrong_key) => @clients.dismiss(edit tx, client, screen.no_seat(:wrong_key))
+      roster.Refusal(refusal) => @clients.tell(edit tx, client, screen.no_seat(refusal))
+      Refused(refused) => @clients.tell(edit tx, client, refused.reason)
     }
+  }
+
+  @advance(edit tx, now)
+}
+
+// Takes every step that's due, and tells each player their side of it.
+pub fn State.advance(edit self, edit tx: Tx, now: MonotonicTime) {
+  while @game.advance(now) is some(event) {
+    for (client, news) in screen.news(@game, event, now) { @clients.tell(edit tx, client, news) }
   }
 }
 
 fn State.run(edit self, edit tx: Tx, client: ClientId, request: Command, now: MonotonicTime) {
   match request {
     :help => @clients.tell(edit tx, client, command.help)
-    :who => @clients.tell(edit tx, client, screen.standings(@roster))
-    :join(name, team) => @join(edit tx, client, name, team)
-    :rejoin(key) => @rejoin(edit tx, client, key)
+    :who => @clients.tell(edit tx, client, screen.standings(@game.roster))
+    :join(name, team) => @join(edit tx, client, name, team, now)
+    :rejoin(key) => @rejoin(edit tx, client, key, now)
+    :ready => @ready(edit tx, client)
+    :look => @show(edit tx, client, now)
+    :play(move) => @play(edit tx, client, move)
     :quit => {
       @announce(edit tx, client, "has left")
-      @roster.quit(client, now)
+      @game.roster.quit(client, now)
       @clients.dismiss(edit tx, client, "Fair winds.")
     }
   }
 }
 
-fn State.join(edit self, edit tx: Tx, client: ClientId, name: Name, team: Name) {
+fn State.join(
+  edit self,
+  edit tx: Tx,
+  client: ClientId,
+  name: Name,
+  team: Name,
+  now: MonotonicTime,
+) {
   key = codec.hex(Random.bytes(16))
-  @roster.join(client, name, team, key)
+  @game.roster.join(client, name, team, key)
   @announce(edit tx, client, "has joined")
   greeting = "Welcome to team {team}, {name}. If you're cut off, connect again and type:"
   @clients.tell(edit tx, client, "{greeting}\n  rejoin {key}")
+  @show(edit tx, client, now)
 }
 
-fn State.rejoin(edit self, edit tx: Tx, client: ClientId, key: Str) {
+fn State.rejoin(edit self, edit tx: Tx, client: ClientId, key: Str, now: MonotonicTime) {
   // The old connection may be dead without the server knowing it yet.
-  if @roster.rejoin(client, key) is :here(earlier) {
+  if @game.roster.rejoin(client, key) is :here(earlier) {
     @clients.dismiss(edit tx, earlier, "You've rejoined from somewhere else.")
   }
 
   @announce(edit tx, client, "is back")
   @clients.tell(edit tx, client, "Welcome back.")
+  @show(edit tx, client, now)
+}
+
+fn State.seated(self, client: ClientId) -> Player {
+  @game.roster.player_at(client) else fail Refused { reason: "First type `join NAME TEAM`." }
+}
+
+fn State.show(edit self, edit tx: Tx, client: ClientId, now: MonotonicTime) {
+  @clients.tell(edit tx, client, screen.look(@game, @seated(client), now))
+}
+
+fn State.ready(edit self, edit tx: Tx, client: ClientId) {
+  player = @seated(client)
+  if @game.round is not none { fail Refused { reason: "A round is under way already." } }
+  if @game.mark_ready(player) { @announce(edit tx, client, "is ready") }
+  @clients.tell(edit tx, client, "You're ready.")
+}
+
+fn State.play(edit self, edit tx: Tx, client: ClientId, move: Move) {
+  player = @seated(client)
+  if not @game.is_playing(player) {
+    fail Refused { reason: "You aren't in a round. Type `look`." }
+  }
+
+  edit current = @game.round else panic("a player who is playing has a round")
+
+  was_awaited = current.is_waiting_for(player.seat)
+  @clients.tell(edit tx, client, moves.answer(edit current, player.seat, move))
+  if was_awaited and not current.is_waiting_for(player.seat) {
+    @announce(edit tx, client, "is done")
+  }
 }
 
 // Tells the other players what the one at `client` has done, if that client has a seat.
 fn State.announce(edit self, edit tx: Tx, client: ClientId, deed: Str) {
-  doer = @roster.player_at(client) else return
-  for player in @roster.players {
+  doer = @game.roster.player_at(client) else return
+  for player in @game.roster.players {
     if player.presence is :here(other) and other != client {
       @clients.tell(edit tx, other, "* {doer.name} ({doer.seat.team}) {deed}.")
     }

@@ -9,7 +9,6 @@ import ./state { Shared }
 const max_line_size = 256
 
 pub const options: listener.Options = listener.Options {
-  idle_timeout: 1h,
   shutdown_timeout: 4s,
   files_per_connection: 0,
   memory_per_connection: 192 << 10,
@@ -23,7 +22,8 @@ fn disconnect(client: ClientId) {
   shared_state.change(Shared, (state, tx) => state.disconnect(edit tx, client, Clock.monotonic()))
 }
 
-pub fn handle_connection(edit connection: listener.Connection) {
+pub fn handle_connection(edit connection: listener.Connection, idle_timeout: Duration) {
+  connection.idle_timeout = idle_timeout
   client = shared_state.change(Shared, (state, tx) => state.connect(edit tx))
   _session = Session { client }
   loop {

@@ -1,8 +1,12 @@
 // What a player can type.
+import ./phrase { Phrase }
 import ./roster { Name }
+import ./square { Square }
+import ./wording
 
 pub type Command =
   | help
+  | phrases
   | who
   | join(name: Name, team: Name)
   | rejoin(key: Text)
@@ -12,9 +16,9 @@ pub type Command =
   | quit
 
 // The commands that only make sense in a round.
-pub type Move = | pass
+pub type Move = ideas(Square) | write(Phrase) | erase(Int) | bury(Square) | pass
 
-pub type BadCommand = unknown | bad_name
+pub type BadCommand = unknown | bad_name | bad_square | bad_phrase | bad_line_number
 
 pub const help = """
   Commands:
@@ -22,6 +26,11 @@ pub const help = """
     rejoin KEY         take your seat back on a new connection
     ready              ask for the next round
     look               where things stand, with your map if you have one
+    phrases            what a note can say
+    ideas SQUARE       some phrases that are true of a square, such as F7
+    write PHRASE       add a line to your note
+    erase NUMBER       take a line out of your note
+    bury SQUARE        bury your chest on the one square that your note picks out
     pass               give up burying, or the rest of your digs
     who                the teams and their scores
     help               this list
@@ -31,14 +40,20 @@ pub const help = """
 // Reads a line, whatever its case and spacing.
 pub fn parse(line: Str) -> Command {
   lowered = line.lower_ascii()
-  match lowered.words().list() {
+  words = lowered.words().list()
+  match words {
     ["help"] => :help
+    ["phrases"] => :phrases
     ["who"] => :who
     ["join", name, team] => :join(parse_name(name), parse_name(team))
     ["join", ..] => fail BadCommand.bad_name
     ["rejoin", key] => :rejoin(key)
     ["ready"] => :ready
     ["look"] => :look
+    ["ideas", ..] => :play(:ideas(parse_square(words[1..])))
+    ["write", ..] => :play(:write(parse_phrase(words[1..])))
+    ["erase", ..] => :play(:erase(parse_line_number(words[1..])))
+    ["bury", ..] => :play(:bury(parse_square(words[1..])))
     ["pass"] => :play(:pass)
     ["quit"] => :quit
     else => fail BadCommand.unknown
@@ -47,14 +62,33 @@ pub fn parse(line: Str) -> Command {
 
 fn parse_name(word: Str) -> Name { Name.of(word) else fail BadCommand.bad_name }
 
+fn parse_square(words: [Str]) -> Square {
+  [word] = words else fail BadCommand.bad_square
+  Square.parse(word) else fail BadCommand.bad_square
+}
+
+fn parse_line_number(words: [Str]) -> Int {
+  [word] = words else fail BadCommand.bad_line_number
+  word.to_int() else fail BadCommand.bad_line_number
+}
+
+fn parse_phrase(words: [Str]) -> Phrase { wording.parse(words) else fail BadCommand.bad_phrase }
+
 pub fn BadCommand.advice(self) -> Text {
   match self {
     :unknown => "That isn't a command. Type `help` for the list."
     :bad_name => "Type `join NAME TEAM`. Each is one word of up to 16 letters (a to z) or digits."
+    :bad_square => "Name one square, from A1 to P12."
+    :bad_phrase => "That isn't a phrase. Type `phrases` for the list."
+    :bad_line_number => "Give the line's number, as in `erase 1`."
   }
 }
 
 expect parse("  HELP ") == :help
 expect parse("join Ann Red5") == :join("ann", "red5")
 expect parse("join {each("", "é", "a\rb", "*", "x".repeat(17))} red") fails :bad_name
+expect parse("write North of the Arch") == :play(:write(:bearing(:north, :arch)))
+expect parse(each("write", "write at F7")) fails :bad_phrase
+expect parse(each("bury", "bury Z9", "bury F7 F8")) fails :bad_square
+expect parse(each("erase", "erase all")) fails :bad_line_number
 expect parse("dance") fails :unknown

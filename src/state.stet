@@ -8,6 +8,7 @@ import ./game { Game }
 import ./moves
 import ./roster { Name, Player }
 import ./screen
+import ./wording
 
 pub shared port Shared = SharedState<State>
 
@@ -56,6 +57,7 @@ pub fn State.advance(edit self, edit tx: Tx, now: MonotonicTime) {
 fn State.run(edit self, edit tx: Tx, client: ClientId, request: Command, now: MonotonicTime) {
   match request {
     :help => @clients.tell(edit tx, client, command.help)
+    :phrases => @clients.tell(edit tx, client, wording.guide)
     :who => @clients.tell(edit tx, client, screen.standings(@game.roster))
     :join(name, team) => @join(edit tx, client, name, team, now)
     :rejoin(key) => @rejoin(edit tx, client, key, now)

@@ -1,6 +1,7 @@
 // What one player is shown of a round. All of it comes from what the Round tells their seat.
 import ./chart { Marks }
 import ./island { Island }
+import ./outcome { chest_doubloons }
 import ./phrase { Phrase, picked_out }
 import ./round { Round, Seat, max_note_lines }
 import ./square { list_squares }
@@ -12,11 +13,66 @@ const how_to_bury: Text = """
     ideas F7 | write north of the arch | erase 1 | bury F7 | phrases
   """
 
+const how_to_dig: Text = """
+  The teams that find a chest share its {chest_doubloons} doubloons.
+    dig F7 | read TEAM | try north of the ruin | pass
+  """
+
 pub fn describe(current: Round, seat: Seat) -> Text {
   map = current.visible_map(seat)
     else return "Your teammate is ashore with the chest. You'll get the note in a hundred years."
+  if current.stage is :digging { return describe_digging(current, seat, map) }
   draft = current.draft(seat) catch _ { return "{chart.draw(map)}\n{chart.legend}" }
   "{chart.legend}\n{show_draft(draft, map)}\n{how_to_bury}"
+}
+
+fn describe_digging(current: Round, seat: Seat, map: Island) -> Text {
+  var parts: List<Text> = [chart.legend]
+  if outcome.may_find(seat, seat.team) and current.clue(seat, seat.team) is some(note) {
+    parts.push("Your teammate's note:\n{show_clue(note, map)}")
+  } else {
+    parts.push(chart.draw(map))
+  }
+
+  for team in current.teams {
+    match current.clue(seat, team) {
+      none => parts.push("Team {team} buried nothing.")
+      some(lines) if team != seat.team =>
+        parts.push("Torn from team {team}'s note: {with_reach(lines[0], map)}")
+      some(_) if seat.role is :burier =>
+        parts.push("Only your partner can dig up your chest for you.")
+      some(_) => {}
+    }
+  }
+
+  holes = current.dug_by(seat)
+  if not holes.is_empty() { parts.push("You've dug on {list_squares(Set.of(holes))}.") }
+  digs = current.digs_left(seat)
+  if digs > 0 { parts.push("You have {digs.with_noun("dig")}. {how_to_dig}") }
+  parts.join("\n")
+}
+
+// Reads lines on a map. A century can spoil a line, so near misses are marked too.
+pub fn show_clue(lines: [Phrase], map: Island) -> Text {
+  if lines is [line] {
+    return "{chart.draw(map, stars(lines, map))}\n* {with_reach(line, map)}"
+  }
+
+  var marks = stars(lines, map)
+  for square in map.land {
+    if lines.count(line => not line.covers(map, square)) == 1 { marks[square] = "?" }
+  }
+
+  """
+    {chart.draw(map, marks)}
+    {numbered(lines, map)}
+    * fits every line: {list_marked(marks, "*")}
+    ? fits all but one: {list_marked(marks, "?")}
+    """
+}
+
+fn list_marked(marks: Marks, symbol: Str) -> Text {
+  list_squares(Set.of(marks.filter((_, mark) => mark == symbol).keys()))
 }
 
 // The map with a star on each square that the lines pick out, and then the lines.

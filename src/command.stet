@@ -16,9 +16,17 @@ pub type Command =
   | quit
 
 // The commands that only make sense in a round.
-pub type Move = ideas(Square) | write(Phrase) | erase(Int) | bury(Square) | pass
+pub type Move =
+  | ideas(Square)
+  | write(Phrase)
+  | erase(Int)
+  | bury(Square)
+  | read(team: Name)
+  | try_phrase(Phrase)
+  | dig(Square)
+  | pass
 
-pub type BadCommand = unknown | bad_name | bad_square | bad_phrase | bad_line_number
+pub type BadCommand = unknown | bad_name | bad_team | bad_square | bad_phrase | bad_line_number
 
 pub const help = """
   Commands:
@@ -31,6 +39,9 @@ pub const help = """
     write PHRASE       add a line to your note
     erase NUMBER       take a line out of your note
     bury SQUARE        bury your chest on the one square that your note picks out
+    read TEAM          mark what you hold of a team's note on today's map
+    try PHRASE         mark any phrase on today's map
+    dig SQUARE         dig, on land or in the sea; you learn the result at the end
     pass               give up burying, or the rest of your digs
     who                the teams and their scores
     help               this list
@@ -54,6 +65,10 @@ pub fn parse(line: Str) -> Command {
     ["write", ..] => :play(:write(parse_phrase(words[1..])))
     ["erase", ..] => :play(:erase(parse_line_number(words[1..])))
     ["bury", ..] => :play(:bury(parse_square(words[1..])))
+    ["read", team] => :play(:read(Name.of(team) else fail BadCommand.bad_team))
+    ["read", ..] => fail BadCommand.bad_team
+    ["try", ..] => :play(:try_phrase(parse_phrase(words[1..])))
+    ["dig", ..] => :play(:dig(parse_square(words[1..])))
     ["pass"] => :play(:pass)
     ["quit"] => :quit
     else => fail BadCommand.unknown
@@ -78,6 +93,7 @@ pub fn BadCommand.advice(self) -> Text {
   match self {
     :unknown => "That isn't a command. Type `help` for the list."
     :bad_name => "Type `join NAME TEAM`. Each is one word of up to 16 letters (a to z) or digits."
+    :bad_team => "Name one team, as in `read red`."
     :bad_square => "Name one square, from A1 to P12."
     :bad_phrase => "That isn't a phrase. Type `phrases` for the list."
     :bad_line_number => "Give the line's number, as in `erase 1`."

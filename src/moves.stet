@@ -33,6 +33,16 @@ fn make(edit current: Round, seat: Seat, move: Move) -> Text {
       current.bury(seat, square, Random.below(1 << 48))
       "Your chest lies on {square}, and your note is sealed."
     }
+    :read(team) => {
+      map = current.visible_map(seat) else return no_map
+      lines = current.clue(seat, team) else return "You hold no note from team {team}."
+      briefing.show_clue(lines, map)
+    }
+    :try_phrase(line) => briefing.show_clue([line], current.visible_map(seat) else return no_map)
+    :dig(square) => {
+      current.dig(seat, square)
+      "You dig on {square}, and have {current.digs_left(seat).with_noun("dig")} left."
+    }
     :pass => {
       if not current.is_waiting_for(seat) { return "Nobody is waiting for you." }
       current.pass(seat)

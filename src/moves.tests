@@ -1,4 +1,4 @@
-import ./helpers { buried_round, burier, partner }
+import ./helpers { at, buried_round, burier, cove, later_cove, partner }
 
 fn Round.say(edit self, seat: Seat, line: Str) -> Text {
   :play(move) = command.parse(line) else panic("not a move")
@@ -44,7 +44,50 @@ test "ideas come sharpest first" {
 test "a partner can't learn the old map from any move" {
   var current = buried_round()
   gold = partner("gold")
-  expect current.say(gold, each("ideas d2", "ideas a1")) == no_map
+  expect current.say(gold, each("ideas d2", "ideas a1", "try inland", "read red")) == no_map
   expect current.say(gold, each("write inland", "erase 1", "bury d2"))
     == "You have no chest to bury now."
+}
+
+fn sunk_round() -> Round {
+  var current = buried_round()
+  current.sink()
+  current
+}
+
+test "a partner reads the whole note on the later map, with its near misses" {
+  var current = sunk_round()
+  reading = current.say(partner("red"), "read red")
+  expect reading.contains(" 4 ~ P?.?.?.?T ~")
+  expect reading.ends_with("""
+      1. north of the arch (0 squares)
+      2. west of the tower (4 squares)
+    * fits every line: no square
+    ? fits all but one: B4 C4 D4 E4
+    """)
+  expect briefing.describe(current, partner("red")).contains(reading)
+}
+
+test "a dig gets the same reply whether or not it finds a chest" {
+  var current = sunk_round()
+  expect current.say(partner("red"), "dig d4") == "You dig on D4, and have 1 dig left."
+  expect current.say(partner("gold"), "dig a1") == "You dig on A1, and have 1 dig left."
+}
+
+test "rivals can't tell apart two chests whose notes have the same torn line" (move: Move) {
+  rival = each(burier("blue"), partner("blue"))
+  has_sunk = each(false, true)
+  secrets = [("north of the arch", "d4"), ("beside the tower", "e4")]
+  seen = secrets.map(((hidden_line, square)) => {
+    var current = Round(["red", "blue"], cove(), later_cove())
+    _ = current.say(burier("red"), "write west of the tower")
+    _ = current.say(burier("red"), "write {hidden_line}")
+    current.bury(burier("red"), at(square), 0)
+    if has_sunk { current.sink() }
+    briefing.describe(current, rival)
+      + current.say(rival, "read red")
+      + answer(edit current, rival, move)
+  })
+
+  expect seen[0] == seen[1]
 }

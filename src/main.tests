@@ -107,6 +107,68 @@ test "the island sinks on time, though a burier never answers" with scenarios {
   })
 }
 
+// On the first island of seed 1, each of these notes picks out one square.
+const red_burial =
+  "write south of the statue\nwrite west of the palm\nwrite 4 paces from the tower\nbury j9\n"
+
+const blue_burial = "write west of the cairn\nwrite 1 pace east of the boulder\nwrite east of the boulder\nwrite south of the boulder\nbury h6\n"
+
+test "players bury and dig at the same time, and every dig counts" with scenarios {
+  with_server(() => {
+    _ = start_round()
+    digs = ["dig h6\npass\n", "dig a1\ndig j9\n", "dig h6\ndig j9\n", "dig g6\npass\n"]
+    seen = simulate(only: [], () => {
+      _ = tasks.map([("ann", red_burial), ("cat", blue_burial)], ((name, text)) => send(name, text))
+      tasks.map_index(4, index => send(everyone[index], digs[index]) + receive(everyone[index]))
+    })
+
+    for text in seen {
+      expect text.count("=== The reckoning ===") == 1
+      expect text.contains("Found by red (+30), blue (+30).")
+      expect text.contains("  red: 90 doubloons (ann and bob)\n  blue: 30 doubloons (cat and dan)")
+    }
+  })
+}
+
+test "a partner who was cut off gets the note on rejoining" with scenarios {
+  with_server(() => {
+    _ = join("ann", "red")
+    rejoin = join("bob", "red")
+    _ = send("bob", "ready\n")
+    _ = send("ann", "ready\n")
+    close("bob")
+    _ = send("ann", red_burial)
+
+    expect send("eve", "join eve red\n").ends_with("That team has two players already.\n")
+    expect send("bob", rejoin).contains("3. 4 paces from the tower")
+    expect send("bob", "dig j9\npass\n").contains("Found by red (+60).")
+  })
+}
+
+test "the losers aren't called winners once the winners have left" with scenarios {
+  with_server(() => {
+    _ = start_round()
+    _ = send("ann", red_burial)
+    for name in ["cat", "cat", "dan"] { _ = send(name, "pass\n") }
+    _ = send("bob", "dig j9\npass\n")
+
+    for name in everyone { _ = send(name, "ready\n") }
+    _ = send("bob", "pass\n")
+    expect send("dan", "pass\n").contains("The voyage is over. Team red wins!")
+
+    for name in ["ann", "bob"] { _ = send(name, "quit\n") }
+    expect not send("dan", "look\n").contains("wins")
+  })
+}
+
+test "a web page can't play by posting to the port" with scenarios {
+  with_server(() => {
+    request = "POST / HTTP/1.1\r\nHost: island\r\n\r\njoin eve red\n"
+    expect write_bytes("browser", request, 1s).is_closed()
+    expect send("ann", "who\n").ends_with("Nobody has joined yet.\n")
+  })
+}
+
 test "a shutdown doesn't wait for an idle client" with scenarios {
   with_server(() => {
     _ = send("ann", "help\n")

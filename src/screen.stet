@@ -24,7 +24,8 @@ pub fn news(voyage: Game, event: Event, now: MonotonicTime) -> List<(ClientId, T
     :surfaced =>
       "\n=== Round {voyage.round_number} of {voyage.settings.rounds}: the island surfaces ==="
     :returned => "\n=== The island sinks. A century passes, and it comes back changed ==="
-    :reckoned(outcome) => "\n=== The reckoning ===\n{reckoning.report(outcome)}\n"
+    :reckoned(outcome) =>
+      "\n=== The reckoning ===\n{reckoning.report(outcome)}\n\n{verdict(voyage)}"
   }
 
   voyage.roster.players.filter_map(player => {
@@ -48,20 +49,22 @@ pub fn look(voyage: Game, player: Player, now: MonotonicTime) -> Text {
 }
 
 fn between_rounds(voyage: Game) -> Text {
-  scores = standings(voyage.roster)
-  if not voyage.is_voyage_over() {
-    return "{scores}\nType `ready` for round {voyage.round_number + 1} of {voyage.settings.rounds}."
+  next = if voyage.is_voyage_over() {
+    "a new voyage"
+  } else {
+    "round {voyage.round_number + 1} of {voyage.settings.rounds}"
   }
 
+  "{standings(voyage.roster)}\nType `ready` for {next}."
+}
+
+// This is said only as the last round ends, since the standings change when a team leaves.
+fn verdict(voyage: Game) -> Text {
+  if not voyage.is_voyage_over() { return "The scores so far:" }
   purses = voyage.roster.doubloons
   winners = purses.filter((_, purse) => purse == purses.values().max()).keys()
-  verdict = if winners is [team] {
-    "Team {team} wins!"
-  } else {
-    "It's a tie: {winners.join(", ")}."
-  }
-
-  "{scores}\nThe voyage is over. {verdict}\nType `ready` for a new one."
+  if winners is [team] { return "The voyage is over. Team {team} wins!" }
+  "The voyage is over. It's a tie: {winners.join(", ")}."
 }
 
 // Minutes and seconds, rounded up. A deadline can pass just before the game notices it.

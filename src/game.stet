@@ -50,13 +50,16 @@ pub fn Game.awaited(self, now: MonotonicTime) -> List<Player> {
 
 // Takes the next step, if one is due. Call it until it returns none.
 pub fn Game.advance(edit self, now: MonotonicTime) -> Event? {
+  // A round starts with a deadline, which isn't put off while its stage lasts.
+  claim if old @round is none and @round is not none { @deadline == now + @settings.bury_time }
+  claim if @round is not none and @round?.stage == old @round?.stage { @deadline == old @deadline }
+  claim if old @round?.stage == :burying and @round?.stage == :digging {
+    @deadline == now + @settings.dig_time
+  }
+
   // Whatever the players do, no stage outlasts its deadline.
   claim if old @round is some(was) and old @deadline is some(limit) and now >= limit {
-    if was.stage is :burying {
-      @round?.stage == :digging and @deadline == now + @settings.dig_time
-    } else {
-      @round is none
-    }
+    if was.stage is :burying { @round?.stage == :digging } else { @round is none }
   }
 
   @roster.free_seats(@round?.teams else [], now)

@@ -12,3 +12,17 @@
 4. My partner gets my whole note, and a rival gets one line of it. Until the digging is over, nobody is shown where my chest is, and only buriers see the old map.
 5. A chest is shared equally by the teams that dug on its square, whoever typed first. I can't dig up the one that I buried, and nobody gets extra digs.
 6. A player who stalls or vanishes can't hold up a round for ever, and nobody else can take my seat during one.
+
+## Other rules
+- A round begins when everyone is ready, or two minutes after a whole team is. Every team that has two players is then in it, ready or not. The others wait for the next, and see the reckoning.
+- The first player to join a team buries first. Commands and names ignore case.
+- A chest can go on any land, even under a landmark. Two chests can share a square, since refusing would give the first away, and one dig finds both.
+- A note can repeat a line, or have only one. Rivals then hold all of it.
+- All rivals get the same torn line.
+- "Halfway" needs two different landmarks, and a square exactly midway. "Within" includes the landmark's own square. A direction crosses water.
+- A burier who passes or runs out of time buries nothing, but the team still digs.
+- A stage ends early once nobody is awaited. One that's longer than 30 seconds gives a warning 30 seconds before its end.
+- A lost connection is awaited for a minute, and a player who quits isn't awaited. Their seat is then freed, but not before their round ends. Until then `rejoin KEY` takes it back, and closes any older connection.
+- A team loses its score when its last seat is freed. Scores start again with each voyage, and a voyage is abandoned when everyone has left. Teams that finish level tie.
+- There's no chat, since a burier could just name the square.
+- A connection is closed for a wrong key, a line of over 256 bytes, 64 KB of unsent output, or silence for an hour longer than a round can last. A typo doesn't close it.

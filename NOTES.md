@@ -22,6 +22,7 @@
 - "Halfway" needs two different landmarks, and a square exactly midway. "Within" includes the landmark's own square. A direction crosses water.
 - A burier who passes or runs out of time buries nothing, but the team still digs.
 - A stage ends early once nobody is awaited. One that's longer than 30 seconds gives a warning 30 seconds before its end.
+- A line that arrives at or after a deadline is taken in whatever comes next. So a late `bury` or `dig` is refused, and a burier's late `pass` gives up their digs.
 - A lost connection is awaited for a minute, and a player who quits isn't awaited. Their seat is then freed, but not before their round ends. Until then `rejoin KEY` takes it back, and closes any older connection.
 - A team loses its score when its last seat is freed. Scores start again with each voyage, and a voyage is abandoned when everyone has left. Teams that finish level tie.
 - There's no chat, since a burier could just name the square.

@@ -48,6 +48,10 @@ pub fn Game.awaited(self, now: MonotonicTime) -> List<Player> {
   present.filter(player => @is_playing(player) and current.is_waiting_for(player.seat))
 }
 
+pub spec fn Game.is_overdue(self, now: MonotonicTime) -> Bool {
+  @round is not none and @deadline is some(limit) and now >= limit
+}
+
 // Takes the next step, if one is due. Call it until it returns none.
 pub fn Game.advance(edit self, now: MonotonicTime) -> Event? {
   // A round starts with a deadline, which isn't put off while its stage lasts.
@@ -61,6 +65,8 @@ pub fn Game.advance(edit self, now: MonotonicTime) -> Event? {
   claim if old @round is some(was) and old @deadline is some(limit) and now >= limit {
     if was.stage is :burying { @round?.stage == :digging } else { @round is none }
   }
+
+  claim if result is none { not @is_overdue(now) }
 
   @roster.free_seats(@round?.teams else [], now)
   if @round is none { @gather(now) } else { @play(now) }

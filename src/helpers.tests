@@ -58,3 +58,11 @@ pub fn buried_round() -> Round {
   round.bury(burier("blue"), at("D2"), 0)
   round
 }
+
+// On the first island of seed 1, each of these notes picks out one square.
+pub const red_note =
+  "write south of the statue\nwrite west of the palm\nwrite 4 paces from the tower\n"
+
+pub const red_burial: Text = "{red_note}bury j9\n"
+
+pub const blue_burial = "write west of the cairn\nwrite 1 pace east of the boulder\nwrite east of the boulder\nwrite south of the boulder\nbury h6\n"

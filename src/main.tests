@@ -1,6 +1,7 @@
 // These tests run the real main on a simulated network and clock.
 import tasks
 import server/scenarios { checkpoint, close, send_sigterm, wait, write_bytes }
+import ./helpers { blue_burial, red_burial, red_note }
 
 fn with_server(scenario: fn()) {
   scenarios.run(
@@ -107,11 +108,21 @@ test "the island sinks on time, though a burier never answers" with scenarios {
   })
 }
 
-// On the first island of seed 1, each of these notes picks out one square.
-const red_burial =
-  "write south of the statue\nwrite west of the palm\nwrite 4 paces from the tower\nbury j9\n"
-
-const blue_burial = "write west of the cairn\nwrite 1 pace east of the boulder\nwrite east of the boulder\nwrite south of the boulder\nbury h6\n"
+test "a chest can't be buried between a deadline and the next check of the clock" with scenarios {
+  scenarios.run(
+    main,
+    settings: ["--listen", "127.0.0.1:8090", "--seed", "1", "--bury-time", "1500ms"],
+    () => {
+      for name in ["ann", "bob"] { _ = join(name, "red") }
+      _ = send("bob", "ready\n")
+      wait(200ms * each(0..5))  // Start the stage at each point between two checks.
+      _ = send("ann", "ready\n{red_note}")
+      wait(1500ms)
+      reply = send("ann", "bury j9\n")
+      expect reply.contains("Team red buried nothing") and not reply.contains("Your chest lies")
+    },
+  )
+}
 
 test "players bury and dig at the same time, and every dig counts" with scenarios {
   with_server(() => {

@@ -35,6 +35,10 @@ pub fn State.disconnect(edit self, edit tx: Tx, client: ClientId, now: Monotonic
 }
 
 pub fn State.handle_line(edit self, edit tx: Tx, client: ClientId, line: Str, now: MonotonicTime) {
+  // No move is made once its stage's time is up.
+  claim before State.play(state, _, _, _) { not state.game.is_overdue(now) }
+
+  @advance(edit tx, now)  // A deadline may have passed since the clock was last checked.
   request = command.parse(line) catch e { return @clients.tell(edit tx, client, e.advice()) }
   @run(edit tx, client, request, now) catch e {
     match e {
@@ -49,6 +53,8 @@ pub fn State.handle_line(edit self, edit tx: Tx, client: ClientId, line: Str, no
 
 // Takes every step that's due, and tells each player their side of it.
 pub fn State.advance(edit self, edit tx: Tx, now: MonotonicTime) {
+  claim not @game.is_overdue(now)
+
   while @game.advance(now) is some(event) {
     for (client, news) in screen.news(@game, event, now) { @clients.tell(edit tx, client, news) }
   }

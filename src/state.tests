@@ -1,6 +1,59 @@
 import random
 import ./game { Settings }
+import ./helpers { red_burial, red_note }
 import ./square { all_squares }
+
+// A server without its sockets, whose clock only moves when a test says so.
+type Harbor { state: State, now: MonotonicTime, connections: Map<Text, ClientId> = Map() }
+
+fn Harbor.new() -> Harbor {
+  game = Game(Settings { rounds: 2, bury_time: 5m, dig_time: 3m }, 1)
+  Harbor { state: State { clients: Clients(), game }, now: Clock.monotonic() }
+}
+
+// Sends lines on the named connection, which is opened if it's new.
+fn Harbor.send(edit self, name: Str, lines: Str) {
+  var tx = Tx.for_test()
+  client = @connections.get(name) else @state.connect(edit tx)
+  @connections[name] = client
+  for line in lines.lines() { @state.handle_line(edit tx, client, line, @now) }
+}
+
+fn Harbor.receive(edit self, name: Str) -> Text {
+  @state.clients.take_output(@connections[name]).text
+}
+
+fn Harbor.ask(edit self, name: Str, lines: Str) -> Text {
+  @send(name, lines)
+  @receive(name)
+}
+
+// Ann buries for red, and bob is her partner.
+fn red_ashore() -> Harbor {
+  var harbor = Harbor()
+  for name in ["ann", "bob"] { harbor.send(name, "join {name} red\nready") }
+  harbor
+}
+
+test "a chest is buried up to the deadline and not from then on, though the clock isn't checked" {
+  var harbor = red_ashore()
+  harbor.send("ann", red_note)
+  elapsed = each(5m - 1ms, 5m, 5m + 999ms)
+  harbor.now += elapsed
+  reply = harbor.ask("ann", "bury j9")
+  expect reply.contains("Your chest lies on J9") == (elapsed < 5m)
+  expect reply.contains("Team red buried nothing") == (elapsed >= 5m)
+}
+
+test "a dig counts up to the deadline and not from then on, though the clock isn't checked" {
+  var harbor = red_ashore()
+  harbor.send("ann", red_burial)
+  elapsed = each(3m - 1ms, 3m, 3m + 999ms)
+  harbor.now += elapsed
+  reply = harbor.ask("bob", "dig j9\npass")
+  expect reply.contains("Found by red (+60).") == (elapsed < 3m)
+  expect reply.contains("Nobody found it.") == (elapsed >= 3m)
+}
 
 const visitors = 6
 

@@ -100,8 +100,8 @@ pub spec fn describes(phrase: Phrase, island: Island, square: Square) -> Bool {
           and square.row - spot.row == other.row - square.row
       }
     }
-    :shore => island.is_shore(square)
-    :inland => not island.is_shore(square)
+    :shore => island.touches_sea(square)
+    :inland => not island.touches_sea(square)
   }
 }
 

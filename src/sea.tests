@@ -3,7 +3,7 @@ test "a new island has all of its landmarks, on land, and sea all round" (seed: 
   island = raise_island(edit rng)
   expect island.landmarks.size == 14
   expect island.landmarks.all((square, _) => island.land.has(square))
-  expect island.land.all(square => square.neighbors().size == 8)
+  expect island.land.all(square => 0 < square.column < width - 1 and 0 < square.row < height - 1)
 }
 
 test "a century takes only shore, topples two landmarks and adds six look-alikes" (seed: Int) {

@@ -31,9 +31,6 @@ pub fn Square.paces_to(self, other: Square) -> Int {
   max((@column - other.column).abs(), (@row - other.row).abs())
 }
 
-// The squares that are one pace away. There are fewer than eight at the edge of the map.
-pub fn Square.neighbors(self) -> List<Square> { all_squares.filter(other => @paces_to(other) == 1) }
-
 // Names squares in reading order, as many as fit on a line.
 pub fn list_squares(squares: Set<Square>) -> Text {
   if squares.is_empty() { return "no square" }

@@ -68,6 +68,15 @@ pub fn Game.advance(edit self, now: MonotonicTime) -> Event? {
 
   claim if result is none { not @is_overdue(now) }
 
+  // Every round is played on a newly raised island, and on what a century made of that island.
+  claim before Round.new(_, old_map, later_map) {
+    last sea.raise_island returned raised
+      and identical(old_map, raised)
+      and last sea.a_century_later(sunk, _) returned worn
+      and identical(sunk, old_map)
+      and identical(later_map, worn)
+  }
+
   @roster.free_seats(@round?.teams else [], now)
   if @round is none { @gather(now) } else { @play(now) }
 }

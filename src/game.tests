@@ -1,5 +1,5 @@
 import ./clients { ClientId }
-import ./helpers { burier }
+import ./helpers { burier, expect_a_century }
 import ./phrase { Direction, Phrase, picked_out }
 import ./island { Kind }
 import ./square { Square }
@@ -110,3 +110,24 @@ test "partners take turns to bury, and scores last for one voyage" {
   game.begin(now)
   expect game.round_number == 1 and game.roster.doubloons.values() == [0, 0]
 }
+
+test "each round of each voyage has a new island, which the sea changes" {
+  var game = two_teams(), earlier = List<island.Island>()
+  now = Clock.monotonic()
+  for _ in 0..5 {
+    game.begin(now)
+    surfaced = game.red_map()
+    expect not earlier.any(map => map.landmarks == surfaced.landmarks)
+
+    expect game.advance(now + 5m) is :returned
+    returned = game.red_map()
+    expect_a_century(surfaced, returned)
+    expect returned.land.size < surfaced.land.size
+
+    :reckoned(finished) = game.advance(now + 5m) else panic("the round didn't end")
+    expect finished.old_map == surfaced and finished.later_map == returned
+    earlier += [surfaced, returned]
+  }
+}
+
+fn Game.red_map(self) -> island.Island { @round?.visible_map(burier("red")) else panic("no map") }

@@ -66,3 +66,17 @@ pub const red_note =
 pub const red_burial: Text = "{red_note}bury j9\n"
 
 pub const blue_burial = "write west of the cairn\nwrite 1 pace east of the boulder\nwrite east of the boulder\nwrite south of the boulder\nbury h6\n"
+
+// The sea has taken only shore, toppled two landmarks and added six look-alikes.
+pub fn expect_a_century(before: Island, later: Island) {
+  expect before.land.has_all(later.land)
+  expect before.land.difference(later.land).all(square => before.is_shore(square))
+  expect later.landmarks.all((square, _) => later.land.has(square))
+
+  changed = before.landmarks.filter((square, kind) => {
+    later.land.has(square) and later.landmarks.get(square) != kind
+  })
+
+  expect changed.map((square, _) => later.landmarks.get(square) == :ruin) == [true, true]
+  expect later.landmarks.count((square, _) => not before.landmarks.has(square)) == 6
+}

@@ -97,6 +97,20 @@ test "a round begins when everyone is ready, and only buriers see the island" wi
   })
 }
 
+test "without a seed, a server that starts again has another island" with scenarios {
+  scenarios.run(main, settings: ["--listen", "127.0.0.1:8090"], () => {
+    first = first_map()
+    scenarios.kill()
+    for name in everyone { close(name) }
+    scenarios.start(["--listen", "127.0.0.1:8090"])
+    expect first_map() != first
+  })
+}
+
+fn first_map() -> List<Text> {
+  start_round()[0].lines().filter(line => line.contains("~ ~")).map(line => "{line}")
+}
+
 test "the island sinks on time, though a burier never answers" with scenarios {
   with_server(() => {
     _ = start_round()

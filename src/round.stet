@@ -45,6 +45,9 @@ pub type Round {
   }
 
 pub fn Round.new(teams: [Text], old_map: Island, later_map: Island) -> Round {
+  claim result.teams == teams and result.stage is :burying and result.chests.is_empty()
+  claim identical(result.old_map, old_map) and identical(result.later_map, later_map)
+
   Round { teams, old_map, later_map }
 }
 
@@ -59,6 +62,7 @@ pub fn Round.sink(edit self) {
 pub fn Round.finish(edit self) -> Outcome {
   require @stage is :digging
   claim @stage is :over and identical(result.chests, old @chests) and result.digs == old @digs
+  claim identical(result.old_map, @old_map) and identical(result.later_map, @later_map)
 
   @stage = :over
   Outcome { teams: @teams, old_map: @old_map, later_map: @later_map, chests: @chests, digs: @digs }
@@ -128,6 +132,11 @@ pub fn Round.dig(edit self, seat: Seat, square: Square) {
 // What each player may know
 
 pub fn Round.visible_map(self, seat: Seat) -> Island? {
+  claim (result is none) == (@stage is :burying and seat.role is :partner)
+
+  // Once the island is back, everyone plays on the later map.
+  claim if @stage is not :burying and result is some(map) { identical(map, @later_map) }
+
   // A partner who saw the old map could simply solve the note on it.
   claim if seat.role is :partner and result is some(map) { identical(map, @later_map) }
 

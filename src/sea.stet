@@ -38,6 +38,17 @@ pub fn raise_island(edit rng: Rng) -> Island {
 // Returns the island as it comes back, with its coast worn, some landmarks toppled into ruins, and
 // look-alikes of the landmarks that it had.
 pub fn a_century_later(island: Island, edit rng: Rng) -> Island {
+  // The sea takes only shore, and gives no land back.
+  claim every square in result.land { island.land.has(square) }
+  claim every square in island.land { result.land.has(square) or island.touches_sea(square) }
+
+  // A landmark on land that's left is still there, as itself or as a ruin.
+  claim every square, kind in island.landmarks {
+    if result.land.has(square) {
+      result.landmarks.get(square) == kind or result.landmarks.get(square) == :ruin
+    }
+  }
+
   var later = island
   for square in island.land {
     if island.is_shore(square) and rng.below(100) < wear_percent {

@@ -27,6 +27,7 @@ pub spec fn singles_out(note: [Phrase], island: Island, target: Square) -> Bool 
 pub fn bury(island: Island, square: Square, note: [Phrase], roll: Size) -> Chest {
   claim succeeds == singles_out(note, island, square)
   claim if succeeds { result.square == square and result.note == note }
+  claim if succeeds { result.torn_line == note[roll % note.size] }
 
   // No chest is buried at sea.
   claim if succeeds { island.land.has(result.square) }

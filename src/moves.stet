@@ -19,6 +19,11 @@ pub fn answer(edit current: Round, seat: Seat, move: Move) -> Text {
 }
 
 fn make(edit current: Round, seat: Seat, move: Move) -> Text {
+  // Chance alone chooses the torn line, from so many rolls that each line is as likely.
+  claim before Round.bury(_, _, _, roll) {
+    last Random.below(rolls) returned drawn and roll == drawn and rolls >= 1 << 48
+  }
+
   match move {
     :ideas(square) => suggest(current, seat, square)
     :write(line) => {

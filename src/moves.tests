@@ -1,4 +1,5 @@
 import ./helpers { at, buried_round, burier, cove, later_cove, partner }
+import ./phrase { Phrase }
 
 fn Round.say(edit self, seat: Seat, line: Str) -> Text {
   :play(move) = command.parse(line) else panic("not a move")
@@ -28,6 +29,22 @@ test "a burier narrows a note down, and is told what's wrong until then" {
   expect current.say(gold, "bury d3") == "Not buried: your note leads to D4 instead."
   expect current.say(gold, "bury d4") == "Your chest lies on D4, and your note is sealed."
   expect current.say(gold, "bury d4") == "You have no chest to bury now."
+}
+
+test "each line of a note is torn off about as often" {
+  note: List<Phrase> = [:paced(1, :north, :arch), :inland, :ring(2, :tower), :ring(2, :palm)]
+  size = each(2..=4)
+  var times = List.filled(size, 0)
+  for _ in 0..100 * size {
+    var current = Round(["red"], cove(), later_cove())
+    for line in note[..size] { current.write(burier("red"), line) }
+    _ = current.say(burier("red"), "bury d4")
+    current.sink()
+    [torn] = (current.clue(partner("blue"), "red") else []) else panic("not one line")
+    times[note.find(torn) else panic("not the note's")] += 1
+  }
+
+  expect times.all(count => 60 <= count <= 140)
 }
 
 test "ideas come sharpest first" {

@@ -102,7 +102,23 @@ pub fn Round.erase(edit self, seat: Seat, number: Int) {
 }
 
 pub fn Round.bury(edit self, seat: Seat, square: Square, roll: Size) {
-  claim if succeeds { @chests.get(seat.team)?.square == square }
+  spec note = (old @drafts).get(seat.team) else []
+
+  // A burier who hasn't yet buried or passed may do so with any note that singles out the square.
+  claim succeeds
+    == (@stage is :burying
+      and seat.role is :burier
+      and not (old @chests).has(seat.team)
+      and not @passed.has(seat)
+      and singles_out(note, @old_map, square))
+  claim if succeeds {
+    @chests.get(seat.team) is some(buried)
+      and buried.square == square
+      and buried.note == note
+      and buried.torn_line == note[roll % note.size]
+  }
+
+  claim if fails { identical(self, old self) }
 
   @chests[seat.team] = chest.bury(@old_map, square, @draft(seat), roll)
 }

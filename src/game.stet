@@ -68,6 +68,13 @@ pub fn Game.advance(edit self, now: MonotonicTime) -> Event? {
 
   claim if result is none { not @is_overdue(now) }
 
+  // While a round lasts, all of its players keep their seats, even those who have gone.
+  claim if old @round is some(was) and @round is not none {
+    every player in old @roster.players {
+      if was.teams.has(player.seat.team) { @roster.players.has(player) }
+    }
+  }
+
   // Every round is played on a newly raised island, and on what a century made of that island.
   claim before Round.new(_, old_map, later_map) {
     last sea.raise_island returned raised

@@ -33,13 +33,34 @@ pub type Roster {
   // No two players share a seat, and so its secrets.
   claim every player in @players { @players.count(other => other.seat == player.seat) == 1 }
 
+  // A connection only comes to speak for a player by joining or rejoining, and no key is changed.
+  claim every method except [join, rejoin] {
+    every player in @players {
+      any was in old @players {
+        was.name == player.name
+          and was.key == player.key
+          and was.seat.team == player.seat.team
+          and (was.presence == player.presence or player.presence is :away(_))
+      }
+    }
+  }
+
 pub fn Roster.new() -> Roster { Roster {} }
 
 fn Roster.find(self, client: ClientId) -> Int? {
   @players.find_where(player => player.presence == :here(client))
 }
 
-pub fn Roster.player_at(self, client: ClientId) -> Player? { @players[try @find(client)] }
+pub fn Roster.player_at(self, client: ClientId) -> Player? {
+  claim (result is none) == not @has_client(client)
+  claim if result is some(player) { @players.has(player) and player.presence == :here(client) }
+
+  @players[try @find(client)]
+}
+
+spec fn Roster.has_client(self, client: ClientId) -> Bool {
+  any player in @players { player.presence == :here(client) }
+}
 
 pub fn Roster.player_in(self, seat: Seat) -> Player? {
   @players.first_where(player => player.seat == seat)
@@ -47,6 +68,17 @@ pub fn Roster.player_in(self, seat: Seat) -> Player? {
 
 // A team's first player buries first. `key` is the secret that gets the seat back.
 pub fn Roster.join(edit self, client: ClientId, name: Name, team: Name, key: Str) {
+  // A newcomer displaces nobody, and gets the key that they're told.
+  claim if succeeds {
+    @players.last() is some(added)
+      and @players == old @players + [added]
+      and added.presence == :here(client)
+      and added.seat.team == team
+      and added.key == key
+  } else {
+    identical(self, old self)
+  }
+
   if @find(client) is not none { fail Refusal.already_joined }
   if @players.any(player => player.name == name) { fail Refusal.name_taken }
   if @doubloons.size >= max_teams and not @doubloons.has(team) { fail Refusal.too_many_teams }
@@ -59,6 +91,22 @@ pub fn Roster.join(edit self, client: ClientId, name: Name, team: Name, key: Str
 
 // Moves a player to a new connection, and returns where they were.
 pub fn Roster.rejoin(edit self, client: ClientId, key: Str) -> Presence {
+  // A player's key always takes their seat, from any connection that has none.
+  claim succeeds
+    == (not (old self).has_client(client) and any was in old @players { was.key == key })
+  claim if succeeds {
+    any player in @players { player.key == key and player.presence == :here(client) }
+  }
+
+  // Nothing else does.
+  claim @players.size == old @players.size
+  claim every index, was in old @players {
+    @players[index] == was
+      or (succeeds
+        and was.key == key
+        and @players[index] == Player { ..was, presence: :here(client) })
+  }
+
   if @find(client) is not none { fail Refusal.already_joined }
   index = @players.find_where(player => sha256.constant_time_eq(player.key, key))
     else fail Refusal.wrong_key

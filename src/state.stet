@@ -38,6 +38,11 @@ pub fn State.handle_line(edit self, edit tx: Tx, client: ClientId, line: Str, no
   // No move is made once its stage's time is up.
   claim before State.play(state, _, _, _) { not state.game.is_overdue(now) }
 
+  // Each seat's key spells out at least 128 random bits, so nobody can guess it.
+  claim before roster.Roster.join(_, _, _, _, key) {
+    last Random.bytes(_) returned bytes and bytes.size >= 16 and key == codec.hex(bytes)
+  }
+
   @advance(edit tx, now)  // A deadline may have passed since the clock was last checked.
   request = command.parse(line) catch e { return @clients.tell(edit tx, client, e.advice()) }
   @run(edit tx, client, request, now) catch e {

@@ -75,6 +75,19 @@ pub fn Game.advance(edit self, now: MonotonicTime) -> Event? {
     }
   }
 
+  // Each round is reckoned once, as it ends, by its own chests and digs.
+  claim (result is some(:reckoned(_))) == (old @round is not none and @round is none)
+  claim if result is some(:reckoned(finished)) { old @round is some(was) and was.ends_as(finished) }
+
+  // A purse grows by just its team's shares at a reckoning, and is emptied only for a new voyage.
+  claim every team, purse in @roster.doubloons {
+    (old @roster.doubloons).get(team) is some(was) and match result {
+      some(:reckoned(finished)) => purse == was + finished.earned_by(team)
+      some(:surfaced) if old @round_number == @settings.rounds => purse == 0
+      else => purse == was
+    }
+  }
+
   // Every round is played on a newly raised island, and on what a century made of that island.
   claim before Round.new(_, old_map, later_map) {
     last sea.raise_island returned raised

@@ -131,3 +131,16 @@ test "each round of each voyage has a new island, which the sea changes" {
 }
 
 fn Game.red_map(self) -> island.Island { @round?.visible_map(burier("red")) else panic("no map") }
+
+test "a round is paid for once, and a team that sat it out keeps its purse and its places" {
+  var game = two_teams()
+  now = Clock.monotonic()
+  game.begin(now)
+  for index, name in ["eve", "fay"] { game.roster.join(ClientId(4 + index), name, "gold", name) }
+  game.play_red_win(now)
+
+  for minutes in 8..12 { expect game.advance(now + 1m * minutes) is none }
+  expect game.roster.doubloons.values() == [60, 0, 0]
+  expect ["red", "blue", "gold"].map(team => game.roster.player_in(burier(team))?.name else "")
+    == ["bob", "dan", "eve"]
+}

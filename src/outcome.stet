@@ -24,13 +24,10 @@ pub fn may_find(seat: Seat, owner: Str) -> Bool { seat.role is :partner or seat.
 pub fn Outcome.finders(self, owner: Str) -> List<Text> {
   claim result.size <= @teams.size
   claim every team: Text {
-    result.has(team)
-      == (@teams.has(team) and any dig in @digs {
-        dig.seat.team == team
-          and @chests.get(owner)?.square == dig.square
-          and dig.seat != Seat { team: owner, role: :burier }
-      })
+    result.has(team) == (@teams.has(team) and @has_found(owner, team))
   }
+
+  claim result.size == @teams.count(team => @has_found(owner, team))
 
   buried = @chests.get(owner) else return []
   @teams.filter(team => @digs.any(dig => {
@@ -41,6 +38,8 @@ pub fn Outcome.finders(self, owner: Str) -> List<Text> {
 // What `team` gets from the chest of the team `owner`.
 pub fn Outcome.share(self, owner: Str, team: Str) -> Int {
   require @teams.size <= max_teams
+
+  claim result == @part_of(owner, team)
 
   // The finders get equal shares, which add up to the whole chest.
   claim if @finders(owner).has(team) {
@@ -53,4 +52,29 @@ pub fn Outcome.share(self, owner: Str, team: Str) -> Int {
   if finders.has(team) { chest_doubloons / finders.size } else { 0 }
 }
 
-pub fn Outcome.winnings(self, team: Str) -> Int { @chests.keys().sum(owner => @share(owner, team)) }
+pub fn Outcome.winnings(self, team: Str) -> Int {
+  claim result == @earned_by(team)
+
+  // No team is ever charged, or paid more than was buried.
+  claim 0 <= result <= chest_doubloons * @chests.size
+
+  @chests.keys().sum(owner => @share(owner, team))
+}
+
+// What the rules owe a team: an equal part of each chest that it found.
+pub spec fn Outcome.earned_by(self, team: Str) -> Int {
+  @chests.keys().sum(owner => @part_of(owner, team))
+}
+
+spec fn Outcome.part_of(self, owner: Str, team: Str) -> Int {
+  finders = @teams.count(other => @has_found(owner, other))
+  if @teams.has(team) and @has_found(owner, team) { chest_doubloons / finders } else { 0 }
+}
+
+spec fn Outcome.has_found(self, owner: Str, team: Str) -> Bool {
+  any dig in @digs {
+    dig.seat.team == team
+      and @chests.get(owner)?.square == dig.square
+      and dig.seat != Seat { team: owner, role: :burier }
+  }
+}

@@ -33,6 +33,14 @@ pub type Roster {
   // No two players share a seat, and so its secrets.
   claim every player in @players { @players.count(other => other.seat == player.seat) == 1 }
 
+  // A team keeps its purse as long as it has a player.
+  claim every player in @players { @doubloons.has(player.seat.team) }
+
+  // A purse starts empty, and joining, leaving and rejoining don't change it.
+  claim every method except [settle, clear_scores] {
+    every team, purse in @doubloons { purse == ((old @doubloons).get(team) else 0) }
+  }
+
   // A connection only comes to speak for a player by joining or rejoining, and no key is changed.
   claim every method except [join, rejoin] {
     every player in @players {
@@ -135,10 +143,16 @@ pub fn Roster.free_seats(edit self, playing: [Text], now: MonotonicTime) {
 
 // Pays the teams that played a round, and has each pair change places for the next.
 pub fn Roster.settle(edit self, finished: Outcome) {
-  for team in finished.teams {
-    edit purse = @doubloons.get(team) else panic("a team keeps its seats until its round is over")
-    purse += finished.winnings(team)
+  require finished.teams.all(team => @doubloons.has(team))
+  claim every team: Text {
+    if (old @doubloons).get(team) is some(was) {
+      @doubloons.get(team) is some(purse) and purse == was + finished.earned_by(team)
+    } else {
+      not @doubloons.has(team)
+    }
   }
+
+  for team, edit purse in @doubloons { purse += finished.winnings(team) }
 
   @players = @players.map(player => {
     if finished.teams.has(player.seat.team) {
@@ -155,6 +169,10 @@ pub fn Roster.clear_scores(edit self) {
 
 // The teams that have both of their players among `players`.
 pub fn whole_teams(players: [Player]) -> List<Text> {
+  claim if every player in players { players.count(other => other.seat == player.seat) == 1 } {
+    every team in result { result.count(other => other == team) == 1 }
+  }
+
   seats = players.map(player => player.seat)
   seats.filter(seat => seat.role is :burier and seats.has(seat.mate())).map(seat => seat.team)
 }

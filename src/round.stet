@@ -31,6 +31,9 @@ pub type Round {
   digs: List<Dig> = [],
   passed: Set<Seat> = Set(),  // who has given up the rest of this stage
 }
+  // No team is counted twice when a chest is shared.
+  claim every team in @teams { @teams.count(other => other == team) == 1 }
+
   // Nobody gets extra digs.
   claim every dig in @digs { @digs.count(other => other.seat == dig.seat) <= digs_each }
 
@@ -45,6 +48,7 @@ pub type Round {
   }
 
 pub fn Round.new(teams: [Text], old_map: Island, later_map: Island) -> Round {
+  proved require every team in teams { teams.count(other => other == team) == 1 }
   claim result.teams == teams and result.stage is :burying and result.chests.is_empty()
   claim identical(result.old_map, old_map) and identical(result.later_map, later_map)
 
@@ -61,11 +65,18 @@ pub fn Round.sink(edit self) {
 // Ends the digging, and gives up the round's secrets.
 pub fn Round.finish(edit self) -> Outcome {
   require @stage is :digging
-  claim @stage is :over and identical(result.chests, old @chests) and result.digs == old @digs
-  claim identical(result.old_map, @old_map) and identical(result.later_map, @later_map)
+  claim @stage is :over and (old self).ends_as(result)
 
   @stage = :over
   Outcome { teams: @teams, old_map: @old_map, later_map: @later_map, chests: @chests, digs: @digs }
+}
+
+pub spec fn Round.ends_as(self, finished: Outcome) -> Bool {
+  finished.teams == @teams
+    and identical(finished.old_map, @old_map)
+    and identical(finished.later_map, @later_map)
+    and identical(finished.chests, @chests)
+    and finished.digs == @digs
 }
 
 pub fn Round.is_waiting_for(self, seat: Seat) -> Bool { @may_bury(seat) or @digs_left(seat) > 0 }

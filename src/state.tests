@@ -1,13 +1,14 @@
 import random
 import ./game { Settings }
-import ./helpers { red_burial, red_note }
+import ./helpers { at, cove, later_cove, red_burial, red_note }
+import ./round { Round, Stage }
 import ./square { all_squares }
 
 // A server without its sockets, whose clock only moves when a test says so.
 type Harbor { state: State, now: MonotonicTime, connections: Map<Text, ClientId> = Map() }
 
-fn Harbor.new() -> Harbor {
-  game = Game(Settings { rounds: 2, bury_time: 5m, dig_time: 3m }, 1)
+fn Harbor.new(seed: Int = 1) -> Harbor {
+  game = Game(Settings { rounds: 2, bury_time: 5m, dig_time: 3m }, seed)
   Harbor { state: State { clients: Clients(), game }, now: Clock.monotonic() }
 }
 
@@ -26,6 +27,17 @@ fn Harbor.receive(edit self, name: Str) -> Text {
 fn Harbor.ask(edit self, name: Str, lines: Str) -> Text {
   @send(name, lines)
   @receive(name)
+}
+
+fn Harbor.hang_up(edit self, name: Str) {
+  var tx = Tx.for_test()
+  @state.disconnect(edit tx, @connections.swap_remove(name) else panic("not connected"), @now)
+}
+
+fn Harbor.wait(edit self, time: Duration) {
+  var tx = Tx.for_test()
+  @now += time
+  @state.advance(edit tx, @now)
 }
 
 // Ann buries for red, and bob is her partner.
@@ -136,4 +148,139 @@ test "a connection that has lost its seat can't act for it" {
   harbor.send("ann", "{red_burial}pass\nquit")
   expect harbor.receive("ann") == "You've rejoined from somewhere else.\n"
   expect harbor.ask("phone", red_burial).contains("Your chest lies on J9")
+}
+
+// Secrets. A round is played in two worlds that differ in one secret and in everyone's key, and
+// all that each connection is sent is compared.
+
+type Secret = old_map | later_map | red_draft | red_chest | anns_digs | bobs_digs | dans_digs
+
+// Ann buries for red and cat for blue. Eve has no partner, and the stranger has no seat.
+const teams: List<(Text, Text)> = [
+  ("ann", "red"),
+  ("bob", "red"),
+  ("cat", "blue"),
+  ("dan", "blue"),
+  ("eve", "gold"),
+]
+
+const crowd: List<Text> = ["ann", "bob", "cat", "dan", "eve", "stranger"]
+
+table who_may_know(secret: Secret, stage: Stage) -> List<Text> {
+  :old_map                 | :burying => ["ann", "cat"]
+  :later_map               | :digging => ["ann", "bob", "cat", "dan"]
+  :red_draft or :red_chest | :burying => ["ann"]
+  :red_chest               | :digging => ["ann", "bob"]
+  :anns_digs               | :digging => ["ann"]
+  :bobs_digs               | :digging => ["bob"]
+  :dans_digs               | :digging => ["dan"]
+  _                        | _        => []
+}
+
+type World {
+  harbor: Harbor,
+  changed: Secret?,
+  keys: Map<Text, Text> = Map(),
+  heard: Map<Text, Text> = Map(),  // by each connection, since the stage began
+}
+
+// Adds what each connection has been sent to what it has heard, apart from its own key.
+fn World.listen(edit self) {
+  for name in crowd {
+    var text = @harbor.receive(name)
+    if text.contains("  rejoin ") { @keys[name] = key_in(text) }
+    if @keys.get(name) is some(key) { text = text.replace(key, "KEY") }
+    @heard.get_or_insert(name, "").add(text)
+  }
+}
+
+// Everyone asks all that they can, and each player is cut off and comes back.
+fn World.pry(edit self) {
+  for name in crowd {
+    @harbor.send(name, "look\nwho\nread red\nread blue\ntry inland\nideas d4\nready\njoin spy red")
+    @listen()
+    if @keys.get(name) is some(key) {
+      @harbor.hang_up(name)
+      @harbor.send(name, "rejoin {key}")
+    }
+  }
+
+  @listen()
+}
+
+// Sends the `other` lines in the world where `secret` is changed.
+fn World.act(edit self, name: Str, usual: Str, secret: Secret, other: Str) {
+  @harbor.send(name, if @changed == secret { other } else { usual })
+  @pry()
+}
+
+fn World.begin(changed: Secret?) -> World {
+  var world = World { harbor: Harbor(if changed == :old_map { 2 } else { 1 }), changed }
+  for (name, team) in teams { world.harbor.send(name, "join {name} {team}") }
+  for name in crowd { world.harbor.send(name, "ready") }
+  world.listen()
+
+  // The round that began is swapped for one on the cove, where the notes are easy to follow.
+  var old_map = cove(), later_map = later_cove()
+  if changed == :old_map { old_map.landmarks[at("B5")] = :cairn }
+  if changed == :later_map { later_map.land.swap_remove(at("D4")) }
+  world.harbor.state.game.round = Round(["red", "blue"], old_map, later_map)
+  world
+}
+
+// Red's chest is on D4, or else on E4, and blue's is on D2. The first line of each is torn off.
+fn World.bury(edit self) {
+  @act(
+    "ann",
+    "ideas d4\ntry on shore\nwrite inland",
+    :red_draft,
+    "write on shore\nbury b2\nideas b2",
+  )
+  @act(
+    "ann",
+    "erase 1\nwrite west of tower\nwrite north of arch",
+    :red_chest,
+    "erase 1\nwrite west of tower\nwrite beside tower\nwrite inland",
+  )
+  Random.below.answer_next(0)
+  @act("ann", "bury d4", :red_chest, "bury e4")
+  @harbor.send("cat", "write halfway between two palms")
+  @harbor.wait(270s)
+  @pry()
+}
+
+// The usual digs find chests, and the others miss them. Cat lets her time run out.
+fn World.dig(edit self) {
+  @harbor.send("cat", "bury d2")  // This sinks the island.
+  @pry()
+  @act("ann", "dig d2", :anns_digs, "dig c3\ndig c3\ntry beside ruin")
+  @act("dan", "dig d2", :dans_digs, "dig b2")
+  @act("bob", "dig d2", :bobs_digs, "dig b2")
+  @act("dan", "dig d4", :dans_digs, "dig a1")
+  @act("bob", "dig d4", :bobs_digs, "pass")
+  @harbor.wait(150s)
+  @act("ann", "pass", :anns_digs, "dig f4")
+}
+
+// Says who has heard something different in the two worlds, and starts afresh.
+fn compare(edit one: World, edit other: World) -> List<Text> {
+  names = crowd.filter(name => one.heard[name] != other.heard[name])
+  one.heard.clear()
+  other.heard.clear()
+  names
+}
+
+test "until the reckoning, a secret changes what's sent to just those who may know it" {
+  secret = each(Secret.all)
+  var usual = World.begin(none), other = World.begin(secret)
+  usual.bury()
+  other.bury()
+  expect usual.heard["stranger"] != ""
+    and usual.heard["eve"].contains("* 0:30 left. Waiting for cat.")
+  expect compare(edit usual, edit other) == who_may_know(secret, :burying)
+
+  usual.dig()
+  other.dig()
+  expect usual.heard["eve"].contains("* 0:30 left. Waiting for ann, cat.")
+  expect compare(edit usual, edit other) == who_may_know(secret, :digging)
 }

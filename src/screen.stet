@@ -3,7 +3,7 @@ import ./briefing
 import ./clients { ClientId }
 import ./game { Event, Game }
 import ./reckoning
-import ./roster { Player, Roster }
+import ./roster { Name, Player, Roster }
 
 pub const welcome = """
   DIRECTIONS FOR A CENTURY HENCE
@@ -14,6 +14,22 @@ pub const welcome = """
   it, and everyone digs.
   Type `join NAME TEAM` to play, or `help` for the commands.
   """
+
+pub const replaced = "You've rejoined from somewhere else."
+
+// All that players are told of each other's doings. No case holds anything, such as a square.
+pub table Deed | wording: Str {
+  joined       | "has joined"
+  ready        | "is ready"
+  done         | "is done"
+  cut_off      | "lost their connection"
+  back         | "is back"
+  left         | "has left"
+}
+
+pub fn announcement(name: Name, team: Str, deed: Deed) -> Text {
+  "* {name} ({team}) {deed.wording}."
+}
 
 // What to tell each connected player of an event that has just happened.
 pub fn news(voyage: Game, event: Event, now: MonotonicTime) -> List<(ClientId, Text)> {

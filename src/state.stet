@@ -7,7 +7,7 @@ import ./command { Command, Move }
 import ./game { Game }
 import ./moves
 import ./roster { Name, Player }
-import ./screen
+import ./screen { Deed }
 import ./wording
 
 pub shared port Shared = SharedState<State>
@@ -29,7 +29,7 @@ pub fn State.connect(edit self, edit tx: Tx) -> ClientId {
 }
 
 pub fn State.disconnect(edit self, edit tx: Tx, client: ClientId, now: MonotonicTime) {
-  @announce(edit tx, client, "lost their connection")
+  @announce(edit tx, client, :cut_off)
   @game.roster.lose_connection(client, now)
   @clients.close(client)
 }
@@ -66,6 +66,17 @@ pub fn State.advance(edit self, edit tx: Tx, now: MonotonicTime) {
 }
 
 fn State.run(edit self, edit tx: Tx, client: ClientId, request: Command, now: MonotonicTime) {
+  // The reply goes to the connection that asked. Any other only gets an announcement or a goodbye.
+  claim before Clients.tell(_, _, to, message) {
+    to == client
+      or message == screen.replaced
+      or last screen.announcement returned text and message == text
+  }
+
+  // A connection looks and moves only as the player who is on it.
+  claim before screen.look(_, player, _) { player.presence == :here(client) }
+  claim before moves.answer(_, seat, _) { (old @game).roster.player_at(client)?.seat == seat }
+
   match request {
     :help => @clients.tell(edit tx, client, command.help)
     :phrases => @clients.tell(edit tx, client, wording.guide)
@@ -76,7 +87,7 @@ fn State.run(edit self, edit tx: Tx, client: ClientId, request: Command, now: Mo
     :look => @show(edit tx, client, now)
     :play(move) => @play(edit tx, client, move)
     :quit => {
-      @announce(edit tx, client, "has left")
+      @announce(edit tx, client, :left)
       @game.roster.quit(client, now)
       @clients.dismiss(edit tx, client, "Fair winds.")
     }
@@ -93,7 +104,7 @@ fn State.join(
 ) {
   key = codec.hex(Random.bytes(16))
   @game.roster.join(client, name, team, key)
-  @announce(edit tx, client, "has joined")
+  @announce(edit tx, client, :joined)
   greeting = "Welcome to team {team}, {name}. If you're cut off, connect again and type:"
   @clients.tell(edit tx, client, "{greeting}\n  rejoin {key}")
   @show(edit tx, client, now)
@@ -102,10 +113,10 @@ fn State.join(
 fn State.rejoin(edit self, edit tx: Tx, client: ClientId, key: Str, now: MonotonicTime) {
   // The old connection may be dead without the server knowing it yet.
   if @game.roster.rejoin(client, key) is :here(earlier) {
-    @clients.dismiss(edit tx, earlier, "You've rejoined from somewhere else.")
+    @clients.dismiss(edit tx, earlier, screen.replaced)
   }
 
-  @announce(edit tx, client, "is back")
+  @announce(edit tx, client, :back)
   @clients.tell(edit tx, client, "Welcome back.")
   @show(edit tx, client, now)
 }
@@ -121,7 +132,7 @@ fn State.show(edit self, edit tx: Tx, client: ClientId, now: MonotonicTime) {
 fn State.ready(edit self, edit tx: Tx, client: ClientId) {
   player = @seated(client)
   if @game.round is not none { fail Refused { reason: "A round is under way already." } }
-  if @game.mark_ready(player) { @announce(edit tx, client, "is ready") }
+  if @game.mark_ready(player) { @announce(edit tx, client, :ready) }
   @clients.tell(edit tx, client, "You're ready.")
 }
 
@@ -135,17 +146,15 @@ fn State.play(edit self, edit tx: Tx, client: ClientId, move: Move) {
 
   was_awaited = current.is_waiting_for(player.seat)
   @clients.tell(edit tx, client, moves.answer(edit current, player.seat, move))
-  if was_awaited and not current.is_waiting_for(player.seat) {
-    @announce(edit tx, client, "is done")
-  }
+  if was_awaited and not current.is_waiting_for(player.seat) { @announce(edit tx, client, :done) }
 }
 
 // Tells the other players what the one at `client` has done, if that client has a seat.
-fn State.announce(edit self, edit tx: Tx, client: ClientId, deed: Str) {
+fn State.announce(edit self, edit tx: Tx, client: ClientId, deed: Deed) {
   doer = @game.roster.player_at(client) else return
   for player in @game.roster.players {
     if player.presence is :here(other) and other != client {
-      @clients.tell(edit tx, other, "* {doer.name} ({doer.seat.team}) {deed}.")
+      @clients.tell(edit tx, other, screen.announcement(doer.name, doer.seat.team, deed))
     }
   }
 }

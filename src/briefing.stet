@@ -4,7 +4,7 @@ import ./island { Island }
 import ./outcome { chest_doubloons }
 import ./phrase { Phrase, picked_out }
 import ./round { Round, Seat, max_note_lines }
-import ./square { list_squares }
+import ./square { Square, list_squares }
 import ./wording
 
 const how_to_bury: Text = """
@@ -21,21 +21,39 @@ const how_to_dig: Text = """
 pub fn describe(current: Round, seat: Seat) -> Text {
   map = current.visible_map(seat)
     else return "Your teammate is ashore with the chest. You'll get the note in a hundred years."
-  if current.stage is :digging { return describe_digging(current, seat, map) }
+  if current.stage is :digging { return describe_digging(kit_of(current, seat), seat, map) }
   draft = current.draft(seat) catch _ { return "{chart.draw(map)}\n{chart.legend}" }
   "{chart.legend}\n{show_draft(draft, map)}\n{how_to_bury}"
 }
 
-fn describe_digging(current: Round, seat: Seat, map: Island) -> Text {
+// What a digger has to go on, beside the map.
+data Kit {
+  own_note: List<Phrase>?,
+  clues: List<(Text, List<Phrase>?)>,
+  holes: List<Square>,
+  digs: Int,
+}
+
+fn kit_of(current: Round, seat: Seat) -> Kit {
+  Kit {
+    own_note: current.clue(seat, seat.team),
+    clues: current.teams.map(team => (team, current.clue(seat, team))),
+    holes: current.dug_by(seat),
+    digs: current.digs_left(seat),
+  }
+}
+
+fn describe_digging(kit: Kit, seat: Seat, map: Island) -> Text {
+  Kit { own_note, clues, holes, digs } = kit
   var parts: List<Text> = [chart.legend]
-  if outcome.may_find(seat, seat.team) and current.clue(seat, seat.team) is some(note) {
+  if outcome.may_find(seat, seat.team) and own_note is some(note) {
     parts.push("Your teammate's note:\n{show_clue(note, map)}")
   } else {
     parts.push(chart.draw(map))
   }
 
-  for team in current.teams {
-    match current.clue(seat, team) {
+  for (team, clue) in clues {
+    match clue {
       none => parts.push("Team {team} buried nothing.")
       some(lines) if team != seat.team =>
         parts.push("Torn from team {team}'s note: {with_reach(lines[0], map)}")
@@ -45,9 +63,7 @@ fn describe_digging(current: Round, seat: Seat, map: Island) -> Text {
     }
   }
 
-  holes = current.dug_by(seat)
   if not holes.is_empty() { parts.push("You've dug on {list_squares(Set.of(holes))}.") }
-  digs = current.digs_left(seat)
   if digs > 0 { parts.push("You have {digs.with_noun("dig")}. {how_to_dig}") }
   parts.join("\n")
 }

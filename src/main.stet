@@ -6,6 +6,7 @@ import shared_state
 import tasks
 import server/listener
 import ./game { Game, Settings }
+import ./secrecy
 import ./state { Shared }
 import ./talk
 

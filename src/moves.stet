@@ -3,66 +3,82 @@ import ./briefing
 import ./chest { BadNote }
 import ./command { Move }
 import ./ideas
+import ./island { Island }
 import ./phrase { picked_out }
 import ./round { Refusal, Round, Seat, max_note_lines }
 import ./square { Square, list_squares }
 
 const no_map = "Only buriers see the island before it sinks."
 
+pub type Setback = refused(Refusal) | not_buried(BadNote)
+
+// secrecy.stet has a proof for each of the two halves.
 pub fn answer(edit current: Round, seat: Seat, move: Move) -> Text {
-  make(edit current, seat, move) catch e {
-    match e {
-      Refusal(refusal) => explain_refusal(refusal)
-      BadNote(fault) => "Not buried: {explain_bad_note(fault)}"
-    }
-  }
+  claim last attempt returned setback and result == reply(current, seat, move, setback)
+
+  trouble = attempt(edit current, seat, move)
+  reply(current, seat, move, trouble)
 }
 
-fn make(edit current: Round, seat: Seat, move: Move) -> Text {
+// Returns none if the move was made.
+pub fn attempt(edit current: Round, seat: Seat, move: Move) -> Setback? {
+  // A move changes nothing that anyone else may know.
+  claim every other: Seat { other == seat or current.is_same_to(other, old current) }
+
+  make(edit current, seat, move) catch e {
+    return match e {
+      Refusal(refusal) => :refused(refusal)
+      BadNote(fault) => :not_buried(fault)
+    }
+  }
+
+  none
+}
+
+fn make(edit current: Round, seat: Seat, move: Move) {
   // Chance alone chooses the torn line, from so many rolls that each line is as likely.
   claim before Round.bury(_, _, _, roll) {
     last Random.below(rolls) returned drawn and roll == drawn and rolls >= 1 << 48
   }
 
   match move {
-    :ideas(square) => suggest(current, seat, square)
-    :write(line) => {
-      current.write(seat, line)
-      show_draft(current, seat)
+    :write(line) => current.write(seat, line)
+    :erase(number) => current.erase(seat, number)
+    :bury(square) => current.bury(seat, square, Random.below(1 << 48))
+    :dig(square) => current.dig(seat, square)
+    :pass => current.pass(seat)
+    :ideas(_) | :read(_) | :try_phrase(_) => {}
+  }
+}
+
+// What to say once a move has been attempted.
+pub fn reply(current: Round, seat: Seat, move: Move, setback: Setback?) -> Text {
+  match setback {
+    some(:refused(refusal)) => return explain_refusal(refusal)
+    some(:not_buried(fault)) => return "Not buried: {explain_bad_note(fault)}"
+    none => {}
+  }
+
+  match move {
+    :ideas(square) => suggest(current.visible_map(seat) else return no_map, square)
+    :write(_) | :erase(_) => {
+      lines = current.draft(seat) catch _ { panic("a burier who has just written has a draft") }
+      map = current.visible_map(seat) else panic("a burier always has a map")
+      briefing.show_draft(lines, map)
     }
-    :erase(number) => {
-      current.erase(seat, number)
-      show_draft(current, seat)
-    }
-    :bury(square) => {
-      current.bury(seat, square, Random.below(1 << 48))
-      "Your chest lies on {square}, and your note is sealed."
-    }
+    :bury(square) => "Your chest lies on {square}, and your note is sealed."
     :read(team) => {
       map = current.visible_map(seat) else return no_map
       lines = current.clue(seat, team) else return "You hold no note from team {team}."
       briefing.show_clue(lines, map)
     }
     :try_phrase(line) => briefing.show_clue([line], current.visible_map(seat) else return no_map)
-    :dig(square) => {
-      current.dig(seat, square)
-      "You dig on {square}, and have {current.digs_left(seat).with_noun("dig")} left."
-    }
-    :pass => {
-      if not current.is_waiting_for(seat) { return "Nobody is waiting for you." }
-      current.pass(seat)
-      "You put down your spade."
-    }
+    :dig(square) => "You dig on {square}, and have {current.digs_left(seat).with_noun("dig")} left."
+    :pass => "You put down your spade."
   }
 }
 
-fn show_draft(current: Round, seat: Seat) -> Text {
-  lines = current.draft(seat)
-  briefing.show_draft(lines, current.visible_map(seat) else panic("a burier always has a map"))
-}
-
-fn suggest(current: Round, seat: Seat, square: Square) -> Text {
-  map = current.visible_map(seat) else return no_map
+fn suggest(map: Island, square: Square) -> Text {
   if not map.land.has(square) { return "{square} is in the sea." }
   lines = ideas.for_square(map, square).sorted_by(line => picked_out([line], map).size)
   "{square} is:\n" + lines.map(line => "  {briefing.with_reach(line, map)}").join("\n")
@@ -75,6 +91,7 @@ fn explain_refusal(refusal: Refusal) -> Text {
     :no_such_line => "Your note has no such line."
     :not_digging => "You have no digs now."
     :already_dug => "You've dug there already."
+    :not_awaited => "Nobody is waiting for you."
   }
 }
 

@@ -19,7 +19,7 @@ pub fn Seat.mate(self) -> Seat {
 
 pub type Stage = burying | digging | over
 
-pub type Refusal = not_burying | note_full | no_such_line | not_digging | already_dug
+pub type Refusal = not_burying | note_full | no_such_line | not_digging | already_dug | not_awaited
 
 pub type Round {
   pub readonly teams: List<Text>,
@@ -81,7 +81,10 @@ pub spec fn Round.ends_as(self, finished: Outcome) -> Bool {
 
 pub fn Round.is_waiting_for(self, seat: Seat) -> Bool { @may_bury(seat) or @digs_left(seat) > 0 }
 
-pub fn Round.pass(edit self, seat: Seat) { @passed.add(seat) }
+pub fn Round.pass(edit self, seat: Seat) {
+  if not @is_waiting_for(seat) { fail Refusal.not_awaited }
+  @passed.add(seat)
+}
 
 // Burying
 
@@ -158,6 +161,27 @@ pub fn Round.dig(edit self, seat: Seat, square: Square) {
 
 // What each player may know
 
+// The two rounds agree on all that `seat` may know. They can differ in anything else, such as where
+// each chest is, the rest of a rival's note, and anyone else's digs.
+pub spec fn Round.is_same_to(self, seat: Seat, other: Round) -> Bool {
+  @teams == other.teams
+    and @stage == other.stage
+    and @passed.has(seat) == other.passed.has(seat)
+    and @digs.filter(dig => dig.seat == seat) == other.digs.filter(dig => dig.seat == seat)
+    and if @stage is :burying {
+      seat.role is :partner
+        or (identical(@old_map, other.old_map)
+          and @drafts.get(seat.team) == other.drafts.get(seat.team)
+          and @chests.has(seat.team) == other.chests.has(seat.team))
+    } else {
+      identical(@later_map, other.later_map)
+        and @chests.get(seat.team)?.note == other.chests.get(seat.team)?.note
+        and (every team: Text {
+          @chests.get(team)?.torn_line == other.chests.get(team)?.torn_line
+        })
+    }
+}
+
 pub fn Round.visible_map(self, seat: Seat) -> Island? {
   claim (result is none) == (@stage is :burying and seat.role is :partner)
 
@@ -188,4 +212,24 @@ pub fn Round.clue(self, seat: Seat, team: Str) -> List<Phrase>? {
   if @stage is :burying { return none }
   buried = try @chests.get(team)
   if seat.team == team { buried.note } else { [buried.torn_line] }
+}
+
+// What a round tells a seat depends only on what that seat may know.
+pub proof fn same_answers(one: Round, other: Round, seat: Seat) {
+  require one.is_same_to(seat, other)
+
+  claim identical(one.visible_map(seat), other.visible_map(seat))
+  claim every team: Text { one.clue(seat, team) == other.clue(seat, team) }
+  claim one.dug_by(seat) == other.dug_by(seat)
+  claim one.digs_left(seat) == other.digs_left(seat)
+  claim one.is_waiting_for(seat) == other.is_waiting_for(seat)
+
+  prove one.digs.count(dig => dig.seat == seat) == one.digs.filter(dig => dig.seat == seat).size
+  prove other.digs.count(dig => dig.seat == seat) == other.digs.filter(dig => dig.seat == seat).size
+
+  if one.stage is :digging {
+    prove every team: Text { one.chests.has(team) == other.chests.has(team) }
+    prove one.chests.any((owner, _) => outcome.may_find(seat, owner))
+      == other.chests.any((owner, _) => outcome.may_find(seat, owner))
+  }
 }

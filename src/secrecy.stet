@@ -1,0 +1,59 @@
+// Proves that what a player is shown of a round depends only on what their seat may know, as
+// `Round.is_same_to` defines it. Nothing calls this code.
+import ./briefing
+import ./command { Move }
+import ./game { Game }
+import ./moves
+import ./roster { Player }
+import ./round { Round, Seat }
+import ./screen
+
+pub proof fn briefing_keeps_secrets(one: Round, other: Round, seat: Seat) {
+  require one.is_same_to(seat, other)
+
+  claim briefing.describe(one, seat) == briefing.describe(other, seat)
+
+  round.same_answers(one, other, seat)
+}
+
+// A move is made in both rounds or refused for the same reason, and then they still look the same.
+pub fn attempt_keeps_secrets(
+  edit one: Round,
+  edit other: Round,
+  seat: Seat,
+  move: Move,
+) -> ProofOnly<Bool> fails nothing {
+  proved require one.is_same_to(seat, other)
+  claim result
+
+  proof round.same_answers(one, other, seat)
+  setback = moves.attempt(edit one, seat, move)
+  other_setback = moves.attempt(edit other, seat, move)
+  prove if move is :ideas(_) { setback == other_setback }
+  prove if move is :pass { setback == other_setback }
+  prove if move is :dig(_) { setback == other_setback }
+  prove if move is :write(_) { setback == other_setback }
+  prove if move is :erase(_) { setback == other_setback }
+  prove if move is :bury(_) { setback == other_setback }
+  proof_only(setback == other_setback and one.is_same_to(seat, other))
+}
+
+pub proof fn reply_keeps_secrets(
+  one: Round,
+  other: Round,
+  seat: Seat,
+  move: Move,
+  setback: moves.Setback?,
+) {
+  require one.is_same_to(seat, other)
+
+  claim if moves.reply(one, seat, move, setback) returns text
+      and moves.reply(other, seat, move, setback) returns other_text {
+    text == other_text
+  }
+
+  round.same_answers(one, other, seat)
+  if one.draft(seat) returns lines and other.draft(seat) returns other_lines {
+    prove identical(lines, other_lines)
+  }
+}

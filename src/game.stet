@@ -2,7 +2,7 @@
 import random { Rng }
 import ./outcome { Outcome }
 import ./roster { Player, Roster }
-import ./round { Round }
+import ./round { Round, Seat }
 import ./sea
 
 pub const countdown = 2m   // how long a team that's ready waits for the others
@@ -46,6 +46,18 @@ pub fn Game.awaited(self, now: MonotonicTime) -> List<Player> {
   present = @roster.players.filter(player => not player.is_gone(now))
   current = @round else return present.filter(player => not @ready.has(player.name))
   present.filter(player => @is_playing(player) and current.is_waiting_for(player.seat))
+}
+
+// The two games agree on all that `seat` may know. Everyone may know who is still awaited, but
+// nobody may know the generator's state, which decides the islands to come.
+pub spec fn Game.is_same_to(self, seat: Seat, other: Game) -> Bool {
+  identical(self, Game { ..other, round: @round, rng: @rng }) and match (@round, other.round) {
+    (some(mine), some(theirs)) => mine.teams == theirs.teams
+      and (mine.is_same_to(seat, theirs) or not mine.teams.has(seat.team))
+      and every anyone: Seat { mine.is_waiting_for(anyone) == theirs.is_waiting_for(anyone) }
+    (none, none) => true
+    else => false
+  }
 }
 
 pub spec fn Game.is_overdue(self, now: MonotonicTime) -> Bool {

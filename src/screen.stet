@@ -1,6 +1,5 @@
 // What players read.
 import ./briefing
-import ./clients { ClientId }
 import ./game { Event, Game }
 import ./reckoning
 import ./roster { Name, Player, Roster }
@@ -31,9 +30,9 @@ pub fn announcement(name: Name, team: Str, deed: Deed) -> Text {
   "* {name} ({team}) {deed.wording}."
 }
 
-// What to tell each connected player of an event that has just happened.
-pub fn news(voyage: Game, event: Event, now: MonotonicTime) -> List<(ClientId, Text)> {
-  headline = match event {
+// What everyone is told of an event that has just happened.
+pub fn headline(voyage: Game, event: Event, now: MonotonicTime) -> Text {
+  match event {
     :counting_down =>
       "* The island surfaces in {time_left(voyage, now)}, or when everyone is ready."
     :running_out => "* {time_left(voyage, now)} left. {waiting_for(voyage, now)}"
@@ -43,12 +42,6 @@ pub fn news(voyage: Game, event: Event, now: MonotonicTime) -> List<(ClientId, T
     :reckoned(outcome) =>
       "\n=== The reckoning ===\n{reckoning.report(outcome)}\n\n{verdict(voyage)}"
   }
-
-  voyage.roster.players.filter_map(player => {
-    :here(client) = player.presence else return none
-    is_brief = event is :counting_down | :running_out
-    (client, if is_brief { headline } else { "{headline}\n{look(voyage, player, now)}" })
-  })
 }
 
 // Where things stand for one player.

@@ -2,7 +2,7 @@
 // `Round.is_same_to` defines it. Nothing calls this code.
 import ./briefing
 import ./command { Move }
-import ./game { Game }
+import ./game { Event, Game }
 import ./moves
 import ./roster { Player }
 import ./round { Round, Seat }
@@ -56,4 +56,38 @@ pub proof fn reply_keeps_secrets(
   if one.draft(seat) returns lines and other.draft(seat) returns other_lines {
     prove identical(lines, other_lines)
   }
+}
+
+// This covers a player who is sitting the round out too, and may know none of its secrets.
+pub proof fn look_keeps_secrets(one: Game, other: Game, player: Player, now: MonotonicTime) {
+  require one.is_same_to(player.seat, other)
+
+  claim if screen.look(one, player, now) returns text
+      and screen.look(other, player, now) returns other_text {
+    text == other_text
+  }
+
+  prove one.awaited(now) == other.awaited(now)
+
+  if one.is_playing(player) and one.round is some(mine) and other.round is some(theirs) {
+    briefing_keeps_secrets(mine, theirs, player.seat)
+  }
+}
+
+// Only the event of the reckoning holds anything, and by then the round has no secrets.
+pub proof fn headline_keeps_secrets(
+  one: Game,
+  other: Game,
+  seat: Seat,
+  event: Event,
+  now: MonotonicTime,
+) {
+  require one.is_same_to(seat, other)
+
+  claim if screen.headline(one, event, now) returns text
+      and screen.headline(other, event, now) returns other_text {
+    text == other_text
+  }
+
+  prove one.awaited(now) == other.awaited(now)
 }

@@ -60,8 +60,23 @@ pub fn State.handle_line(edit self, edit tx: Tx, client: ClientId, line: Str, no
 pub fn State.advance(edit self, edit tx: Tx, now: MonotonicTime) {
   claim not @game.is_overdue(now)
 
+  // Each connection is sent only the headline, and what its own player sees.
+  claim before Clients.tell(_, _, to, message) {
+    (last screen.headline returned text and message == text)
+      or (last screen.look(_, player, _) returned view
+        and message == view
+        and player.presence == :here(to))
+  }
+
   while @game.advance(now) is some(event) {
-    for (client, news) in screen.news(@game, event, now) { @clients.tell(edit tx, client, news) }
+    headline = screen.headline(@game, event, now)
+    for player in @game.roster.players {
+      :here(client) = player.presence else continue
+      @clients.tell(edit tx, client, headline)
+      if event is not :counting_down | :running_out {
+        @clients.tell(edit tx, client, screen.look(@game, player, now))
+      }
+    }
   }
 }
 

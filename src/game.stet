@@ -80,6 +80,9 @@ pub fn Game.advance(edit self, now: MonotonicTime) -> Event? {
 
   claim if result is none { not @is_overdue(now) }
 
+  // A round that goes on is the same round.
+  claim if old @round is some(was) and @round is some(current) { current.continues(was) }
+
   // While a round lasts, all of its players keep their seats, even those who have gone.
   claim if old @round is some(was) and @round is not none {
     every player in old @roster.players {

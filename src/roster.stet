@@ -22,6 +22,8 @@ pub fn Player.is_gone(self, now: MonotonicTime) -> Bool {
   @presence is :away(expected_by) and now >= expected_by
 }
 
+pub spec fn Player.has_key(self, key: Str) -> Bool { @key == key }
+
 pub type Refusal = already_joined | name_taken | team_full | too_many_teams | wrong_key
 
 pub type Roster {

@@ -40,12 +40,17 @@ pub type Round {
   // Each note picked out its chest's square, and no other, on the day that it was written.
   claim every _, buried in @chests { singles_out(buried.note, @old_map, buried.square) }
 
-  // Chests never move, and neither their notes nor the maps ever change.
-  claim every method {
-    identical(@old_map, old @old_map)
-      and identical(@later_map, old @later_map)
-      and every team, buried in old @chests { @chests.get(team) == buried }
-  }
+  claim every method { @continues(old self) }
+
+// Chests never move, no dig is taken back, and neither the notes nor the maps ever change.
+pub spec fn Round.continues(self, earlier: Round) -> Bool {
+  @teams == earlier.teams
+    and identical(@old_map, earlier.old_map)
+    and identical(@later_map, earlier.later_map)
+    and (every team, buried in earlier.chests { @chests.get(team) == buried })
+    and @digs.size >= earlier.digs.size
+    and @digs[..earlier.digs.size] == earlier.digs
+}
 
 pub fn Round.new(teams: [Text], old_map: Island, later_map: Island) -> Round {
   proved require every team in teams { teams.count(other => other == team) == 1 }
@@ -153,6 +158,14 @@ pub fn Round.digs_left(self, seat: Seat) -> Int {
 // Takes a dig, without saying what it found. A dig may be in the sea, which can cover a chest.
 pub fn Round.dig(edit self, seat: Seat, square: Square) {
   claim @digs == if succeeds { old @digs + [Dig { seat, square }] } else { old @digs }
+
+  // Anyone who has a chest to look for and hasn't passed gets their digs, on different squares.
+  claim succeeds
+    == (@stage is :digging
+      and not @passed.has(seat)
+      and (any owner, _ in @chests { seat != Seat { team: owner, role: :burier } })
+      and (old @digs).count(dig => dig.seat == seat) < digs_each
+      and not (old @digs).has(Dig { seat, square }))
 
   if @digs_left(seat) <= 0 { fail Refusal.not_digging }
   if @dug_by(seat).has(square) { fail Refusal.already_dug }

@@ -81,6 +81,24 @@ pub fn State.advance(edit self, edit tx: Tx, now: MonotonicTime) {
 }
 
 fn State.run(edit self, edit tx: Tx, client: ClientId, request: Command, now: MonotonicTime) {
+  // No command ends or replaces a round, moves a deadline or changes a score.
+  claim @game.round?.stage == old @game.round?.stage and @game.deadline == old @game.deadline
+  claim if old @game.round is some(was) and @game.round is some(current) { current.continues(was) }
+  claim every team, purse in @game.roster.doubloons {
+    purse == ((old @game.roster.doubloons).get(team) else 0)
+  }
+
+  // Nor does any free a seat, or give it to a connection that didn't send its key.
+  claim every was in old @game.roster.players {
+    any player in @game.roster.players {
+      player.seat == was.seat
+        and player.name == was.name
+        and (player.presence == was.presence
+          or (was.presence == :here(client) and request is :quit)
+          or (request is :rejoin(key) and was.has_key(key)))
+    }
+  }
+
   // The reply goes to the connection that asked. Any other only gets an announcement or a goodbye.
   claim before Clients.tell(_, _, to, message) {
     to == client

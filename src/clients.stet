@@ -63,4 +63,5 @@ test "a client that stops reading is dropped, and the others aren't" {
   outbox = clients.take_output(slow)
   expect outbox.is_last
   expect outbox.text.ends_with("x\nYou fell too far behind.\n")
+  expect outbox.text.count("x\n") == 65  // as many as fit in 64 KB
 }

@@ -23,6 +23,12 @@ data Options is cli.Cli {
 
 // The exit code is 2 for a bad option, and 1 for any other failure.
 fn main() {
+  // Unless the host gave a seed, there are too many for a player to try each and foresee the maps.
+  claim before Game.new(_, used) {
+    (last cli.read<Options> returned options and options.seed == used)
+      or (last Random.below(seeds) returned drawn and used == drawn and seeds >= 1 << 62)
+  }
+
   Options { listen: address, rounds, bury_time, dig_time, seed } = cli.read<Options>("century")
   settings = Settings { rounds, bury_time, dig_time }
   idle_timeout = bury_time + dig_time + 1h  // Sitting through a round mustn't count as idling.

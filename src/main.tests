@@ -33,9 +33,21 @@ test "a typo is forgiven, and quit closes the connection" with scenarios {
 test "a line that's too long closes the connection" with scenarios {
   with_server(() => {
     _ = receive("ann")
-    reply = write_bytes("ann", "x".repeat(300) + "\n", 1s)
+    expect send("ann", "who".pad_end(256) + "\n") == "Nobody has joined yet.\n"
+    reply = write_bytes("ann", "x".repeat(each(257, 300)) + "\n", 1s)
     expect reply.bytes() == "That line is too long.\n"
     expect reply.is_closed()
+  })
+}
+
+test "a connection may be silent for an hour longer than a round can last" with scenarios {
+  with_server(() => {
+    for name in ["ann", "bob"] { _ = send(name, "who\n") }
+    wait(67m)
+    expect send("ann", "who\n") == "Nobody has joined yet.\n"
+    wait(2m)
+    reply = write_bytes("bob", "", 1s)
+    expect reply.bytes() == "You were silent for too long.\n" and reply.is_closed()
   })
 }
 
@@ -119,6 +131,20 @@ test "the island sinks on time, though a burier never answers" with scenarios {
     expect receive("bob") == "* ann (red) is done.\n* 0:30 left. Waiting for cat.\n"
     wait(20s)
     expect receive("bob").contains("--- Team blue buried nothing ---")
+  })
+}
+
+test "the options set the number of rounds and the time for each stage" with scenarios {
+  (options, rounds, bury_time, dig_time) =
+    each(("", 4, "5:00", "3:00"), ("--rounds 7 --bury-time 90s --dig-time 45s", 7, "1:30", "0:45"))
+  arguments = "--listen 127.0.0.1:8090 --seed 1 {options}"
+  scenarios.run(main, settings: arguments.words().list(), () => {
+    for name in ["ann", "bob"] { _ = join(name, "red") }
+    _ = send("bob", "ready\n")
+    surfacing = send("ann", "ready\n")
+    expect surfacing.contains("=== Round 1 of {rounds}:")
+    expect surfacing.ends_with("\n{bury_time} left. Waiting for ann.\n")
+    expect send("ann", red_burial).ends_with("\n{dig_time} left. Waiting for bob.\n")
   })
 }
 

@@ -144,3 +144,22 @@ test "a round is paid for once, and a team that sat it out keeps its purse and i
   expect ["red", "blue", "gold"].map(team => game.roster.player_in(burier(team))?.name else "")
     == ["bob", "dan", "eve"]
 }
+
+test "only a stage that's longer than 30 seconds gives a warning" {
+  bury_time = each(1s, 30s, 31s)
+  var game = two_teams()
+  game.settings.bury_time = bury_time
+  now = Clock.monotonic()
+  game.begin(now)
+  expect (game.advance(now + bury_time - 1ms) is :running_out) == (bury_time > 30s)
+}
+
+test "a newcomer isn't ready for having the name of a ready player who left" {
+  var game = two_teams()
+  now = Clock.monotonic()
+  game.make_ready(1)
+  game.roster.quit(ClientId(0), now)
+  expect game.advance(now) is none
+  game.roster.join(ClientId(9), "ann", "red", "another key")
+  expect game.awaited(now).any(player => player.name == "ann")
+}

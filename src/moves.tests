@@ -58,6 +58,12 @@ test "ideas come sharpest first" {
   expect current.say(burier("gold"), "ideas a1") == "A1 is in the sea."
 }
 
+test "every idea is true of its square" {
+  for spot in cove().land {
+    expect ideas.for_square(cove(), spot).all(line => picked_out([line], cove()).has(spot))
+  }
+}
+
 test "a partner can't learn the old map from any move" {
   var current = buried_round()
   gold = partner("gold")
@@ -89,6 +95,18 @@ test "a dig gets the same reply whether or not it finds a chest" {
   var current = sunk_round()
   expect current.say(partner("red"), "dig d4") == "You dig on D4, and have 1 dig left."
   expect current.say(partner("gold"), "dig a1") == "You dig on A1, and have 1 dig left."
+}
+
+test "a digger is reminded of their holes, and can pass just once" {
+  var current = sunk_round()
+  red = partner("red")
+  _ = current.say(red, "dig c3")
+  expect current.say(red, "dig c3") == "You've dug there already."
+  expect briefing.describe(current, red).contains("You've dug on C3.\nYou have 1 dig.")
+
+  expect current.say(red, "pass") == "You put down your spade."
+  expect current.say(red, "pass") == "Nobody is waiting for you."
+  expect current.say(red, "dig d4") == "You have no digs now."
 }
 
 test "rivals can't tell apart two chests whose notes have the same torn line" (move: Move) {

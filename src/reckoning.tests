@@ -38,6 +38,13 @@ test "the chest is marked on both maps, and false leads on the later one" {
     """
 }
 
+test "the old map is on the left, and the later one on the right" {
+  expect report_team(played(), "red").lines()[6..8].join("\n") == """
+     4 ~ . . .X. T ~ ~ ~ ~ ~ ~ ~ ~ ~ ~       4 ~ P . .X. T ~ ~ ~ ~ ~ ~ ~ ~ ~ ~
+     5 ~ . . A . . ~ ~ ~ ~ ~ ~ ~ ~ ~ ~       5 ~ . ~ R . . ~ ~ ~ ~ ~ ~ ~ ~ ~ ~
+    """
+}
+
 test "a chest that the sea has covered can still be found" {
   var outcome = played()
   outcome.later_map.land.swap_remove(at("D2"))

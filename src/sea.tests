@@ -19,3 +19,17 @@ test "the coast does wear" {
   before = raise_island(edit rng)
   expect a_century_later(before, edit rng).land.size < before.land.size
 }
+
+test "over many centuries, a fifth of the shore goes, and every kind of landmark gets look-alikes" {
+  var rng = random.new(1), shore = 0, lost = 0, copied = Set<Kind>()
+  for _ in 0..100 {
+    before = raise_island(edit rng)
+    later = a_century_later(before, edit rng)
+    shore += before.land.count(square => before.is_shore(square))
+    lost += before.land.size - later.land.size
+    copied.extend(later.landmarks.filter((square, _) => not before.landmarks.has(square)).values())
+  }
+
+  expect 17 <= 100 * lost / shore <= 22
+  expect copied == Set.of(Kind.all)
+}

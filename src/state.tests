@@ -150,6 +150,17 @@ test "a connection that has lost its seat can't act for it" {
   expect harbor.ask("phone", red_burial).contains("Your chest lies on J9")
 }
 
+test "teams that finish level tie" {
+  var harbor = red_ashore()
+  for name in ["cat", "dan"] { harbor.send(name, "join {name} blue") }
+  for _ in 0..2 {
+    for name in ["ann", "bob", "cat", "dan"] { harbor.send(name, "ready") }
+    harbor.wait(5m)
+  }
+
+  expect harbor.receive("ann").contains("The voyage is over. It's a tie: red, blue.")
+}
+
 // Secrets. A round is played in two worlds that differ in one secret and in everyone's key, and
 // all that each connection is sent is compared.
 

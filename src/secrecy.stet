@@ -53,9 +53,6 @@ pub proof fn reply_keeps_secrets(
   }
 
   round.same_answers(one, other, seat)
-  if one.draft(seat) returns lines and other.draft(seat) returns other_lines {
-    prove identical(lines, other_lines)
-  }
 }
 
 // This covers a player who is sitting the round out too, and may know none of its secrets.

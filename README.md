@@ -29,13 +29,35 @@ Each player connects, as with `nc 127.0.0.1 9000`, and types `join NAME TEAM` an
 Partners then change places. The richest team after the last round wins.
 
 ## What's proved
-- A note passes the check if, and only if, it has a line and fits the chest's square and no other on the old map. Every chest in a round has such a note.
-- Nothing that's done in a round moves or removes a buried chest, or changes its note or either map.
-- On any map, a phrase about landmarks covers just the land that it describes from any landmark of the right kind. Adding landmarks never takes a square away from it.
-- A round gives out no note before the island sinks. After that it gives a team its own note whole, and one line of each rival's. It never gives a partner the old map to play on, or anyone the later map early.
-- Nobody has more than two digs. A chest's finders are just the teams that dug on its square, not counting its own burier's digs, and their equal shares add up to the whole chest.
-- No two players share a seat, and freeing seats spares the teams that are named as playing.
-- Checking the clock never puts off a stage's deadline, and ends the stage if its deadline has passed.
+Each proof is about calls that return, so none rules out a panic.
+
+**Notes and maps**
+- A burier who hasn't yet buried or passed has a note accepted if, and only if, it has a line and fits the chest's square and no other on the old map.
+- While a round lasts, no command and no check of the clock moves or removes a chest, takes back a dig, or changes a sealed note or either map.
+- On any map, a phrase covers just the land that it describes, from any landmark of the right kind. The shore is just the land that the sea or the map's edge touches. Adding landmarks never takes a square away from a phrase.
+- Each round is played on a newly raised island, and then on what the sea made of that island. The sea takes only shore, and leaves each landmark on the remaining land as itself or a ruin. That it changes anything, and how much, is only tested.
+- Without `--seed`, the islands come from one of at least 2^62 random seeds.
+
+**Secrets**
+- Once the island is back, a team holds its own note whole, and one line of each rival's. A random number drawn at the burial chooses that line.
+- Until the reckoning, `look`, the news of each stage, and the reply to any move, even a refusal, depend only on what that player may know (src/secrecy.stet). That's the map that they play on, their own draft and digs, the lines that they hold, and what's public: the teams, scores, clock and who is still awaited. It's never where a chest lies or where anyone else dug.
+- A connection looks and moves only as its own player, and gets only that player's news. Carrying out a command tells other connections nothing but fixed announcements such as "is done", or that their seat was rejoined.
+- These proofs stop at the commands in src/state.stet. That those add nothing secret to a reply, as to `who` or a greeting, and that no secret decides when an announcement is made, is only tested. Nothing checks how long a reply takes.
+
+**Digs and scores**
+- A player with a chest to look for gets two digs, on different squares, unless they pass. Nobody gets more.
+- A chest's finders are just the teams that dug on its square, not counting its own burier's digs, and their equal shares add up to the whole chest.
+- Each round is reckoned once, and each purse then grows by just its team's shares. Otherwise a purse only changes when a new voyage empties it, or goes with the team's last seat.
+
+**Seats and time**
+- No two players share a seat. No command gives a player's seat to a connection that didn't send their key, and that key always works on a connection that has no seat. A key is at least 128 random bits. That only its owner is told it is only tested.
+- While a round lasts, its players keep their seats, even if they've gone.
+- Nothing puts off a stage's deadline. Checking the clock ends the stage if its deadline has passed, and no move is made in a stage whose deadline has passed.
+
+## What's checked at run time
+Names and options are checked as they're read. So are a few of the server's own assumptions, as it goes: that stages come in order, and that a reckoning has at most six teams, each with a purse. One of those that failed would be a panic.
 
 ## What's only tested
-Which land is shore, what the sea does, reading commands, the drift report, adding up scores, rejoining by key, and checking the clock each second. So is everything between a round and the sockets: the wording, and that each player is sent only their own seat's view. In test/voyage.py, twelve bots play the built server and check it against a separate model of the phrases.
+Beside the parts named above: reading commands, the wording and the drawn maps, ideas, the drift report, who starts a round and when, partners changing places, naming the winners, freeing seats, a connection's limits, and checking the clock each second.
+
+In src/state.tests, a round is played in two worlds that differ in one secret, and all that every connection is sent is compared. In test/voyage.py, twelve bots play the built server and check it against a separate model of the phrases.

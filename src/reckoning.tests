@@ -1,4 +1,4 @@
-import ./helpers { at, buried_round, burier, partner }
+import ./helpers { at, buried_round, burier, partner, sketch }
 
 fn played() -> Outcome {
   var round = buried_round()
@@ -50,4 +50,10 @@ test "a chest that the sea has covered can still be found" {
   outcome.later_map.land.swap_remove(at("D2"))
   expect report_team(outcome, "blue")
     .ends_with("The sea now covers the chest.\nFound by blue (+30), gold (+30).")
+}
+
+test "a line that drifted a long way is reported to its last square" {
+  var outcome = played()
+  outcome.later_map = sketch("...............T\n...............T")
+  expect report_team(outcome, "red").contains(" N2 O2\nRead today")
 }

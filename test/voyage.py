@@ -22,8 +22,12 @@ def name_of(square):
     return f"{chr(ord('A') + square[0])}{square[1] + 1}"
 
 
+def names_of(squares):
+    return [name_of(square) for square in sorted(squares, key=lambda square: square[::-1])]
+
+
 def listed(squares):
-    names = [name_of(square) for square in sorted(squares, key=lambda square: square[::-1])]
+    names = names_of(squares)
     more = f" and {len(names) - 12} more" if len(names) > 12 else ""
     return " ".join(names[:12]) + more or "no square"
 
@@ -88,9 +92,8 @@ class Client:
         raise AssertionError(f"closed before {pattern!r}:\n{text}")
 
 
-def bury(burier):
+def bury(burier, island):
     """Tries notes until one is accepted, and returns it with the chest's square."""
-    island = Island(burier.until("You bury").split("the island surfaces ===")[1])
     while True:
         square = rng.choice(sorted(island.land))
         true_lines = sorted(line for line, squares in island.phrases.items()
@@ -126,11 +129,23 @@ def dig(team, burier, partner, chests):
     return later, found
 
 
+def check_drift(report, note, old, later):
+    """Checks that the report names just the squares that each line lost and gained."""
+    for line, section in zip(note, re.split(r'^"', report, flags=re.M)[1:], strict=True):
+        then, now = old.read([line]), later.read([line])
+        for word, squares in [("lost", then - now), ("gained", now - then)]:
+            rows = re.findall(rf"^    {word} (.*)$", section, re.M)
+            assert " ".join(rows).split() == names_of(squares), section
+
+
 def play_round(pairs, scores):
     players = [player for pair in pairs.values() for player in pair]
     for player in players:
         player.send("ready")
-    chests = {team: bury(burier) for team, (burier, _) in pairs.items()}
+    chests = {}
+    for team, (burier, _) in pairs.items():
+        old = Island(burier.until("You bury").split("the island surfaces ===")[1])
+        chests[team] = bury(burier, old)
     found = {}
     for team, (burier, partner) in pairs.items():
         later, found[team] = dig(team, burier, partner, chests)
@@ -142,6 +157,7 @@ def play_round(pairs, scores):
         verdicts = re.findall(r": (still true|NO LONGER TRUE)$", part, re.M)
         assert [verdict == "still true" for verdict in verdicts] == [
             square in later.read([line]) for line in note]
+        check_drift(part, note, old, later)
         finders = [team for team in TEAMS if owner in found[team]]
         for team in finders:
             scores[team] += 60 // len(finders)

@@ -4,7 +4,7 @@ import ./chest { Chest }
 import ./drift { Change }
 import ./outcome { Outcome }
 import ./phrase { Phrase, picked_out }
-import ./square { list_squares }
+import ./square { list_in_full, list_squares }
 import ./wording
 
 pub fn report(outcome: Outcome) -> Text {
@@ -44,8 +44,8 @@ fn report_line(outcome: Outcome, buried: Chest, line: Phrase) -> List<Text> {
 
   lost = moved.before.difference(moved.after)
   gained = moved.after.difference(moved.before)
-  if not lost.is_empty() { lines.push("    lost {list_squares(lost)}") }
-  if not gained.is_empty() { lines.push("    gained {list_squares(gained)}") }
+  for names in list_in_full(lost) { lines.push("    lost {names}") }
+  for names in list_in_full(gained) { lines.push("    gained {names}") }
   lines
 }
 

@@ -3,6 +3,7 @@
 pub const width = 16
 pub const height = 12
 const letters = "ABCDEFGHIJKLMNOP"
+const names_per_line = 12
 
 pub type Column = Int where 0 <= it < width
 pub type Row = Int where 0 <= it < height
@@ -31,11 +32,20 @@ pub fn Square.paces_to(self, other: Square) -> Int {
   max((@column - other.column).abs(), (@row - other.row).abs())
 }
 
-// Names squares in reading order, as many as fit on a line.
+fn names_in_reading_order(squares: Set<Square>) -> List<Text> {
+  all_squares.filter(square => squares.has(square)).map(square => "{square}")
+}
+
+// Names every square, on as many lines as that takes.
+pub fn list_in_full(squares: Set<Square>) -> List<Text> {
+  names_in_reading_order(squares).chunks(names_per_line).map(names => names.join(" "))
+}
+
+// Names as many squares as fit on a line, so use it where a map shows the rest.
 pub fn list_squares(squares: Set<Square>) -> Text {
   if squares.is_empty() { return "no square" }
-  names = all_squares.filter(square => squares.has(square)).map(square => "{square}")
-  shown = names.first_items(12)
+  names = names_in_reading_order(squares)
+  shown = names.first_items(names_per_line)
   rest = if shown.size < names.size { " and {names.size - shown.size} more" } else { "" }
   shown.join(" ") + rest
 }

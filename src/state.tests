@@ -67,6 +67,15 @@ test "a dig counts up to the deadline and not from then on, though the clock isn
   expect reply.contains("Nobody found it.") == (elapsed >= 3m)
 }
 
+test "a burier whose pass arrives too late still digs" {
+  var harbor = Harbor()
+  for (name, team) in teams { harbor.send(name, "join {name} {team}") }
+  for (name, _) in teams { harbor.send(name, "ready") }
+  harbor.send("ann", red_burial)
+  harbor.now += each(5m - 1ms, 5m, 5m + 10s)
+  expect harbor.ask("cat", "pass\ndig j9").ends_with("You dig on J9, and have 1 dig left.\n")
+}
+
 const visitors = 6
 
 // Returns one client's next lines. A burier tries every square, so some chests do get buried.

@@ -5,7 +5,7 @@ import ./command { Move }
 import ./ideas
 import ./island { Island }
 import ./phrase { picked_out }
-import ./round { Refusal, Round, Seat, max_note_lines }
+import ./round { Refusal, Round, Seat, Stage, max_note_lines }
 import ./square { Square, list_squares }
 
 const no_map = "Only buriers see the island before it sinks."
@@ -25,6 +25,9 @@ pub fn attempt(edit current: Round, seat: Seat, move: Move) -> Setback? {
   // A move changes nothing that anyone else may know.
   claim every other: Seat { other == seat or current.is_same_to(other, old current) }
 
+  // A move that arrives early or late does nothing in the stage that it wasn't meant for.
+  claim is_for(move, old current.stage) or identical(current, old current)
+
   make(edit current, seat, move) catch e {
     return match e {
       Refusal(refusal) => :refused(refusal)
@@ -33,6 +36,14 @@ pub fn attempt(edit current: Round, seat: Seat, move: Move) -> Setback? {
   }
 
   none
+}
+
+spec fn is_for(move: Move, stage: Stage) -> Bool {
+  match move {
+    :write(_) | :erase(_) | :bury(_) | :pass => stage is :burying
+    :dig(_) => stage is :digging
+    :ideas(_) | :read(_) | :try_phrase(_) => false
+  }
 }
 
 fn make(edit current: Round, seat: Seat, move: Move) {

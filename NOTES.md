@@ -12,7 +12,7 @@
 4. My partner gets my whole note, and a rival gets one line of it, chosen by chance. Until the digging is over, nothing that anyone else is sent gives away where my chest is or where I dug, and only buriers see the old map.
 5. A chest is shared equally by the teams that dug on its square, whoever typed first. I can't dig up the one that I buried, and nobody gets extra digs. My team's purse grows by just its shares, once each round.
 6. A player who stalls or vanishes can't hold up a round for ever, and nobody else can take my seat during one. Only my key takes it, and nobody can guess that.
-7. No move is made in a stage once its deadline has passed.
+7. No move is made in a stage once its deadline has passed, and a move for one stage does nothing in the other.
 8. In every round, the sea changes the island between the burying and the digging.
 
 ## Other rules
@@ -22,9 +22,9 @@
 - A note can repeat a line, or have only one. Rivals then hold all of it.
 - All rivals get the same torn line.
 - "Halfway" needs two different landmarks, and a square exactly midway. "Within" includes the landmark's own square. A direction crosses water.
-- A burier who passes or runs out of time buries nothing, but the team still digs.
+- A burier who passes or runs out of time buries nothing, but the team still digs. A digger gives up the rest of their digs with `done`.
 - A stage ends early once nobody is awaited. One that's longer than 30 seconds gives a warning 30 seconds before its end.
-- A line that arrives at or after a deadline is taken in whatever comes next. So a late `bury` or `dig` is refused, and a burier's late `pass` gives up their digs.
+- A line that arrives at or after a deadline is taken in whatever comes next. So a late `bury`, `pass`, `dig` or `done` is refused.
 - A lost connection is awaited for a minute, and a player who quits isn't awaited. Their seat is then freed, but not before their round ends. Until then `rejoin KEY` takes it back, and closes any older connection.
 - A team loses its score when its last seat is freed. Scores start again with each voyage, and a voyage is abandoned when everyone has left. Teams that finish level tie.
 - There's no chat, since a burier could just name the square.

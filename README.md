@@ -45,14 +45,14 @@ Each proof is about calls that return, so none rules out a panic. Where one says
 - These proofs stop at the commands in src/state.stet. That those add nothing secret to a reply, as to `who` or a greeting, and that no secret decides when an announcement is made, is only tested. Nothing checks how long a reply takes.
 
 **Digs and scores**
-- A player with a chest to look for gets two digs, on different squares, unless they pass. Nobody gets more.
+- A player with a chest to look for gets two digs, on different squares, unless they give them up. Nobody gets more.
 - A chest's finders are just the teams that dug on its square, not counting its own burier's digs, and their equal shares add up to the whole chest.
 - Each round is reckoned once, and each purse then grows by just its team's shares. Otherwise a purse only changes when a new voyage empties it, or goes with the team's last seat.
 
 **Seats and time**
 - No two players share a seat. No command gives a player's seat to a connection that didn't send their key, and that key always works on a connection that has no seat. A key is at least 128 random bits. That only its owner is told it is only tested.
 - While a round lasts, its players keep their seats, even if they've gone.
-- Nothing puts off a stage's deadline. Checking the clock ends the stage if its deadline has passed, and no move is made in a stage whose deadline has passed.
+- Nothing puts off a stage's deadline. Checking the clock ends the stage if its deadline has passed, and no move is made in a stage whose deadline has passed. A move for one stage does nothing in the other.
 
 ## What's checked at run time
 Names and options are checked as they're read. So are a few of the server's own assumptions, as it goes: that stages come in order, and that a reckoning has at most six teams, each with a purse. One of those that failed would be a panic.

@@ -15,7 +15,7 @@ const how_to_bury: Text = """
 
 const how_to_dig: Text = """
   The teams that find a chest share its {chest_doubloons} doubloons.
-    dig F7 | read TEAM | try north of the ruin | pass
+    dig F7 | read TEAM | try north of the ruin | done
   """
 
 pub fn describe(current: Round, seat: Seat) -> Text {

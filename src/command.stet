@@ -25,6 +25,7 @@ pub type Move =
   | try_phrase(Phrase)
   | dig(Square)
   | pass
+  | done
 
 pub type BadCommand = unknown | bad_name | bad_team | bad_square | bad_phrase | bad_line_number
 
@@ -42,7 +43,8 @@ pub const help = """
     read TEAM          mark what you hold of a team's note on today's map
     try PHRASE         mark any phrase on today's map
     dig SQUARE         dig, on land or in the sea; you learn the result at the end
-    pass               give up burying, or the rest of your digs
+    pass               give up burying
+    done               give up the rest of your digs
     who                the teams and their scores
     help               this list
     quit               leave
@@ -70,6 +72,7 @@ pub fn parse(line: Str) -> Command {
     ["try", ..] => :play(:try_phrase(parse_phrase(words[1..])))
     ["dig", ..] => :play(:dig(parse_square(words[1..])))
     ["pass"] => :play(:pass)
+    ["done"] => :play(:done)
     ["quit"] => :quit
     else => fail BadCommand.unknown
   }

@@ -167,7 +167,7 @@ test "a chest can't be buried between a deadline and the next check of the clock
 test "players bury and dig at the same time, and every dig counts" with scenarios {
   with_server(() => {
     _ = start_round()
-    digs = ["dig h6\npass\n", "dig a1\ndig j9\n", "dig h6\ndig j9\n", "dig g6\npass\n"]
+    digs = ["dig h6\ndone\n", "dig a1\ndig j9\n", "dig h6\ndig j9\n", "dig g6\ndone\n"]
     seen = simulate(only: [], () => {
       _ = tasks.map([("ann", red_burial), ("cat", blue_burial)], ((name, text)) => send(name, text))
       tasks.map_index(4, index => send(everyone[index], digs[index]) + receive(everyone[index]))
@@ -192,7 +192,7 @@ test "a partner who was cut off gets the note on rejoining" with scenarios {
 
     expect send("eve", "join eve red\n").ends_with("That team has two players already.\n")
     expect send("bob", rejoin).contains("3. 4 paces from the tower")
-    expect send("bob", "dig j9\npass\n").contains("Found by red (+60).")
+    expect send("bob", "dig j9\ndone\n").contains("Found by red (+60).")
   })
 }
 
@@ -200,8 +200,9 @@ test "the losers aren't called winners once the winners have left" with scenario
   with_server(() => {
     _ = start_round()
     _ = send("ann", red_burial)
-    for name in ["cat", "cat", "dan"] { _ = send(name, "pass\n") }
-    _ = send("bob", "dig j9\npass\n")
+    _ = send("cat", "pass\n")
+    for name in ["cat", "dan"] { _ = send(name, "done\n") }
+    _ = send("bob", "dig j9\ndone\n")
 
     for name in everyone { _ = send(name, "ready\n") }
     _ = send("bob", "pass\n")

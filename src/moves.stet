@@ -41,7 +41,7 @@ pub fn attempt(edit current: Round, seat: Seat, move: Move) -> Setback? {
 spec fn is_for(move: Move, stage: Stage) -> Bool {
   match move {
     :write(_) | :erase(_) | :bury(_) | :pass => stage is :burying
-    :dig(_) => stage is :digging
+    :dig(_) | :done => stage is :digging
     :ideas(_) | :read(_) | :try_phrase(_) => false
   }
 }
@@ -58,6 +58,7 @@ fn make(edit current: Round, seat: Seat, move: Move) {
     :bury(square) => current.bury(seat, square, Random.below(1 << 48))
     :dig(square) => current.dig(seat, square)
     :pass => current.pass(seat)
+    :done => current.stop_digging(seat)
     :ideas(_) | :read(_) | :try_phrase(_) => {}
   }
 }
@@ -85,7 +86,7 @@ pub fn reply(current: Round, seat: Seat, move: Move, setback: Setback?) -> Text 
     }
     :try_phrase(line) => briefing.show_clue([line], current.visible_map(seat) else return no_map)
     :dig(square) => "You dig on {square}, and have {current.digs_left(seat).with_noun("dig")} left."
-    :pass => "You put down your spade."
+    :pass | :done => "You put down your spade."
   }
 }
 
@@ -102,7 +103,6 @@ fn explain_refusal(refusal: Refusal) -> Text {
     :no_such_line => "Your note has no such line."
     :not_digging => "You have no digs now."
     :already_dug => "You've dug there already."
-    :not_awaited => "Nobody is waiting for you."
   }
 }
 

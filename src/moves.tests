@@ -97,16 +97,24 @@ test "a dig gets the same reply whether or not it finds a chest" {
   expect current.say(partner("gold"), "dig a1") == "You dig on A1, and have 1 dig left."
 }
 
-test "a digger is reminded of their holes, and can pass just once" {
+test "a digger is reminded of their holes, and can stop just once" {
   var current = sunk_round()
   red = partner("red")
   _ = current.say(red, "dig c3")
   expect current.say(red, "dig c3") == "You've dug there already."
   expect briefing.describe(current, red).contains("You've dug on C3.\nYou have 1 dig.")
 
-  expect current.say(red, "pass") == "You put down your spade."
-  expect current.say(red, "pass") == "Nobody is waiting for you."
+  expect current.say(red, "done") == "You put down your spade."
+  expect current.say(red, "done") == "You have no digs now."
   expect current.say(red, "dig d4") == "You have no digs now."
+}
+
+test "only a burier can pass, and only a digger can be done" {
+  var current = buried_round()
+  expect current.say(partner("gold"), "pass") == "You have no chest to bury now."
+  expect current.say(burier("gold"), "done") == "You have no digs now."
+  current.sink()
+  expect current.say(burier("gold"), "pass") == "You have no chest to bury now."
 }
 
 test "rivals can't tell apart two chests whose notes have the same torn line" (move: Move) {

@@ -19,7 +19,7 @@ pub fn Seat.mate(self) -> Seat {
 
 pub type Stage = burying | digging | over
 
-pub type Refusal = not_burying | note_full | no_such_line | not_digging | already_dug | not_awaited
+pub type Refusal = not_burying | note_full | no_such_line | not_digging | already_dug
 
 pub type Round {
   pub readonly teams: List<Text>,
@@ -86,11 +86,6 @@ pub spec fn Round.ends_as(self, finished: Outcome) -> Bool {
 
 pub fn Round.is_waiting_for(self, seat: Seat) -> Bool { @may_bury(seat) or @digs_left(seat) > 0 }
 
-pub fn Round.pass(edit self, seat: Seat) {
-  if not @is_waiting_for(seat) { fail Refusal.not_awaited }
-  @passed.add(seat)
-}
-
 // Burying
 
 fn Round.may_bury(self, seat: Seat) -> Bool {
@@ -142,6 +137,11 @@ pub fn Round.bury(edit self, seat: Seat, square: Square, roll: Size) {
   @chests[seat.team] = chest.bury(@old_map, square, @draft(seat), roll)
 }
 
+pub fn Round.pass(edit self, seat: Seat) {
+  if not @may_bury(seat) { fail Refusal.not_burying }
+  @passed.add(seat)
+}
+
 // Digging
 
 pub fn Round.dug_by(self, seat: Seat) -> List<Square> {
@@ -170,6 +170,11 @@ pub fn Round.dig(edit self, seat: Seat, square: Square) {
   if @digs_left(seat) <= 0 { fail Refusal.not_digging }
   if @dug_by(seat).has(square) { fail Refusal.already_dug }
   @digs.push(Dig { seat, square })
+}
+
+pub fn Round.stop_digging(edit self, seat: Seat) {
+  if @digs_left(seat) <= 0 { fail Refusal.not_digging }
+  @passed.add(seat)
 }
 
 // What each player may know

@@ -30,7 +30,7 @@ pub fn attempt_keeps_secrets(
   setback = moves.attempt(edit one, seat, move)
   other_setback = moves.attempt(edit other, seat, move)
   prove if move is :ideas(_) { setback == other_setback }
-  prove if move is :pass { setback == other_setback }
+  prove if move is :pass | :done { setback == other_setback }
   prove if move is :dig(_) { setback == other_setback }
   prove if move is :write(_) { setback == other_setback }
   prove if move is :erase(_) { setback == other_setback }

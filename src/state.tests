@@ -62,7 +62,7 @@ test "a dig counts up to the deadline and not from then on, though the clock isn
   harbor.send("ann", red_burial)
   elapsed = each(3m - 1ms, 3m, 3m + 999ms)
   harbor.now += elapsed
-  reply = harbor.ask("bob", "dig j9\npass")
+  reply = harbor.ask("bob", "dig j9\ndone")
   expect reply.contains("Found by red (+60).") == (elapsed < 3m)
   expect reply.contains("Nobody found it.") == (elapsed >= 3m)
 }
@@ -88,7 +88,7 @@ fn random_lines(edit rng: random.Rng, keys: [Text]) -> List<Text> {
     6 | 7 => ["write 1 pace south of the arch"] + all_squares.map(spot => "bury {spot}")
     8 => ["look", "who", "read {team}", "ideas {square}", "try inland", "erase 1"]
     9 => ["dig {square}"]
-    10 => [if rng.chance(0.7) { "pass" } else { "quit" }]
+    10 => if rng.chance(0.7) { ["done", "pass"] } else { ["quit"] }
     else => [rng.choice(keys) else "rejoin nothing"]
   }
 }
@@ -277,9 +277,9 @@ fn World.dig(edit self) {
   @act("dan", "dig d2", :dans_digs, "dig b2")
   @act("bob", "dig d2", :bobs_digs, "dig b2")
   @act("dan", "dig d4", :dans_digs, "dig a1")
-  @act("bob", "dig d4", :bobs_digs, "pass")
+  @act("bob", "dig d4", :bobs_digs, "done")
   @harbor.wait(150s)
-  @act("ann", "pass", :anns_digs, "dig f4")
+  @act("ann", "done", :anns_digs, "dig f4")
 }
 
 // Says who has heard something different in the two worlds, and starts afresh.

@@ -119,8 +119,31 @@ test "without a seed, a server that starts again has another island" with scenar
   })
 }
 
-fn first_map() -> List<Text> {
-  start_round()[0].lines().filter(line => line.contains("~ ~")).map(line => "{line}")
+fn first_map() -> List<Text> { map_in(start_round()[0]) }
+
+fn map_in(text: Str) -> List<Text> {
+  text.lines().filter(line => line.contains("~ ~")).map(line => "{line}")
+}
+
+test "without a seed, the number that made one map doesn't give away the next" with scenarios {
+  scenarios.run(main, settings: ["--listen", "127.0.0.1:8090"], () => {
+    (one, one_later) = maps_after_drawing(1)
+    (other, other_later) = maps_after_drawing(1)
+    expect one == other
+    expect one_later != other_later
+  })
+}
+
+// Restarts the server with `number` as its first random number, and returns a round's two maps.
+fn maps_after_drawing(number: Int) -> (List<Text>, List<Text>) {
+  scenarios.kill()
+  Random.below.answer_next(number)
+  scenarios.start(["--listen", "127.0.0.1:8090"])
+  old_map = first_map()
+  _ = send("ann", red_burial)
+  later_map = map_in(send("cat", "pass\n"))
+  for name in everyone { close(name) }
+  (old_map, later_map)
 }
 
 test "the island sinks on time, though a burier never answers" with scenarios {

@@ -20,11 +20,16 @@ pub type Game {
   pub readonly deadline: MonotonicTime? = none,  // for the countdown, or the round's stage
   has_warned: Bool = false,
   ready: Set<Text> = Set(),  // the names of the players who want the next round
+  is_seeded: Bool,           // whether the host asked for islands that repeat
   rng: Rng,
 }
+  claim every method { @is_seeded == old @is_seeded }
 
-pub fn Game.new(settings: Settings, seed: Int) -> Game {
-  Game { settings, roster: Roster(), rng: random.new(seed) }
+pub fn Game.new(settings: Settings, seed: Int?) -> Game {
+  claim result.is_seeded == (seed is not none)
+
+  rng = random.new(seed else Random.below(Int.max_value()))
+  Game { settings, roster: Roster(), is_seeded: seed is not none, rng }
 }
 
 pub fn Game.is_voyage_over(self) -> Bool { @round is none and @round_number == @settings.rounds }
@@ -62,6 +67,11 @@ pub spec fn Game.is_same_to(self, seat: Seat, other: Game) -> Bool {
 
 pub spec fn Game.is_overdue(self, now: MonotonicTime) -> Bool {
   @round is not none and @deadline is some(limit) and now >= limit
+}
+
+// The generator hasn't been used, and its seed is one of too many for a player to try each.
+spec fn is_fresh(rng: Rng, seed: Int, seeds: Int) -> Bool {
+  seeds >= 1 << 62 and identical(rng, random.new(seed))
 }
 
 // Takes the next step, if one is due. Call it until it returns none.
@@ -111,6 +121,17 @@ pub fn Game.advance(edit self, now: MonotonicTime) -> Event? {
       and identical(sunk, old_map)
       and identical(later_map, worn)
   }
+
+  // Unless the host gave a seed, no map that players have seen helps them to work out another.
+  claim before sea.raise_island(rng) {
+    (old @is_seeded) or (last Random.below(seeds) returned drawn and is_fresh(rng, drawn, seeds))
+  }
+
+  claim before sea.a_century_later(_, rng) {
+    (old @is_seeded) or (last Random.below(seeds) returned drawn and is_fresh(rng, drawn, seeds))
+  }
+
+  claim if result is some(:surfaced) and not @is_seeded { Random.below.calls.size >= 2 }
 
   @roster.free_seats(@round?.teams else [], now)
   if @round is none { @gather(now) } else { @play(now) }

@@ -23,16 +23,15 @@ data Options is cli.Cli {
 
 // The exit code is 2 for a bad option, and 1 for any other failure.
 fn main() {
-  // Unless the host gave a seed, there are too many for a player to try each and foresee the maps.
+  // Only the host can make the islands repeat.
   claim before Game.new(_, used) {
-    (last cli.read<Options> returned options and options.seed == used)
-      or (last Random.below(seeds) returned drawn and used == drawn and seeds >= 1 << 62)
+    last cli.read<Options> returned options and options.seed == used
   }
 
   Options { listen: address, rounds, bury_time, dig_time, seed } = cli.read<Options>("century")
   settings = Settings { rounds, bury_time, dig_time }
   idle_timeout = bury_time + dig_time + 1h  // Sitting through a round mustn't count as idling.
-  with Shared = state.new(Game(settings, seed else Random.below(Int.max_value()))) {
+  with Shared = state.new(Game(settings, seed)) {
     has_listened = listener.serve(
       address.host,
       address.port,

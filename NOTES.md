@@ -9,7 +9,7 @@
 1. My note is accepted only if it picks out exactly one square, my chest's, on the day that I write it.
 2. Once my chest is buried, it never moves, and its note never changes.
 3. A phrase covers every landmark that fits it. The one that the burier meant counts no more than a look-alike.
-4. My partner gets my whole note, and a rival gets one line of it, chosen by chance. Until the digging is over, nothing that anyone else is sent gives away where my chest is or where I dug, and only buriers see the old map.
+4. My partner gets my whole note, and a rival gets one line of it, chosen by chance. Until the digging is over, nothing that anyone else is sent gives away where my chest is or where I dug, and only buriers see the old map. Unless the host gives a seed, no map helps anyone to foresee the sea's next choices.
 5. A chest is shared equally by the teams that dug on its square, whoever typed first. I can't dig up the one that I buried, and nobody gets extra digs. My team's purse grows by just its shares, once each round.
 6. A player who stalls or vanishes can't hold up a round for ever, and nobody else can take my seat during one. Only my key takes it, and nobody can guess that.
 7. No move is made in a stage once its deadline has passed, and a move for one stage does nothing in the other.

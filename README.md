@@ -36,7 +36,7 @@ Each proof is about calls that return, so none rules out a panic. Where one says
 - While a round lasts, no command and no check of the clock moves or removes a chest, takes back a dig, or changes a sealed note or either map.
 - On any map, a phrase covers just the land that it describes, from any landmark of the right kind. The shore is just the land that the sea or the map's edge touches. Adding landmarks never takes a square away from a phrase.
 - Each round is played on a newly raised island, and then on what the sea made of that island. The sea takes only shore, and leaves each landmark on the remaining land as itself or a ruin. That it changes anything, and how much, is only tested.
-- Without `--seed`, the islands come from one of at least 2^62 random seeds.
+- Without `--seed`, each island, and each century's changes to it, start from a random seed, one of at least 2^62. That no two share a seed is only tested.
 
 **Secrets**
 - Once the island is back, a team holds its own note whole, and one line of each rival's. A random number drawn at the burial chooses that line.

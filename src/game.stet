@@ -28,8 +28,7 @@ pub type Game {
 pub fn Game.new(settings: Settings, seed: Int?) -> Game {
   claim result.is_seeded == (seed is not none)
 
-  rng = random.new(seed else Random.below(Int.max_value()))
-  Game { settings, roster: Roster(), is_seeded: seed is not none, rng }
+  Game { settings, roster: Roster(), is_seeded: seed is not none, rng: random.new(seed else 0) }
 }
 
 pub fn Game.is_voyage_over(self) -> Bool { @round is none and @round_number == @settings.rounds }
@@ -131,7 +130,7 @@ pub fn Game.advance(edit self, now: MonotonicTime) -> Event? {
     (old @is_seeded) or (last Random.below(seeds) returned drawn and is_fresh(rng, drawn, seeds))
   }
 
-  claim if result is some(:surfaced) and not @is_seeded { Random.below.calls.size >= 2 }
+  claim before Round.new(_, _, _) { (old @is_seeded) or Random.below.calls.size >= 2 }
 
   @roster.free_seats(@round?.teams else [], now)
   if @round is none { @gather(now) } else { @play(now) }
@@ -167,12 +166,20 @@ fn Game.start_round(edit self, now: MonotonicTime) {
     @roster.clear_scores()
   }
 
+  @reseed()
   old_map = sea.raise_island(edit @rng)
+  @reseed()
   later_map = sea.a_century_later(old_map, edit @rng)
+
   @round = Round(roster.whole_teams(@roster.players), old_map, later_map)
   @round_number += 1
   @ready.clear()
   @start_stage(now, @settings.bury_time)
+}
+
+// A generator's output gives away what it will do next, so it makes only one map.
+fn Game.reseed(edit self) {
+  if not @is_seeded { @rng = random.new(Random.below(Int.max_value())) }
 }
 
 fn Game.start_stage(edit self, now: MonotonicTime, length: Duration) {

@@ -41,7 +41,7 @@ Each proof is about calls that return, so none rules out a panic. Where one says
 **Secrets**
 - Once the island is back, a team holds its own note whole, and one line of each rival's. A random number drawn at the burial chooses that line.
 - Until the reckoning, `look`, the news of each stage, and the reply to any move, even a refusal, depend only on what that player may know (src/secrecy.stet). That's the map that they play on, their own draft and digs, the lines that they hold, and what's public: the teams, scores, clock and who is still awaited. It's never where a chest lies or where anyone else dug.
-- A connection looks and moves only as its own player, and gets only that player's news. Carrying out a command tells other connections nothing but fixed announcements such as "is done", or that their seat was rejoined.
+- A connection looks and moves only as its own player, and gets only that player's news. A player who is sitting a round out makes no move in it, even to see a map. Carrying out a command tells other connections nothing but fixed announcements such as "is done", or that their seat was rejoined.
 - These proofs stop at the commands in src/state.stet. That those add nothing secret to a reply, as to `who` or a greeting, and that no secret decides when an announcement is made, is only tested. Nothing checks how long a reply takes.
 
 **Digs and scores**

@@ -52,6 +52,12 @@ fn make(edit current: Round, seat: Seat, move: Move) {
     last Random.below(rolls) returned drawn and roll == drawn and rolls >= 1 << 48
   }
 
+  // A player buries and digs only where they asked to, and gives up only what they asked to.
+  claim before Round.bury(_, _, square, _) { move == :bury(square) }
+  claim before Round.dig(_, _, square) { move == :dig(square) }
+  claim before Round.pass(_, _) { move is :pass }
+  claim before Round.stop_digging(_, _) { move is :done }
+
   match move {
     :write(line) => current.write(seat, line)
     :erase(number) => current.erase(seat, number)

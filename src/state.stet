@@ -110,6 +110,9 @@ fn State.run(edit self, edit tx: Tx, client: ClientId, request: Command, now: Mo
   claim before screen.look(_, player, _) { player.presence == :here(client) }
   claim before moves.answer(_, seat, _) { (old @game).roster.player_at(client)?.seat == seat }
 
+  // A player who is sitting the round out can't move in it, or ask it for a map or a clue.
+  claim before moves.answer(current, seat, _) { current.teams.has(seat.team) }
+
   match request {
     :help => @clients.tell(edit tx, client, command.help)
     :phrases => @clients.tell(edit tx, client, wording.guide)

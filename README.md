@@ -53,6 +53,7 @@ Each proof is about calls that return, so none rules out a panic. Where one says
 - No two players share a seat. No command gives a player's seat to a connection that didn't send their key, and that key always works on a connection that has no seat. A key is at least 128 random bits. That only its owner is told it is only tested.
 - While a round lasts, its players keep their seats, even if they've gone.
 - Nothing puts off a stage's deadline. Checking the clock ends the stage if its deadline has passed, and no move is made in a stage whose deadline has passed. A move for one stage does nothing in the other.
+- A stage doesn't end early while it's waiting for a connected player. That it waits for just those who can still bury or dig is only tested.
 
 ## What's checked at run time
 Names and options are checked as they're read. So are a few of the server's own assumptions, as it goes: that stages come in order, and that a reckoning has at most six teams, each with a purse. One of those that failed would be a panic.

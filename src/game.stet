@@ -89,6 +89,17 @@ pub fn Game.advance(edit self, now: MonotonicTime) -> Event? {
 
   claim if result is none { not @is_overdue(now) }
 
+  // A stage ends early only if everyone who still had a part to play in it has gone.
+  claim if old @round is some(was)
+      and @round?.stage != was.stage
+      and not (old self).is_overdue(now) {
+    every player in old @roster.players {
+      if was.teams.has(player.seat.team) and was.is_waiting_for(player.seat) {
+        player.presence is :away(expected_by) and now >= expected_by
+      }
+    }
+  }
+
   // A round that goes on is the same round.
   claim if old @round is some(was) and @round is some(current) { current.continues(was) }
 

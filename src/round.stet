@@ -42,6 +42,12 @@ pub type Round {
 
   claim every method { @continues(old self) }
 
+  // Nobody loses a dig or their turn to bury, except by using it or giving it up.
+  claim every method except [dig] { @digs == old @digs }
+  claim every method except [pass, stop_digging] {
+    every seat in @passed { (old @passed).has(seat) }
+  }
+
 // Chests never move, no dig is taken back, and neither the notes nor the maps ever change.
 pub spec fn Round.continues(self, earlier: Round) -> Bool {
   @teams == earlier.teams
@@ -55,6 +61,7 @@ pub spec fn Round.continues(self, earlier: Round) -> Bool {
 pub fn Round.new(teams: [Text], old_map: Island, later_map: Island) -> Round {
   proved require every team in teams { teams.count(other => other == team) == 1 }
   claim result.teams == teams and result.stage is :burying and result.chests.is_empty()
+  claim result.digs.is_empty() and result.passed.is_empty()
   claim identical(result.old_map, old_map) and identical(result.later_map, later_map)
 
   Round { teams, old_map, later_map }
@@ -62,6 +69,9 @@ pub fn Round.new(teams: [Text], old_map: Island, later_map: Island) -> Round {
 
 pub fn Round.sink(edit self) {
   require @stage is :burying
+
+  // A burier who passed still digs.
+  claim @stage is :digging and @passed.is_empty()
 
   @stage = :digging
   @passed.clear()

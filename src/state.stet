@@ -29,6 +29,17 @@ pub fn State.connect(edit self, edit tx: Tx) -> ClientId {
 }
 
 pub fn State.disconnect(edit self, edit tx: Tx, client: ClientId, now: MonotonicTime) {
+  // A lost connection changes nothing in the game, except that its player is away.
+  claim identical(@game.round, old @game.round) and @game.deadline == old @game.deadline
+  claim identical(@game.roster.doubloons, old @game.roster.doubloons)
+  claim @game.roster.players.size == old @game.roster.players.size
+  claim every index, was in old @game.roster.players {
+    player = @game.roster.players[index]
+    player.seat == was.seat
+      and player.name == was.name
+      and (player == was or (was.presence == :here(client) and player.presence is :away(_)))
+  }
+
   @announce(edit tx, client, :cut_off)
   @game.roster.lose_connection(client, now)
   @clients.close(client)

@@ -4,12 +4,16 @@
 - **Is a new chest buried on the map where the last one was dug up?** Here it isn't. A partner who had dug on that map could solve the next note on it, and the sea's changes wouldn't matter. So the island surfaces remade for each round, and only the buriers see it before it sinks.
 - **Is a toppled arch still "the arch"?** Here it isn't. Whatever topples becomes a ruin, and all ruins look alike.
 - **What if the sea takes a chest's square?** The chest stays there, and can still be dug up. But phrases cover only dry land, so the diggers have to work it out.
+- **Are the players friends, or strangers?** Here they're trusted. Anyone who can connect can take free seats, so one person can fill the game, flood it with announcements, or see the old map from a second team. A burier can also signal by joining again under a name such as `digj9`. Strangers would need invitations from the host.
+- **Must each line of a note narrow it down?** Here it needn't. A burier can pad one exact line with three that cover the whole island, and three times in four the rivals learn nothing. Refusing such lines would also refuse spares that guard against the sea.
+- **Should a player who was cut off during the reckoning see it on rejoining?** Here they get only the scores. The alternative is to keep the report until the next round.
+- **Can a team that never played be a winner?** Here it ties for the win if nobody has scored, even with one player. The alternative is to count only the teams that played a round.
 
 ## What must always hold
 1. My note is accepted only if it picks out exactly one square, my chest's, on the day that I write it.
 2. Once my chest is buried, it never moves, and its note never changes.
 3. A phrase covers every landmark that fits it. The one that the burier meant counts no more than a look-alike.
-4. My partner gets my whole note, and a rival gets one line of it, chosen by chance. Until the digging is over, nothing that anyone else is sent gives away where my chest is or where I dug, and only buriers see the old map. Unless the host gives a seed, no map helps anyone to foresee the sea's next choices.
+4. My partner gets my whole note, and a rival gets one line of it, chosen by chance. Until the digging is over, nothing that anyone else is sent gives away where my chest is or where I dug, unless I signal it myself, and only buriers see the old map. Unless the host gives a seed, no map helps anyone to foresee the sea's next choices.
 5. A chest is shared equally by the teams that dug on its square, whoever typed first. I can't dig up the one that I buried, and nobody gets extra digs. My team's purse grows by just its shares, once each round.
 6. A player who stalls or vanishes can't hold up a round for ever, and nobody else can take my seat during one. Only my key takes it, and nobody can guess that.
 7. No move is made in a stage once its deadline has passed, and a move for one stage does nothing in the other.
@@ -17,10 +21,11 @@
 
 ## Other rules
 - A round begins when everyone is ready, or two minutes after a whole team is. Every team that has two players is then in it, ready or not. The others wait for the next, and see the reckoning.
-- The first player to join a team buries first. Commands and names ignore case.
+- The first player to join a team buries first, and a newcomer to a team of one takes the free role. Commands and names ignore case.
 - A chest can go on any land, even under a landmark. Two chests can share a square, since refusing would give the first away, and one dig finds both.
-- A note can repeat a line, or have only one. Rivals then hold all of it.
+- A note can repeat a line. If it has only one, rivals hold all of it.
 - All rivals get the same torn line.
+- For a line that drifted, the reckoning names every square that it lost or gained. It also lists each change to a kind of landmark that the line names, even one that made no difference.
 - "Halfway" needs two different landmarks, and a square exactly midway. "Within" includes the landmark's own square. A direction crosses water.
 - A burier who passes or runs out of time buries nothing, but the team still digs. A digger gives up the rest of their digs with `done`.
 - A stage ends early once nobody is awaited. One that's longer than 30 seconds gives a warning 30 seconds before its end.

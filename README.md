@@ -29,7 +29,7 @@ Each player connects, as with `nc 127.0.0.1 9000`, and types `join NAME TEAM` an
 Partners then change places. The richest team after the last round wins.
 
 ## What's proved
-Each proof is about calls that return, so none rules out a panic. Where one says that a note, a dig or a key is accepted, it's about the rule itself. That a typed line reaches that rule is only tested.
+Each proof is about calls that return, so none rules out a panic. Where one says that a note, a dig or a key is accepted, it's about the rule itself. That a typed line reaches that rule is only tested. Those about rounds, seats and purses cover each command, step of the clock and lost connection. That the code around those changes nothing else is only tested.
 
 **Notes and maps**
 - A burier who hasn't yet buried or passed has a note accepted if, and only if, it has a line and fits the chest's square and no other on the old map.

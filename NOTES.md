@@ -1,11 +1,6 @@
 # Notes
 
 ## Open questions
-- **Is a new chest buried on the map where the last one was dug up?** Here it isn't. A partner who had dug on that map could solve the next note on it, and the sea's changes wouldn't matter. So the island surfaces remade for each round, and only the buriers see it before it sinks.
-- **Is a toppled arch still "the arch"?** Here it isn't. Whatever topples becomes a ruin, and all ruins look alike.
-- **What if the sea takes a chest's square?** The chest stays there, and can still be dug up. But phrases cover only dry land, so the diggers have to work it out.
-- **Are the players friends, or strangers?** Here they're trusted. Anyone who can connect can take free seats, so one person can fill the game, flood it with announcements, or see the old map from a second team. A burier can also signal by joining again under a name such as `digj9`. Strangers would need invitations from the host.
-- **Must each line of a note narrow it down?** Here it needn't. A burier can pad one exact line with three that cover the whole island, and three times in four the rivals learn nothing. Refusing such lines would also refuse spares that guard against the sea.
 - **Should a player who was cut off during the reckoning see it on rejoining?** Here they get only the scores. The alternative is to keep the report until the next round.
 - **Can a team that never played be a winner?** Here it ties for the win if nobody has scored, even with one player. The alternative is to count only the teams that played a round.
 
@@ -20,10 +15,14 @@
 8. In every round, the sea changes the island between the burying and the digging.
 
 ## Other rules
+- Players are friends who trust each other, so the server needn't keep strangers out or stop signalling.
+- The island is remade for each round.
+- Whatever topples is a ruin, and all ruins look alike.
+- A chest that the sea covers stays, and can be dug up, though no phrase covers its square.
 - A round begins when everyone is ready, or two minutes after a whole team is. Every team that has two players is then in it, ready or not. The others wait for the next, and see the reckoning.
 - The first player to join a team buries first, and a newcomer to a team of one takes the free role. Commands and names ignore case.
 - A chest can go on any land, even under a landmark. Two chests can share a square, since refusing would give the first away, and one dig finds both.
-- A note can repeat a line. If it has only one, rivals hold all of it.
+- A note may repeat a line, or be padded with lines that narrow nothing. That bluff costs the burier their spare lines. If a note has only one line, rivals hold all of it.
 - All rivals get the same torn line.
 - For a line that drifted, the reckoning names every square that it lost or gained. It also lists each change to a kind of landmark that the line names, even one that made no difference.
 - "Halfway" needs two different landmarks, and a square exactly midway. "Within" includes the landmark's own square. A direction crosses water.

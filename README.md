@@ -7,6 +7,8 @@ A treasure game for one to six teams of two, played over TCP with any line-by-li
 
 Each player connects, as with `nc 127.0.0.1 9000`, and types `join NAME TEAM` and then `ready`. `help` lists the commands, and `phrases` lists what a note can say. The server's `--help` has options for the number of rounds (4), the time to bury (5m) and to dig (3m), and a seed. It hosts one game, and saves nothing.
 
+Host it for friends who trust each other. Anyone who can connect can take seats, and the server doesn't stop signalling, or one person playing in two teams.
+
 ## A round
 1. **The island surfaces,** and only each team's burier sees it. They write up to four lines that together pick out exactly one square, and bury a chest there. With `--seed 1`, the first island takes this note:
 

@@ -7,8 +7,8 @@ import ./square { all_squares }
 // A server without its sockets, whose clock only moves when a test says so.
 type Harbor { state: State, now: MonotonicTime, connections: Map<Text, ClientId> = Map() }
 
-fn Harbor.new(seed: Int = 1) -> Harbor {
-  game = Game(Settings { rounds: 2, bury_time: 5m, dig_time: 3m }, seed)
+fn Harbor.new(seed: Int = 1, rounds: Int = 2) -> Harbor {
+  game = Game(Settings { rounds, bury_time: 5m, dig_time: 3m }, seed)
   Harbor { state: State { clients: Clients(), game }, now: Clock.monotonic() }
 }
 
@@ -168,6 +168,64 @@ test "teams that finish level tie" {
   }
 
   expect harbor.receive("ann").contains("The voyage is over. It's a tie: red, blue.")
+}
+
+// Ann and then bob join red, and nobody is ready yet.
+fn red_aboard(rounds: Int = 4) -> Harbor {
+  var harbor = Harbor(rounds: rounds)
+  for name in ["ann", "bob"] { harbor.send(name, "join {name} red") }
+  harbor
+}
+
+fn Harbor.send_each(edit self, names: [Str], lines: Str) {
+  for name in names { @send(name, lines) }
+}
+
+const anns_burial = "write 6 paces south of the statue\nbury J9"
+
+test "a team that joins during the only round doesn't share a win at 0" {
+  var harbor = red_aboard(rounds: 1)
+  harbor.send_each(["ann", "bob"], "ready")
+  harbor.send("eve", "join eve blue")
+  harbor.send("ann", anns_burial)
+  harbor.send("bob", "dig A1\ndig A2")
+  expect harbor.receive("ann").contains("""
+    The voyage is over. Team red wins!
+      red: 0 doubloons (ann and bob)
+      blue: 0 doubloons (eve, who needs a partner)
+    """)
+}
+
+// Whoever of `names` is a burier passes. Returns all that ann is sent for the round.
+fn Harbor.pass_round(edit self, names: [Str]) -> Text {
+  _ = @receive("ann")
+  @send_each(names, "ready")
+  @wait(2m)
+  @send_each(names, "pass")
+  @receive("ann")
+}
+
+// Red and blue have played the first of two rounds, and di has left cy alone in blue.
+fn blue_short_handed() -> Harbor {
+  var harbor = red_aboard(rounds: 2)
+  for name in ["cy", "di"] { harbor.send(name, "join {name} blue") }
+  _ = harbor.pass_round(["ann", "bob", "cy", "di"])
+  harbor.send("di", "quit")
+  harbor
+}
+
+test "a team that played one round can tie in that voyage, and not in the next" {
+  var harbor = blue_short_handed()
+  expect harbor.pass_round(["ann", "bob"]).contains("The voyage is over. It's a tie: red, blue.\n")
+  _ = harbor.pass_round(["ann", "bob"])
+  expect harbor.pass_round(["ann", "bob"]).contains("The voyage is over. Team red wins!\n")
+}
+
+test "a newcomer can't tie by taking the name of a team that played and left" {
+  var harbor = blue_short_handed()
+  harbor.send("cy", "quit")
+  harbor.send("eve", "join eve blue")
+  expect harbor.pass_round(["ann", "bob"]).contains("The voyage is over. Team red wins!\n")
 }
 
 // Secrets. A round is played in two worlds that differ in one secret and in everyone's key, and

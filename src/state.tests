@@ -228,6 +228,105 @@ test "a newcomer can't tie by taking the name of a team that played and left" {
   expect harbor.pass_round(["ann", "bob"]).contains("The voyage is over. Team red wins!\n")
 }
 
+// Long games, in which players come and go at random. A lookout sits alone in a team, and keeps a
+// log from nothing but what she's sent.
+
+const sailors: List<Text> = ["s0", "s1", "s2", "s3", "s4", "s5"]
+
+type Lookout {
+  harbor: Harbor,
+  played: Set<Text> = Set(),    // the teams that have played this voyage, and haven't left since
+  verdicts: Set<Text> = Set(),  // the kinds that she has heard
+}
+
+fn Lookout.new(seed: Int) -> Lookout {
+  var harbor = Harbor(seed, rounds: 1 + seed % 3)
+  harbor.send("lookout", "join lookout mast")
+  Lookout { harbor }
+}
+
+fn Harbor.stir(edit self, edit rng: random.Rng) {
+  name = sailors[rng.below(sailors.size)]
+  match rng.below(12) {
+    0..=3 => @send(name, "join {name} team{rng.below(3)}")
+    4..=6 => @send_each(sailors, "ready")
+    7 => @bury_and_dig(name, sailors.filter(_ => rng.chance(0.4)))
+    8 => {
+      @send(name, if rng.chance(0.5) { "quit" } else { "look" })
+      @hang_up(name)
+    }
+    else => @wait(30s * rng.below(12))
+  }
+
+  for sailor in @connections.keys().filter(sailor => sailor != "lookout") { _ = @receive(sailor) }
+}
+
+// If `name` can bury a chest, the diggers all find it.
+fn Harbor.bury_and_dig(edit self, name: Str, diggers: [Text]) {
+  @send(name, "write 1 pace south of the arch")
+  square =
+    all_squares.first_where(spot => @ask(name, "bury {spot}").contains("is sealed")) else return
+  @send_each(sailors, "pass")
+  @send_each(diggers, "dig {square}")
+}
+
+// Each team's doubloons, by the first standings in the text.
+fn purses_in(text: Str) -> Map<Text, Int> {
+  var purses = Map<Text, Int>()
+  for line in text.cut_text("Type `ready`").0.lines() {
+    [team, purse, "doubloons", ..] = line.words().list() else continue
+    purses[team.trim_suffix(":")] = purse.to_int() else panic("not a score")
+  }
+
+  purses
+}
+
+fn Lookout.listen(edit self) {
+  news = @harbor.receive("lookout")
+  for line in news.lines() {
+    match line.replace("'s", "").words().list() {
+      ["===", "Round", "1", ..] => @played.clear()
+      ["---", "Team", team, ..] => @played.add(team)
+      ["The", "voyage", "is", "over.", ..] =>
+        @check_verdict(line, purses_in(news.cut_text(line).1 else ""))
+      else => {}
+    }
+  }
+
+  present = purses_in(@harbor.ask("lookout", "who"))
+  @played.retain(team => present.has(team))
+}
+
+fn Lookout.check_verdict(edit self, line: Str, purses: Map<Text, Int>) {
+  rivals = purses.keys().filter(team => @played.has(team))
+  winners = rivals.filter(team => rivals.all(other => purses[other] <= purses[team]))
+  verdict = if winners is [team] {
+    "Team {team} wins!"
+  } else {
+    "It's a tie: {winners.join(", ")}."
+  }
+
+  expect line == "The voyage is over. {verdict}"
+
+  kind = if winners.size == 1 { "a win" } else { "a tie" }
+  @verdicts.add(if purses[winners[0]] == 0 { "{kind} at 0" } else { kind })
+}
+
+test "whoever comes and goes, the winners are the richest of the teams that played the voyage" {
+  var verdicts = Set<Text>()
+  for seed in 0..6 {
+    var rng = random.new(seed), lookout = Lookout(seed)
+    for _ in 0..300 {
+      lookout.harbor.stir(edit rng)
+      lookout.listen()
+    }
+
+    verdicts.add_all(lookout.verdicts)
+  }
+
+  expect verdicts.has_all(Set.of(["a win", "a win at 0", "a tie at 0"]))
+}
+
 // Secrets. A round is played in two worlds that differ in one secret and in everyone's key, and
 // all that each connection is sent is compared.
 

@@ -2,7 +2,6 @@
 
 ## Open questions
 - **Should a player who was cut off during the reckoning see it on rejoining?** Here they get only the scores. The alternative is to keep the report until the next round.
-- **Can a team that never played be a winner?** Here it ties for the win if nobody has scored, even with one player. The alternative is to count only the teams that played a round.
 
 ## What must always hold
 1. My note is accepted only if it picks out exactly one square, my chest's, on the day that I write it.
@@ -13,6 +12,7 @@
 6. A player who stalls or vanishes can't hold up a round for ever, and nobody else can take my seat during one. Only my key takes it, and nobody can guess that.
 7. No move is made in a stage once its deadline has passed, and a move for one stage does nothing in the other.
 8. In every round, the sea changes the island between the burying and the digging.
+9. Every winner played in this voyage, and no team that played in it and is still here is richer.
 
 ## Other rules
 - Players are friends who trust each other, so the server needn't keep strangers out or stop signalling.
@@ -30,6 +30,7 @@
 - A stage ends early once nobody is awaited. One that's longer than 30 seconds gives a warning 30 seconds before its end.
 - A line that arrives at or after a deadline is taken in whatever comes next. So a late `bury`, `pass`, `dig` or `done` is refused.
 - A lost connection is awaited for a minute, and a player who quits isn't awaited. Their seat is then freed, but not before their round ends. Until then `rejoin KEY` takes it back, and closes any older connection.
-- A team loses its score when its last seat is freed. Scores start again with each voyage, and a voyage is abandoned when everyone has left. Teams that finish level tie.
+- Only a team that was in at least one round of this voyage can win, and those that finish level tie. The standings still list every team.
+- A team loses its score, and its standing as one that played, when its last seat is freed. Both start again with each voyage, and a voyage is abandoned when everyone has left.
 - There's no chat, since a burier could just name the square.
 - A connection is closed for a wrong key, a line of over 256 bytes, 64 KB of unsent output, or silence for an hour longer than a round can last. A typo doesn't close it.

@@ -29,6 +29,7 @@ pub type Refusal = already_joined | name_taken | team_full | too_many_teams | wr
 pub type Roster {
   pub readonly players: List<Player> = [],
   pub readonly doubloons: Map<Text, Int> = Map(),  // for each team that has a player
+  pub readonly contenders: Set<Text> = Set(),      // those of them that have played in this voyage
 }
   claim @doubloons.size <= max_teams
 
@@ -141,6 +142,7 @@ pub fn Roster.free_seats(edit self, playing: [Text], now: MonotonicTime) {
   @players.retain(player => playing.has(player.seat.team) or not player.is_gone(now))
   teams = @players.map(player => player.seat.team)
   @doubloons.retain((team, _) => teams.has(team))
+  @contenders.retain(team => teams.has(team))
 }
 
 // Pays the teams that played a round, and has each pair change places for the next.
@@ -155,6 +157,7 @@ pub fn Roster.settle(edit self, finished: Outcome) {
   }
 
   for team, edit purse in @doubloons { purse += finished.winnings(team) }
+  @contenders.extend(finished.teams)
 
   @players = @players.map(player => {
     if finished.teams.has(player.seat.team) {
@@ -167,6 +170,13 @@ pub fn Roster.settle(edit self, finished: Outcome) {
 
 pub fn Roster.clear_scores(edit self) {
   for _, edit purse in @doubloons { purse = 0 }
+  @contenders.clear()
+}
+
+// The richest of the teams that have played in this voyage, in the order that they joined.
+pub fn Roster.leaders(self) -> List<Text> {
+  purses = @doubloons.filter((team, _) => @contenders.has(team))
+  purses.filter((_, purse) => purse == purses.values().max()).keys()
 }
 
 // The teams that have both of their players among `players`.

@@ -70,8 +70,7 @@ fn between_rounds(voyage: Game) -> Text {
 // This is said only as the last round ends, since the standings change when a team leaves.
 fn verdict(voyage: Game) -> Text {
   if not voyage.is_voyage_over() { return "The scores so far:" }
-  purses = voyage.roster.doubloons
-  winners = purses.filter((_, purse) => purse == purses.values().max()).keys()
+  winners = voyage.roster.leaders()
   if winners is [team] { return "The voyage is over. Team {team} wins!" }
   "The voyage is over. It's a tie: {winners.join(", ")}."
 }

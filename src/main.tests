@@ -219,6 +219,30 @@ test "a partner who was cut off gets the note on rejoining" with scenarios {
   })
 }
 
+test "a player who is cut off after the last dig can ask how the voyage ended" with scenarios {
+  arguments = ["--listen", "127.0.0.1:8090", "--seed", "1", "--rounds", "1"]
+  scenarios.run(main, settings: arguments, () => {
+    _ = join("ann", "red")
+    rejoin = join("bob", "red")
+    for name in ["ann", "bob"] { _ = send(name, "ready\n") }
+    _ = join("eve", "blue")
+    _ = send("ann", "write 6 paces south of the statue\nbury J9\n")
+    _ = send("bob", "dig A1\ndig A2\n")
+    close("bob")
+
+    (told, scores) = receive("ann").trim_prefix("* bob (red) is done.\n\n").cut_text("  red: 0 ")
+    expect told.starts_with("=== The reckoning ===\n")
+    expect told.ends_with("\nNobody found it.\n\nThe voyage is over. Team red wins!\n")
+    expect scores is some(rest) and rest.contains("  blue: 0 ") and not rest.contains("reckoning")
+
+    expect send("bob", rejoin)
+      .contains("\nType `reckoning` for the last round's report.\nType `ready` for a new voyage.\n")
+    expect receive("ann") == "* bob (red) is back.\n"
+    expect send("bob", "reckoning\n") == told
+    expect receive("ann") == ""
+  })
+}
+
 test "the losers aren't called winners once the winners have left" with scenarios {
   with_server(() => {
     _ = start_round()

@@ -182,6 +182,7 @@ fn Harbor.send_each(edit self, names: [Str], lines: Str) {
 }
 
 const anns_burial = "write 6 paces south of the statue\nbury J9"
+const bobs_burial = "write 1 pace south of the arch\nbury G8"  // on the second island
 
 test "a team that joins during the only round doesn't share a win at 0" {
   var harbor = red_aboard(rounds: 1)
@@ -226,6 +227,65 @@ test "a newcomer can't tie by taking the name of a team that played and left" {
   harbor.send("cy", "quit")
   harbor.send("eve", "join eve blue")
   expect harbor.pass_round(["ann", "bob"]).contains("The voyage is over. Team red wins!\n")
+}
+
+const no_reckoning = "There's been no reckoning yet.\n"
+const offer = "\nType `reckoning` for the last round's report.\nType `ready`"
+
+test "there's no reckoning to repeat until a round has ended, and none without a seat" {
+  var harbor = red_aboard()
+  _ = harbor.receive("ann")
+  expect harbor.ask("ann", "reckoning") == no_reckoning
+  expect not harbor.ask("ann", "look").contains("reckoning")
+  expect harbor.ask("ann", "help").contains("\n  reckoning ")
+
+  harbor.send_each(["ann", "bob"], "ready")
+  _ = harbor.receive("ann")
+  expect harbor.ask("ann", "reckoning") == no_reckoning
+  expect harbor.ask("stranger", "reckoning").ends_with("commands.\nFirst type `join NAME TEAM`.\n")
+}
+
+// What's to be repeated of the reckoning in `news`, if there is one.
+fn reckoning_in(news: Str) -> Text? {
+  heading = "=== The reckoning ===\n"
+  body = (try news.cut_text(heading).1).cut_text(" doubloons (").0
+  told = body.cut_last('\n').0.trim_suffix("\n\nThe scores so far:")
+  "{heading}{told}\n"
+}
+
+test "a reckoning is kept until the next one, or until every seat is freed" {
+  var harbor = red_aboard()
+  harbor.send_each(["ann", "bob"], "ready")
+  harbor.send("ann", anns_burial)
+  harbor.send("bob", "dig J9\ndone")
+  first = reckoning_in(harbor.receive("ann")) else panic("round 1 didn't end")
+  expect first.ends_with("\nFound by red (+60).\n")
+
+  for (name, lines) in [("ann", "ready"), ("bob", "ready"), ("bob", bobs_burial)] {
+    harbor.send(name, lines)
+    _ = harbor.receive("ann")
+    expect harbor.ask("ann", "reckoning") == first
+  }
+
+  second = reckoning_in(harbor.ask("ann", "done")) else panic("round 2 didn't end")
+  expect second.contains("chest lies on G8") and harbor.ask("ann", "reckoning") == second
+
+  harbor.send_each(["ann", "bob"], "quit")
+  expect not harbor.ask("cy", "join cy green").contains("reckoning")
+  expect harbor.ask("cy", "reckoning") == no_reckoning
+}
+
+test "a newcomer is told the same winners, though they've left, while any seat is held" {
+  var harbor = blue_short_handed()
+  told = reckoning_in(harbor.pass_round(["ann", "bob"])) else panic("the round didn't end")
+  expect told.ends_with("---\n\nThe voyage is over. It's a tie: red, blue.\n")
+
+  harbor.send_each(["ann", "bob"], "quit")
+  harbor.hang_up("cy")
+  harbor.wait(59s)
+  expect harbor.ask("eve", "join eve green").contains(offer)
+  harbor.wait(1s)
+  expect harbor.ask("eve", "reckoning") == told
 }
 
 // Long games, in which players come and go at random. A lookout sits alone in a team, and keeps a

@@ -230,6 +230,7 @@ test "a newcomer can't tie by taking the name of a team that played and left" {
 }
 
 const no_reckoning = "There's been no reckoning yet.\n"
+const no_seat = "First type `join NAME TEAM`.\n"
 const offer = "\nType `reckoning` for the last round's report.\nType `ready`"
 
 test "there's no reckoning to repeat until a round has ended, and none without a seat" {
@@ -242,7 +243,7 @@ test "there's no reckoning to repeat until a round has ended, and none without a
   harbor.send_each(["ann", "bob"], "ready")
   _ = harbor.receive("ann")
   expect harbor.ask("ann", "reckoning") == no_reckoning
-  expect harbor.ask("stranger", "reckoning").ends_with("commands.\nFirst type `join NAME TEAM`.\n")
+  expect harbor.ask("stranger", "reckoning").ends_with("commands.\n{no_seat}")
 }
 
 // What's to be repeated of the reckoning in `news`, if there is one.
@@ -297,6 +298,7 @@ type Lookout {
   harbor: Harbor,
   played: Set<Text> = Set(),    // the teams that have played this voyage, and haven't left since
   verdicts: Set<Text> = Set(),  // the kinds that she has heard
+  latest: Text? = none,         // the reckoning, as she heard it
 }
 
 fn Lookout.new(seed: Int) -> Lookout {
@@ -343,6 +345,7 @@ fn purses_in(text: Str) -> Map<Text, Int> {
 
 fn Lookout.listen(edit self) {
   news = @harbor.receive("lookout")
+  @latest = reckoning_in(news) else @latest
   for line in news.lines() {
     match line.replace("'s", "").words().list() {
       ["===", "Round", "1", ..] => @played.clear()
@@ -385,6 +388,40 @@ test "whoever comes and goes, the winners are the richest of the teams that play
   }
 
   expect verdicts.has_all(Set.of(["a win", "a win at 0", "a tie at 0"]))
+}
+
+// Has `name` look and ask for the reckoning, at any stage and with or without a seat.
+fn Lookout.check_repeat(edit self, name: Str) {
+  view = @harbor.ask(name, "look")
+  reply = if view.ends_with(no_seat) { no_seat } else { @latest else no_reckoning }
+  expect @harbor.ask(name, "reckoning") == reply
+  expect view.contains(offer) == (@latest is not none and view.contains("Type `ready`"))
+  for other in @harbor.connections.keys() { expect @harbor.receive(other) == "" }
+}
+
+// Everyone leaves, and the lookout comes back once their seats are free.
+fn Lookout.start_over(edit self) {
+  for name in @harbor.connections.keys() { @harbor.hang_up(name) }
+  @harbor.wait(1m)
+  @harbor.send("lookout", "join lookout mast")
+  @latest = none
+}
+
+test "whoever comes and goes, any player can have just the latest reckoning that was sent" {
+  var repeats = Set<Text>()
+  for seed in 0..6 {
+    var rng = random.new(seed), lookout = Lookout(seed)
+    for step in 1..=300 {
+      if step % 100 == 0 { lookout.start_over() } else { lookout.harbor.stir(edit rng) }
+      lookout.listen()
+      lookout.check_repeat(sailors[rng.below(sailors.size)])
+      if lookout.latest is some(text) { repeats.add(text) }
+    }
+  }
+
+  for words in ["buried nothing", "Found by", "Nobody found", "wins!", "a tie"] {
+    expect repeats.any(text => text.contains(words))
+  }
 }
 
 // Secrets. A round is played in two worlds that differ in one secret and in everyone's key, and

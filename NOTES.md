@@ -1,7 +1,7 @@
 # Notes
 
 ## Open questions
-- **Should a player who was cut off during the reckoning see it on rejoining?** Here they get only the scores. The alternative is to keep the report until the next round.
+There are none.
 
 ## What must always hold
 1. My note is accepted only if it picks out exactly one square, my chest's, on the day that I write it.
@@ -13,6 +13,7 @@
 7. No move is made in a stage once its deadline has passed, and a move for one stage does nothing in the other.
 8. In every round, the sea changes the island between the burying and the digging.
 9. Every winner played in this voyage, and no team that played in it and is still here is richer.
+10. A reckoning that I ask for is the one that everyone was sent, and tells me nothing about a round that's still being played.
 
 ## Other rules
 - Players are friends who trust each other, so the server needn't keep strangers out or stop signalling.
@@ -25,6 +26,8 @@
 - A note may repeat a line, or be padded with lines that narrow nothing. That bluff costs the burier their spare lines. If a note has only one line, rivals hold all of it.
 - All rivals get the same torn line.
 - For a line that drifted, the reckoning names every square that it lost or gained. It also lists each change to a kind of landmark that the line names, even one that made no difference.
+- `reckoning` repeats the latest one word for word, without the scores, and with the line that named the winners if there was one. Any seated player may ask at any time, and only they are sent it. It's kept until the next one, or until every seat has been freed.
+- Between rounds, `look`, joining and rejoining mention `reckoning` while one is kept. The scores that follow the reckoning itself don't.
 - "Halfway" needs two different landmarks, and a square exactly midway. "Within" includes the landmark's own square. A direction crosses water.
 - A burier who passes or runs out of time buries nothing, but the team still digs. A digger gives up the rest of their digs with `done`.
 - A stage ends early once nobody is awaited. One that's longer than 30 seconds gives a warning 30 seconds before its end.

@@ -28,7 +28,7 @@ Host it for friends who trust each other. Anyone who can connect can take seats,
            a look-alike palm appeared on J10
            lost J9 K9 L9 M9
 
-Partners then change places. After the last round, the richest of the teams that played wins.
+A player who missed the reckoning can type `reckoning` to see it. Partners then change places. After the last round, the richest of the teams that played wins.
 
 ## What's proved
 Each proof is about calls that return, so none rules out a panic. Where one says that a note, a dig or a key is accepted, it's about the rule itself. That a typed line reaches that rule is only tested. Those about rounds, seats and purses cover each command, step of the clock and lost connection. That the code around those changes nothing else is only tested.

@@ -12,6 +12,7 @@ pub type Command =
   | rejoin(key: Text)
   | ready
   | look
+  | reckoning
   | play(Move)
   | quit
 
@@ -45,6 +46,7 @@ pub const help = """
     dig SQUARE         dig, on land or in the sea; you learn the result at the end
     pass               give up burying
     done               give up the rest of your digs
+    reckoning          the last round's report again
     who                the teams and their scores
     help               this list
     quit               leave
@@ -63,6 +65,7 @@ pub fn parse(line: Str) -> Command {
     ["rejoin", key] => :rejoin(key)
     ["ready"] => :ready
     ["look"] => :look
+    ["reckoning"] => :reckoning
     ["ideas", ..] => :play(:ideas(parse_square(words[1..])))
     ["write", ..] => :play(:write(parse_phrase(words[1..])))
     ["erase", ..] => :play(:erase(parse_line_number(words[1..])))

@@ -10,7 +10,10 @@ pub const last_call = 30s  // how long before a deadline the warning comes
 
 pub data Settings { rounds: Int, bury_time: Duration, dig_time: Duration }
 
-pub type Event = counting_down | surfaced | running_out | returned | reckoned(Outcome)
+// All that a reckoning tells. It has winners only if its round ended a voyage.
+pub data Ending { outcome: Outcome, winners: List<Text>? }
+
+pub type Event = counting_down | surfaced | running_out | returned | reckoned(Ending)
 
 pub type Game {
   pub readonly settings: Settings,
@@ -18,6 +21,8 @@ pub type Game {
   pub round: Round? = none,                      // There's none between rounds.
   pub readonly round_number: Int = 0,            // of the round that began last
   pub readonly deadline: MonotonicTime? = none,  // for the countdown, or the round's stage
+  // The latest reckoning. It's frozen, or every change to the shared state would copy it.
+  pub readonly ending: Frozen<Ending>? = none,
   has_warned: Bool = false,
   ready: Set<Text> = Set(),  // the names of the players who want the next round
   is_seeded: Bool,           // whether the host asked for islands that repeat
@@ -112,12 +117,14 @@ pub fn Game.advance(edit self, now: MonotonicTime) -> Event? {
 
   // Each round is reckoned once, as it ends, by its own chests and digs.
   claim (result is some(:reckoned(_))) == (old @round is not none and @round is none)
-  claim if result is some(:reckoned(finished)) { old @round is some(was) and was.ends_as(finished) }
+  claim if result is some(:reckoned(ending)) {
+    old @round is some(was) and was.ends_as(ending.outcome)
+  }
 
   // A purse grows by just its team's shares at a reckoning, and is emptied only for a new voyage.
   claim every team, purse in @roster.doubloons {
     (old @roster.doubloons).get(team) is some(was) and match result {
-      some(:reckoned(finished)) => purse == was + finished.earned_by(team)
+      some(:reckoned(ending)) => purse == was + ending.outcome.earned_by(team)
       some(:surfaced) if old @round_number == @settings.rounds => purse == 0
       else => purse == was
     }
@@ -153,7 +160,11 @@ fn Game.is_due(self, now: MonotonicTime) -> Bool {
 
 fn Game.gather(edit self, now: MonotonicTime) -> Event? {
   players = @roster.players
-  if players.is_empty() { @round_number = 0 }
+  if players.is_empty() {
+    @round_number = 0
+    @ending = none
+  }
+
   @ready.retain(name => players.any(player => player.name == name))
 
   if roster.whole_teams(players.filter(player => @ready.has(player.name))).is_empty() {
@@ -216,7 +227,14 @@ fn Game.play(edit self, now: MonotonicTime) -> Event? {
   @roster.settle(finished)
   @round = none
   @deadline = none
-  :reckoned(finished)
+
+  ending = Ending {
+    outcome: finished,
+    winners: if @is_voyage_over() { @roster.leaders() } else { none },
+  }
+
+  @ending = Frozen.of(ending)
+  :reckoned(ending)
 }
 
 fn Game.is_near_deadline(self, now: MonotonicTime) -> Bool {

@@ -124,8 +124,8 @@ test "each round of each voyage has a new island, which the sea changes" {
     expect_a_century(surfaced, returned)
     expect returned.land.size < surfaced.land.size
 
-    :reckoned(finished) = game.advance(now + 5m) else panic("the round didn't end")
-    expect finished.old_map == surfaced and finished.later_map == returned
+    :reckoned(ending) = game.advance(now + 5m) else panic("the round didn't end")
+    expect ending.outcome.old_map == surfaced and ending.outcome.later_map == returned
     earlier += [surfaced, returned]
   }
 }

@@ -1,6 +1,6 @@
 // What players read.
 import ./briefing
-import ./game { Event, Game }
+import ./game { Ending, Event, Game }
 import ./reckoning
 import ./roster { Name, Player, Roster }
 
@@ -39,15 +39,25 @@ pub fn headline(voyage: Game, event: Event, now: MonotonicTime) -> Text {
     :surfaced =>
       "\n=== Round {voyage.round_number} of {voyage.settings.rounds}: the island surfaces ==="
     :returned => "\n=== The island sinks. A century passes, and it comes back changed ==="
-    :reckoned(outcome) =>
-      "\n=== The reckoning ===\n{reckoning.report(outcome)}\n\n{verdict(voyage)}"
+    :reckoned(ending) if ending.winners is none => "\n{recount(ending)}\n\nThe scores so far:"
+    :reckoned(ending) => "\n{recount(ending)}"
   }
 }
 
-// Where things stand for one player.
-pub fn look(voyage: Game, player: Player, now: MonotonicTime) -> Text {
+// The reckoning, both as it's announced and as it's repeated.
+pub fn recount(ending: Ending) -> Text {
+  report = "=== The reckoning ===\n{reckoning.report(ending.outcome)}"
+  match ending.winners {
+    none => report
+    some([team]) => "{report}\n\nThe voyage is over. Team {team} wins!"
+    some(teams) => "{report}\n\nThe voyage is over. It's a tie: {teams.join(", ")}."
+  }
+}
+
+// Where things stand for one player. Under a headline, it doesn't offer to repeat the reckoning.
+pub fn look(voyage: Game, player: Player, now: MonotonicTime, is_news: Bool) -> Text {
   situation = match voyage.round {
-    none => between_rounds(voyage)
+    none => between_rounds(voyage, is_news)
     some(current) if voyage.is_playing(player) => briefing.describe(current, player.seat)
     some(_) => "A round is under way. If your team has two players, it will be in the next."
   }
@@ -57,22 +67,20 @@ pub fn look(voyage: Game, player: Player, now: MonotonicTime) -> Text {
   "{situation}\n{clock}{waiting_for(voyage, now)}"
 }
 
-fn between_rounds(voyage: Game) -> Text {
+fn between_rounds(voyage: Game, is_news: Bool) -> Text {
   next = if voyage.is_voyage_over() {
     "a new voyage"
   } else {
     "round {voyage.round_number + 1} of {voyage.settings.rounds}"
   }
 
-  "{standings(voyage.roster)}\nType `ready` for {next}."
-}
+  offer = if is_news or voyage.ending is none {
+    ""
+  } else {
+    "Type `reckoning` for the last round's report.\n"
+  }
 
-// This is said only as the last round ends, since the standings change when a team leaves.
-fn verdict(voyage: Game) -> Text {
-  if not voyage.is_voyage_over() { return "The scores so far:" }
-  winners = voyage.roster.leaders()
-  if winners is [team] { return "The voyage is over. Team {team} wins!" }
-  "The voyage is over. It's a tie: {winners.join(", ")}."
+  "{standings(voyage.roster)}\n{offer}Type `ready` for {next}."
 }
 
 // Minutes and seconds, rounded up. A deadline can pass just before the game notices it.

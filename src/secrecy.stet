@@ -56,11 +56,17 @@ pub proof fn reply_keeps_secrets(
 }
 
 // This covers a player who is sitting the round out too, and may know none of its secrets.
-pub proof fn look_keeps_secrets(one: Game, other: Game, player: Player, now: MonotonicTime) {
+pub proof fn look_keeps_secrets(
+  one: Game,
+  other: Game,
+  player: Player,
+  now: MonotonicTime,
+  is_news: Bool,
+) {
   require one.is_same_to(player.seat, other)
 
-  claim if screen.look(one, player, now) returns text
-      and screen.look(other, player, now) returns other_text {
+  claim if screen.look(one, player, now, is_news) returns text
+      and screen.look(other, player, now, is_news) returns other_text {
     text == other_text
   }
 

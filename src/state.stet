@@ -74,7 +74,7 @@ pub fn State.advance(edit self, edit tx: Tx, now: MonotonicTime) {
   // Each connection is sent only the headline, and what its own player sees.
   claim before Clients.tell(_, _, to, message) {
     (last screen.headline returned text and message == text)
-      or (last screen.look(_, player, _) returned view
+      or (last screen.look(_, player, _, _) returned view
         and message == view
         and player.presence == :here(to))
   }
@@ -85,7 +85,7 @@ pub fn State.advance(edit self, edit tx: Tx, now: MonotonicTime) {
       :here(client) = player.presence else continue
       @clients.tell(edit tx, client, headline)
       if event is not :counting_down | :running_out {
-        @clients.tell(edit tx, client, screen.look(@game, player, now))
+        @clients.tell(edit tx, client, screen.look(@game, player, now, is_news: true))
       }
     }
   }
@@ -118,7 +118,7 @@ fn State.run(edit self, edit tx: Tx, client: ClientId, request: Command, now: Mo
   }
 
   // A connection looks and moves only as the player who is on it.
-  claim before screen.look(_, player, _) { player.presence == :here(client) }
+  claim before screen.look(_, player, _, _) { player.presence == :here(client) }
   claim before moves.answer(_, seat, _) { (old @game).roster.player_at(client)?.seat == seat }
 
   // A player who is sitting the round out can't move in it, or ask it for a map or a clue.
@@ -132,6 +132,7 @@ fn State.run(edit self, edit tx: Tx, client: ClientId, request: Command, now: Mo
     :rejoin(key) => @rejoin(edit tx, client, key, now)
     :ready => @ready(edit tx, client)
     :look => @show(edit tx, client, now)
+    :reckoning => @repeat_reckoning(edit tx, client)
     :play(move) => @play(edit tx, client, move)
     :quit => {
       @announce(edit tx, client, :left)
@@ -173,7 +174,13 @@ fn State.seated(self, client: ClientId) -> Player {
 }
 
 fn State.show(edit self, edit tx: Tx, client: ClientId, now: MonotonicTime) {
-  @clients.tell(edit tx, client, screen.look(@game, @seated(client), now))
+  @clients.tell(edit tx, client, screen.look(@game, @seated(client), now, is_news: false))
+}
+
+fn State.repeat_reckoning(edit self, edit tx: Tx, client: ClientId) {
+  _ = @seated(client)
+  ending = @game.ending else fail Refused { reason: "There's been no reckoning yet." }
+  @clients.tell(edit tx, client, screen.recount(ending.value))
 }
 
 fn State.ready(edit self, edit tx: Tx, client: ClientId) {

@@ -204,6 +204,25 @@ test "players bury and dig at the same time, and every dig counts" with scenario
   })
 }
 
+test "a request that races the last dig is answered from just before or after it" with scenarios {
+  with_server(() => {
+    _ = start_round()
+    _ = send("ann", red_burial)
+    _ = send("cat", "pass\n")
+    for name in ["cat", "dan"] { _ = send(name, "done\n") }
+    lines = ["reckoning\n", "dig j9\ndone\nreckoning\n", "reckoning\n", "reckoning\n"]
+    seen = simulate(only: [], () => {
+      tasks.map_index(4, index => send(everyone[index], lines[index]) + receive(everyone[index]))
+    })
+
+    told = send("ann", "reckoning\n")
+    for text in seen {
+      (before, after) = text.cut_text("\n{told}\nThe scores so far:\n")
+      expect after is some(rest) and before.contains("no reckoning yet") != rest.ends_with(told)
+    }
+  })
+}
+
 test "a partner who was cut off gets the note on rejoining" with scenarios {
   with_server(() => {
     _ = join("ann", "red")

@@ -471,7 +471,8 @@ fn World.listen(edit self) {
 // Everyone asks all that they can, and each player is cut off and comes back.
 fn World.pry(edit self) {
   for name in crowd {
-    @harbor.send(name, "look\nwho\nread red\nread blue\ntry inland\nideas d4\nready\njoin spy red")
+    @harbor.send(name, "look\nwho\nreckoning\nread red\nread blue\ntry inland\nideas d4")
+    @harbor.send(name, "ready\njoin spy red")
     @listen()
     if @keys.get(name) is some(key) {
       @harbor.hang_up(name)
@@ -488,9 +489,16 @@ fn World.act(edit self, name: Str, usual: Str, secret: Secret, other: Str) {
   @pry()
 }
 
-fn World.begin(changed: Secret?) -> World {
+fn World.begin(changed: Secret?, earlier_rounds: Int) -> World {
   var world = World { harbor: Harbor(if changed == :old_map { 2 } else { 1 }), changed }
   for (name, team) in teams { world.harbor.send(name, "join {name} {team}") }
+  for _ in 0..earlier_rounds {
+    for name in crowd { world.harbor.send(name, "ready") }
+    world.harbor.wait(5m)
+    world.listen()
+    world.heard.clear()  // The seed may differ, and that round's buriers rightly saw its island.
+  }
+
   for name in crowd { world.harbor.send(name, "ready") }
   world.listen()
 
@@ -546,7 +554,8 @@ fn compare(edit one: World, edit other: World) -> List<Text> {
 
 test "until the reckoning, a secret changes what's sent to just those who may know it" {
   secret = each(Secret.all)
-  var usual = World.begin(none), other = World.begin(secret)
+  earlier_rounds = each(0, 2)  // After two there's a reckoning to repeat, and the same buriers.
+  var usual = World.begin(none, earlier_rounds), other = World.begin(secret, earlier_rounds)
   usual.bury()
   other.bury()
   expect usual.heard["stranger"] != ""

@@ -138,6 +138,17 @@ def check_drift(report, note, old, later):
             assert " ".join(rows).split() == names_of(squares), section
 
 
+def check_repeat(players, report):
+    """Has everyone ask at once for the reckoning, which is the report without its scores."""
+    told = re.split(r"\nThe scores so far:\n|^  \w+: \d+ doubloons", report, flags=re.M)[0]
+    for player in players:
+        player.until("Waiting for")
+        player.send("reckoning\nhelp")
+    for player in players:
+        assert player.until("Commands:") == f"=== The reckoning{told}Commands:\n"
+        player.until("quit")
+
+
 def play_round(pairs, scores):
     players = [player for pair in pairs.values() for player in pair]
     for player in players:
@@ -162,6 +173,7 @@ def play_round(pairs, scores):
         for team in finders:
             scores[team] += 60 // len(finders)
     assert all(f"{team}: {score} doubloons" in report for team, score in scores.items())
+    check_repeat(players, report)
     return report
 
 

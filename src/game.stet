@@ -73,6 +73,14 @@ pub spec fn Game.is_overdue(self, now: MonotonicTime) -> Bool {
   @round is not none and @deadline is some(limit) and now >= limit
 }
 
+spec fn Game.has_ready_team(self) -> Bool {
+  any one in @roster.players {
+    any other in @roster.players {
+      other.seat == one.seat.mate() and @ready.has(one.name) and @ready.has(other.name)
+    }
+  }
+}
+
 // The generator hasn't been used, and its seed is one of too many for a player to try each.
 spec fn is_fresh(rng: Rng, seed: Int, seeds: Int) -> Bool {
   seeds >= 1 << 62 and identical(rng, random.new(seed))
@@ -85,6 +93,18 @@ pub fn Game.advance(edit self, now: MonotonicTime) -> Event? {
   claim if @round is not none and @round?.stage == old @round?.stage { @deadline == old @deadline }
   claim if old @round?.stage == :burying and @round?.stage == :digging {
     @deadline == now + @settings.dig_time
+  }
+
+  // Between rounds, the clock runs only while a whole team is ready.
+  claim if @round is none and @deadline is not none { @has_ready_team() }
+
+  // A countdown is announced as it starts, and is never shortened or put off.
+  claim if old @round is none and @round is none and @deadline is not none {
+    if old @deadline is none {
+      result is some(:counting_down) and @deadline == now + countdown
+    } else {
+      @deadline == old @deadline
+    }
   }
 
   // Whatever the players do, no stage outlasts its deadline.
@@ -159,6 +179,15 @@ fn Game.is_due(self, now: MonotonicTime) -> Bool {
 }
 
 fn Game.gather(edit self, now: MonotonicTime) -> Event? {
+  proved require @round is none
+
+  // No round starts before its countdown has run out, unless everyone is ready or gone.
+  claim if result is some(:surfaced) {
+    (old @deadline is some(limit) and now >= limit) or every player in old @roster.players {
+      (old @ready).has(player.name) or player.is_gone(now)
+    }
+  }
+
   players = @roster.players
   if players.is_empty() {
     @round_number = 0
@@ -167,9 +196,16 @@ fn Game.gather(edit self, now: MonotonicTime) -> Event? {
 
   @ready.retain(name => players.any(player => player.name == name))
 
-  if roster.whole_teams(players.filter(player => @ready.has(player.name))).is_empty() {
+  ready_teams = roster.whole_teams(players.filter(player => @ready.has(player.name)))
+  if ready_teams.is_empty() {
     @deadline = none
     return none
+  }
+
+  prove ready_teams.has(ready_teams[0])
+  prove @has_ready_team()
+  prove every player in @roster.players {
+    if @ready.has(player.name) { (old @ready).has(player.name) }
   }
 
   if @is_due(now) {

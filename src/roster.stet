@@ -36,8 +36,11 @@ pub type Roster {
   // No two players share a seat, and so its secrets.
   claim every player in @players { @players.count(other => other.seat == player.seat) == 1 }
 
-  // A team keeps its purse as long as it has a player.
+  // A team keeps its purse as long as it has a player, and no longer.
   claim every player in @players { @doubloons.has(player.seat.team) }
+  claim every team, _ in @doubloons {
+    any player in @players { player.seat.team == team }
+  }
 
   // A purse starts empty, and joining, leaving and rejoining don't change it.
   claim every method except [settle, clear_scores] {
@@ -183,6 +186,11 @@ pub fn Roster.leaders(self) -> List<Text> {
 pub fn whole_teams(players: [Player]) -> List<Text> {
   claim if every player in players { players.count(other => other.seat == player.seat) == 1 } {
     every team in result { result.count(other => other == team) == 1 }
+  }
+
+  claim every team in result {
+    (any player in players { player.seat == Seat { team, role: :burier } })
+      and any player in players { player.seat == Seat { team, role: :partner } }
   }
 
   seats = players.map(player => player.seat)

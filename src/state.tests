@@ -229,6 +229,38 @@ test "a newcomer can't tie by taking the name of a team that played and left" {
   expect harbor.pass_round(["ann", "bob"]).contains("The voyage is over. Team red wins!\n")
 }
 
+test "a stranger doesn't inherit the doubloons of a team that has left" {
+  var harbor = red_aboard()
+  harbor.send_each(["ann", "bob"], "ready")
+  harbor.send("eve", "join eve blue")
+  harbor.send("ann", anns_burial)
+  expect harbor.ask("bob", "dig J9\ndone").contains("  red: 60 doubloons (ann and bob)\n")
+
+  harbor.send_each(["ann", "bob"], "quit")
+  _ = harbor.receive("eve")
+  expect harbor.ask("eve", "who") == "  blue: 0 doubloons (eve, who needs a partner)\n"
+  expect harbor.ask("cy", "join cy red\nwho")
+    .ends_with("  red: 0 doubloons (cy, who needs a partner)\n")
+}
+
+test "a countdown that was called off starts afresh for the next team that's ready" {
+  var harbor = red_aboard()
+  for (name, team) in [("cy", "blue"), ("di", "blue"), ("eve", "green")] {
+    harbor.send(name, "join {name} {team}")
+  }
+
+  countdown = "* The island surfaces in 2:00, or when everyone is ready.\n"
+  harbor.send_each(["ann", "bob"], "ready")
+  expect harbor.receive("eve").ends_with(countdown)
+  harbor.send("bob", "quit")
+  expect harbor.ask("eve", "look").ends_with("for round 1 of 4.\nWaiting for cy, di, eve.\n")
+
+  harbor.wait(3m)
+  harbor.send_each(["cy", "di"], "ready")
+  for name in ["ann", "cy", "di", "eve"] { expect harbor.receive(name).ends_with(countdown) }
+  expect harbor.state.game.round is none
+}
+
 const no_reckoning = "There's been no reckoning yet.\n"
 const no_seat = "First type `join NAME TEAM`.\n"
 const offer = "\nType `reckoning` for the last round's report.\nType `ready`"

@@ -150,6 +150,25 @@ pub fn Game.advance(edit self, now: MonotonicTime) -> Event? {
     }
   }
 
+  // The contenders are just the teams that have played in this voyage, and are still here.
+  claim every team, _ in @roster.doubloons {
+    @roster.contenders.has(team) == match result {
+      some(:reckoned(ending)) =>
+        (old @roster.contenders).has(team) or ending.outcome.teams.has(team)
+      some(:surfaced) if old @round_number == @settings.rounds => false
+      else => (old @roster.contenders).has(team)
+    }
+  }
+
+  // A voyage's last round names the winners, and no other round does.
+  claim if result is some(:reckoned(ending)) {
+    (ending.winners is not none) == (@round_number == @settings.rounds)
+  }
+
+  claim if result is some(:reckoned(ending)) and ending.winners is some(winners) {
+    every team: Text { winners.has(team) == @roster.deserves_to_win(team) }
+  }
+
   // Every round is played on a newly raised island, and on what a century made of that island.
   claim before Round.new(_, old_map, later_map) {
     last sea.raise_island returned raised

@@ -47,6 +47,12 @@ pub type Roster {
     every team, purse in @doubloons { purse == ((old @doubloons).get(team) else 0) }
   }
 
+  // Only a round makes a team a contender, and it stays one for as long as it keeps its purse.
+  claim every team in @contenders { @doubloons.has(team) }
+  claim every method except [settle, clear_scores] {
+    every team, _ in @doubloons { @contenders.has(team) == (old @contenders).has(team) }
+  }
+
   // A connection only comes to speak for a player by joining or rejoining, and no key is changed.
   claim every method except [join, rejoin] {
     every player in @players {
@@ -159,6 +165,10 @@ pub fn Roster.settle(edit self, finished: Outcome) {
     }
   }
 
+  claim every team: Text {
+    @contenders.has(team) == ((old @contenders).has(team) or finished.teams.has(team))
+  }
+
   for team, edit purse in @doubloons { purse += finished.winnings(team) }
   @contenders.extend(finished.teams)
 
@@ -178,8 +188,17 @@ pub fn Roster.clear_scores(edit self) {
 
 // The richest of the teams that have played in this voyage, in the order that they joined.
 pub fn Roster.leaders(self) -> List<Text> {
+  claim every team: Text { result.has(team) == @deserves_to_win(team) }
+
   purses = @doubloons.filter((team, _) => @contenders.has(team))
   purses.filter((_, purse) => purse == purses.values().max()).keys()
+}
+
+// The team has played, and no other that has played is richer.
+pub spec fn Roster.deserves_to_win(self, team: Str) -> Bool {
+  @contenders.has(team)
+    and @doubloons.get(team) is some(purse)
+    and every rival, other in @doubloons { not @contenders.has(rival) or other <= purse }
 }
 
 // The teams that have both of their players among `players`.

@@ -32,6 +32,7 @@ pub fn State.disconnect(edit self, edit tx: Tx, client: ClientId, now: Monotonic
   // A lost connection changes nothing in the game, except that its player is away.
   claim identical(@game.round, old @game.round) and @game.deadline == old @game.deadline
   claim identical(@game.roster.doubloons, old @game.roster.doubloons)
+  claim identical(@game.roster.contenders, old @game.roster.contenders)
   claim @game.roster.players.size == old @game.roster.players.size
   claim every index, was in old @game.roster.players {
     player = @game.roster.players[index]
@@ -92,12 +93,14 @@ pub fn State.advance(edit self, edit tx: Tx, now: MonotonicTime) {
 }
 
 fn State.run(edit self, edit tx: Tx, client: ClientId, request: Command, now: MonotonicTime) {
-  // No command ends or replaces a round, moves a deadline or changes a score.
+  // No command ends or replaces a round, moves a deadline, or changes a score or who can win.
   claim @game.round?.stage == old @game.round?.stage and @game.deadline == old @game.deadline
   claim if old @game.round is some(was) and @game.round is some(current) { current.continues(was) }
   claim every team, purse in @game.roster.doubloons {
     purse == ((old @game.roster.doubloons).get(team) else 0)
   }
+
+  claim identical(@game.roster.contenders, old @game.roster.contenders)
 
   // Nor does any free a seat, or give it to a connection that didn't send its key.
   claim every was in old @game.roster.players {

@@ -169,6 +169,13 @@ pub fn Game.advance(edit self, now: MonotonicTime) -> Event? {
     every team: Text { winners.has(team) == @roster.deserves_to_win(team) }
   }
 
+  // What's kept is the reckoning that was announced, until the next or until every seat is freed.
+  claim match result {
+    some(:reckoned(ending)) => @ending is some(kept) and identical(kept.value, ending)
+    _ if @round is none and @roster.players.is_empty() => @ending is none
+    else => identical(@ending, old @ending)
+  }
+
   // Every round is played on a newly raised island, and on what a century made of that island.
   claim before Round.new(_, old_map, later_map) {
     last sea.raise_island returned raised

@@ -32,6 +32,11 @@ pub fn announcement(name: Name, team: Str, deed: Deed) -> Text {
 
 // What everyone is told of an event that has just happened.
 pub fn headline(voyage: Game, event: Event, now: MonotonicTime) -> Text {
+  // A reckoning is announced in the words that repeat it.
+  claim if event is :reckoned(ending) {
+    result == "\n{recount(ending)}" or result == "\n{recount(ending)}\n\nThe scores so far:"
+  }
+
   match event {
     :counting_down =>
       "* The island surfaces in {time_left(voyage, now)}, or when everyone is ready."

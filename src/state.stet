@@ -31,6 +31,7 @@ pub fn State.connect(edit self, edit tx: Tx) -> ClientId {
 pub fn State.disconnect(edit self, edit tx: Tx, client: ClientId, now: MonotonicTime) {
   // A lost connection changes nothing in the game, except that its player is away.
   claim identical(@game.round, old @game.round) and @game.deadline == old @game.deadline
+  claim identical(@game.ending, old @game.ending)
   claim identical(@game.roster.doubloons, old @game.roster.doubloons)
   claim identical(@game.roster.contenders, old @game.roster.contenders)
   claim @game.roster.players.size == old @game.roster.players.size
@@ -118,6 +119,19 @@ fn State.run(edit self, edit tx: Tx, client: ClientId, request: Command, now: Mo
     to == client
       or message == screen.replaced
       or last screen.announcement returned text and message == text
+  }
+
+  // Any seated player can have the kept reckoning, which no command changes. Only they are sent it.
+  claim identical(@game.ending, old @game.ending)
+  claim if request is :reckoning {
+    succeeds == ((old @game).roster.player_at(client) is not none and @game.ending is not none)
+      and Clients.tell.calls.size == if succeeds { 1 } else { 0 }
+  }
+
+  claim before Clients.tell(_, _, to, message) {
+    if request is :reckoning {
+      to == client and (old @game).ending is some(kept) and message == screen.recount(kept.value)
+    }
   }
 
   // A connection looks and moves only as the player who is on it.

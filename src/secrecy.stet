@@ -70,7 +70,7 @@ pub proof fn look_keeps_secrets(
     text == other_text
   }
 
-  prove one.awaited(now) == other.awaited(now)
+  same_awaited(one, other, player.seat, now)
 
   if one.is_playing(player) and one.round is some(mine) and other.round is some(theirs) {
     briefing_keeps_secrets(mine, theirs, player.seat)
@@ -92,5 +92,20 @@ pub proof fn headline_keeps_secrets(
     text == other_text
   }
 
-  prove one.awaited(now) == other.awaited(now)
+  same_awaited(one, other, seat, now)
+}
+
+// Who is still awaited is public.
+proof fn same_awaited(one: Game, other: Game, seat: Seat, now: MonotonicTime) {
+  require one.is_same_to(seat, other)
+
+  claim one.awaited(now) == other.awaited(now)
+
+  // Both lists come from the same filter. Without these steps, the search only just finishes.
+  if one.round is some(mine) {
+    present = one.roster.players.filter(player => not player.is_gone(now))
+    due = present.filter(player => one.is_playing(player) and mine.is_waiting_for(player.seat))
+    prove one.awaited(now) == due
+    prove other.awaited(now) == due
+  }
 }

@@ -31,7 +31,7 @@ Host it for friends who trust each other. Anyone who can connect can take seats,
 A player who missed the reckoning can type `reckoning` to see it. Partners then change places. After the last round, the richest of the teams that played wins.
 
 ## What's proved
-Each proof is about calls that return, so none rules out a panic. Where one says that a note, a dig or a key is accepted, it's about the rule itself. That a typed line reaches that rule is only tested. Those about rounds, seats and purses cover each command, step of the clock and lost connection. That the code around those changes nothing else is only tested.
+Each proof is about calls that return, so none rules out a panic. Where one says that a note, a dig or a key is accepted, it's about the rule itself. That a typed line reaches that rule is only tested. Those about rounds, reckonings, seats and purses cover each command, step of the clock and lost connection. That the code around those changes nothing else is only tested.
 
 **Notes and maps**
 - A burier who hasn't yet buried or passed has a note accepted if, and only if, it has a line and fits the chest's square and no other on the old map.
@@ -44,16 +44,19 @@ Each proof is about calls that return, so none rules out a panic. Where one says
 - Once the island is back, a team holds its own note whole, and one line of each rival's. A random number drawn at the burial chooses that line.
 - Until the reckoning, `look`, the news of each stage, and the reply to any move, even a refusal, depend only on what that player may know (src/secrecy.stet). That's the map that they play on, their own draft and digs, the lines that they hold, and what's public: the teams, scores, clock and who is still awaited. It's never where a chest lies or where anyone else dug.
 - A connection looks and moves only as its own player, and gets only that player's news. A player who is sitting a round out makes no move in it, even to see a map. Carrying out a command tells other connections nothing but fixed announcements such as "is done", or that their seat was rejoined.
+- A seated player who asks for the reckoning is sent the latest one, in the words that announced it, and nobody else is sent anything for it. It changes only as a round ends, so it holds nothing of a round that's still being played. It's forgotten only when every seat has been freed, and always then.
 - These proofs stop at the commands in src/state.stet. That those add nothing secret to a reply, as to `who` or a greeting, and that no secret decides when an announcement is made, is only tested. Nothing checks how long a reply takes.
 
 **Digs and scores**
 - A player with a chest to look for gets two digs, on different squares, unless they give them up. Nobody gets more.
 - A chest's finders are just the teams that dug on its square, not counting its own burier's digs, and their equal shares add up to the whole chest.
-- Each round is reckoned once, and each purse then grows by just its team's shares. Otherwise a purse only changes when a new voyage empties it, or goes with the team's last seat.
+- Each round is reckoned once, and each purse then grows by just its team's shares. Otherwise a purse only changes when a new voyage empties it, or goes with the team's last seat. No purse outlasts that seat.
+- The winners are just the richest of the teams that were in a round of this voyage, and have held a seat ever since. Counting a voyage's rounds, and putting the winners' names in its last line, are only tested.
 
 **Seats and time**
 - No two players share a seat. No command gives a player's seat to a connection that didn't send their key, and that key always works on a connection that has no seat. A key is at least 128 random bits. That only its owner is told it is only tested.
 - While a round lasts, its players keep their seats, even if they've gone.
+- Each check of the clock calls off the countdown unless a whole team is ready. No round starts before its two minutes have run out, unless everyone is ready or gone.
 - Nothing puts off a stage's deadline. Checking the clock ends the stage if its deadline has passed, and no move is made in a stage whose deadline has passed. A move for one stage does nothing in the other.
 - A stage doesn't end early while it's waiting for a connected player. That it waits for just those who can still bury or dig is only tested.
 
@@ -61,6 +64,6 @@ Each proof is about calls that return, so none rules out a panic. Where one says
 Names and options are checked as they're read. So are a few of the server's own assumptions, as it goes: that stages come in order, and that a reckoning has at most six teams, each with a purse. One of those that failed would be a panic.
 
 ## What's only tested
-Beside the parts named above: reading commands, the wording and the drawn maps, ideas, the drift report, who starts a round and when, partners changing places, naming the winners, freeing seats, a connection's limits, and checking the clock each second.
+Beside the parts named above: reading commands, the wording and the drawn maps, ideas, the drift report, that a ready team gets its round and who is in it, partners changing places, when `look` mentions `reckoning`, freeing seats, a connection's limits, and checking the clock each second.
 
-In src/state.tests, a round is played in two worlds that differ in one secret, and all that every connection is sent is compared. In test/voyage.py, twelve bots play the built server and check it against a separate model of the phrases.
+In src/state.tests, a round is played in two worlds that differ in one secret, and all that every connection is sent is compared. There too, a lookout checks each verdict and each repeated reckoning in long games where players come and go at random. In test/voyage.py, twelve bots play the built server and check it against a separate model of the phrases.

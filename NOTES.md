@@ -20,7 +20,7 @@ There are none.
 - The island is remade for each round.
 - Whatever topples is a ruin, and all ruins look alike.
 - A chest that the sea covers stays, and can be dug up, though no phrase covers its square.
-- A round begins when everyone is ready, or two minutes after a whole team is. Every team that has two players is then in it, ready or not. The others wait for the next, and see the reckoning.
+- A round begins when everyone is ready, or two minutes after a whole team is. That countdown lasts only while a whole team is ready, and the next starts afresh. Every team that has two players is then in it, ready or not. The others wait for the next, and see the reckoning.
 - The first player to join a team buries first, and a newcomer to a team of one takes the free role. Commands and names ignore case.
 - A chest can go on any land, even under a landmark. Two chests can share a square, since refusing would give the first away, and one dig finds both.
 - A note may repeat a line, or be padded with lines that narrow nothing. That bluff costs the burier their spare lines. If a note has only one line, rivals hold all of it.

@@ -107,6 +107,9 @@ pub fn Game.advance(edit self, now: MonotonicTime) -> Event? {
     }
   }
 
+  // Only `gather` starts a round, so its claim about the countdown covers them all.
+  claim if old @round is none and @round is not none { Game.gather returned some(:surfaced) }
+
   // Whatever the players do, no stage outlasts its deadline.
   claim if old @round is some(was) and old @deadline is some(limit) and now >= limit {
     if was.stage is :burying { @round?.stage == :digging } else { @round is none }

@@ -14,19 +14,23 @@ There are none.
 8. In every round, the sea changes the island between the burying and the digging.
 9. Every winner played in this voyage, and no team that played in it and is still here is richer.
 10. A reckoning that I ask for is the one that everyone was sent, and tells me nothing about a round that's still being played.
+11. A hired hand's moves depend only on chance, and on what a person in its seat would have been shown by then. It never peeks at a chest, a note, a dig or a map.
+12. A hand buries, digs and is paid by the same rules as I am.
+13. Hands never hold up a round, start one by themselves, or outstay the last person.
 
 ## Other rules
 - Players are friends who trust each other, so the server needn't keep strangers out or stop signalling.
 - The island is remade for each round.
 - Whatever topples is a ruin, and all ruins look alike.
 - A chest that the sea covers stays, and can be dug up, though no phrase covers its square.
-- A round begins when everyone is ready, or two minutes after a whole team is. That countdown lasts only while a whole team is ready, and the next starts afresh. Every team that has two players is then in it, ready or not. The others wait for the next, and see the reckoning.
+- A round needs a whole, ready team with a person in it, and a hand is always ready. It begins when everyone is ready, or two minutes after such a team is. That countdown lasts only while there is one, and the next starts afresh. Every team that has two players is then in the round, ready or not, and even if both are hands. The others wait for the next, and see the reckoning.
 - The first player to join a team buries first, and a newcomer to a team of one takes the free role. Commands and names ignore case.
 - A chest can go on any land, even under a landmark. Two chests can share a square, since refusing would give the first away, and one dig finds both.
 - A note may repeat a line, or be padded with lines that narrow nothing. That bluff costs the burier their spare lines. If a note has only one line, rivals hold all of it.
 - All rivals get the same torn line.
 - For a line that drifted, the reckoning names every square that it lost or gained. It also lists each change to a kind of landmark that the line names, even one that made no difference.
-- `reckoning` repeats the latest one word for word, without the scores, and with the line that named the winners if there was one. Any seated player may ask at any time, and only they are sent it. It's kept until the next one, or until every seat has been freed.
+- After the last team's report, a reckoning lists where each player of the round dug, in the order dug. Teams are in the report's order, with that round's burier first.
+- `reckoning` repeats the latest one word for word, whoever has left since, without the scores, and with the line that named the winners if there was one. Any seated player may ask at any time, and only they are sent it. It's kept until the next one, or until every seat has been freed.
 - Between rounds, `look`, joining and rejoining mention `reckoning` while one is kept. The scores that follow the reckoning itself don't.
 - "Halfway" needs two different landmarks, and a square exactly midway. "Within" includes the landmark's own square. A direction crosses water.
 - A burier who passes or runs out of time buries nothing, but the team still digs. A digger gives up the rest of their digs with `done`.
@@ -34,6 +38,11 @@ There are none.
 - A line that arrives at or after a deadline is taken in whatever comes next. So a late `bury`, `pass`, `dig` or `done` is refused.
 - A lost connection is awaited for a minute, and a player who quits isn't awaited. Their seat is then freed, but not before their round ends. Until then `rejoin KEY` takes it back, and closes any older connection.
 - Only a team that was in at least one round of this voyage can win, and those that finish level tie. The standings still list every team.
-- A team loses its score, and its standing as one that played, when its last seat is freed. Both start again with each voyage, and a voyage is abandoned when everyone has left.
+- A team loses its score, and its standing as one that played, when its last seat is freed. A hand's seat counts, so dismissing a team's last hand does that too. Both start again with each voyage. Once no person has a seat, every hand's seat is freed, and the voyage is abandoned.
+- Any seated person may hire a hand at any time, for any team, with the limits and refusals of `join`. A hand has no key. Any of them may dismiss any hand, unless its team is in the current round. Everyone seated is told of both.
+- Between rounds, a person who has no teammate is told how to hire one on `look`, joining and rejoining, and after a reckoning. A teammate who is away still counts.
+- A hand moves as each stage opens, with no announcement. It always buries, with four different lines, and its squares and notes vary. A hand should find its hand teammate's chest at least 6 times in 10, and a rival who digs on two random squares of the torn line at most 1 time in 4.
+- A hand uses both digs whenever it has any. As a partner with a note, it takes the two squares that fit the most lines today. Otherwise it takes the squares of the rivals' torn lines, starting with the line that covers the fewest today, and then any land. Chance settles ties.
+- `--seed` repeats the maps, with hands or without. It doesn't repeat the hands' choices.
 - There's no chat, since a burier could just name the square.
 - A connection is closed for a wrong key, a line of over 256 bytes, 64 KB of unsent output, or silence for an hour longer than a round can last. A typo doesn't close it.

@@ -11,7 +11,11 @@ pub const last_call = 30s  // how long before a deadline the warning comes
 pub data Settings { rounds: Int, bury_time: Duration, dig_time: Duration }
 
 // All that a reckoning tells. It has winners only if its round ended a voyage.
-pub data Ending { outcome: Outcome, winners: List<Text>? }
+pub data Ending {
+  outcome: Outcome,
+  names: Map<Seat, Text>,  // who sat where, before partners changed places
+  winners: List<Text>?,
+}
 
 pub type Event = counting_down | surfaced | running_out | returned | reckoned(Ending)
 
@@ -289,12 +293,14 @@ fn Game.play(edit self, now: MonotonicTime) -> Event? {
   }
 
   finished = current.finish()
+  names = @roster.names()
   @roster.settle(finished)
   @round = none
   @deadline = none
 
   ending = Ending {
     outcome: finished,
+    names,
     winners: if @is_voyage_over() { @roster.leaders() } else { none },
   }
 

@@ -251,7 +251,8 @@ test "a player who is cut off after the last dig can ask how the voyage ended" w
 
     (told, scores) = receive("ann").trim_prefix("* bob (red) is done.\n\n").cut_text("  red: 0 ")
     expect told.starts_with("=== The reckoning ===\n")
-    expect told.ends_with("\nNobody found it.\n\nThe voyage is over. Team red wins!\n")
+    digs = "--- The digs ---\nann (red): none\nbob (red): A1 A2"
+    expect told.ends_with("\nNobody found it.\n\n{digs}\n\nThe voyage is over. Team red wins!\n")
     expect scores is some(rest) and rest.contains("  blue: 0 ") and not rest.contains("reckoning")
 
     expect send("bob", rejoin)

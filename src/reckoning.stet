@@ -4,6 +4,7 @@ import ./chest { Chest }
 import ./drift { Change }
 import ./outcome { Outcome }
 import ./phrase { Phrase, picked_out }
+import ./round { Role, Seat }
 import ./square { list_in_full, list_squares }
 import ./wording
 
@@ -56,4 +57,19 @@ fn describe(change: Change) -> Text {
     :appeared(kind, square) => "a look-alike {kind.name} appeared on {square}"
     :worn_coast => "the coast wore back"
   }
+}
+
+// Where each player of the round dug, in the order that they did.
+pub fn list_digs(outcome: Outcome, names: Map<Seat, Text>) -> Text {
+  var lines: List<Text> = ["--- The digs ---"]
+  for team in outcome.teams {
+    for role in Role.all {
+      seat = Seat { team, role }
+      name = names.get(seat) else panic("a round's players keep their seats until it ends")
+      holes = outcome.digs.filter(dig => dig.seat == seat).map(dig => "{dig.square}")
+      lines.push("{name} ({team}): {if holes.is_empty() { "none" } else { holes.join(" ") }}")
+    }
+  }
+
+  lines.join("\n")
 }

@@ -86,6 +86,10 @@ pub fn Roster.player_in(self, seat: Seat) -> Player? {
   @players.first_where(player => player.seat == seat)
 }
 
+pub fn Roster.names(self) -> Map<Seat, Text> {
+  Map.of(@players, player => (player.seat, player.name))
+}
+
 // A team's first player buries first. `key` is the secret that gets the seat back.
 pub fn Roster.join(edit self, client: ClientId, name: Name, team: Name, key: Str) {
   // A newcomer displaces nobody, and gets the key that they're told.

@@ -51,7 +51,13 @@ pub fn headline(voyage: Game, event: Event, now: MonotonicTime) -> Text {
 
 // The reckoning, both as it's announced and as it's repeated.
 pub fn recount(ending: Ending) -> Text {
-  report = "=== The reckoning ===\n{reckoning.report(ending.outcome)}"
+  report = """
+    === The reckoning ===
+    {reckoning.report(ending.outcome)}
+
+    {reckoning.list_digs(ending.outcome, ending.names)}
+    """
+
   match ending.winners {
     none => report
     some([team]) => "{report}\n\nThe voyage is over. Team {team} wins!"

@@ -292,7 +292,9 @@ test "a reckoning is kept until the next one, or until every seat is freed" {
   harbor.send("ann", anns_burial)
   harbor.send("bob", "dig J9\ndone")
   first = reckoning_in(harbor.receive("ann")) else panic("round 1 didn't end")
-  expect first.ends_with("\nFound by red (+60).\n")
+  expect first.ends_with(
+    "\nFound by red (+60).\n\n--- The digs ---\nann (red): none\nbob (red): J9\n"
+  )
 
   for (name, lines) in [("ann", "ready"), ("bob", "ready"), ("bob", bobs_burial)] {
     harbor.send(name, lines)
@@ -311,7 +313,16 @@ test "a reckoning is kept until the next one, or until every seat is freed" {
 test "a newcomer is told the same winners, though they've left, while any seat is held" {
   var harbor = blue_short_handed()
   told = reckoning_in(harbor.pass_round(["ann", "bob"])) else panic("the round didn't end")
-  expect told.ends_with("---\n\nThe voyage is over. It's a tie: red, blue.\n")
+  expect told.ends_with("""
+    --- Team red buried nothing ---
+
+    --- The digs ---
+    bob (red): none
+    ann (red): none
+
+    The voyage is over. It's a tie: red, blue.
+
+    """)
 
   harbor.send_each(["ann", "bob"], "quit")
   harbor.hang_up("cy")
@@ -319,6 +330,44 @@ test "a newcomer is told the same winners, though they've left, while any seat i
   expect harbor.ask("eve", "join eve green").contains(offer)
   harbor.wait(1s)
   expect harbor.ask("eve", "reckoning") == told
+}
+
+test "the digs follow the last report, and come before the scores" {
+  var harbor = red_aboard()
+  harbor.send_each(["ann", "bob"], "ready")
+  harbor.send("ann", anns_burial)
+  expect harbor.ask("bob", "dig K9\ndig J9").contains("""
+    Found by red (+60).
+
+    --- The digs ---
+    ann (red): none
+    bob (red): K9 J9
+
+    The scores so far:
+    """)
+}
+
+test "the digs list just the round's players, by the report's order, even one who has quit" {
+  var harbor = red_aboard()
+  for name in ["cy", "di"] { harbor.send(name, "join {name} blue") }
+  harbor.send("ann", "quit")
+  harbor.send("eve", "join eve red")  // Red's burier now joined after blue's, and after bob.
+  harbor.send_each(["bob", "cy", "di", "eve"], "ready")
+  for name in ["fay", "gus"] { harbor.send(name, "join {name} gold") }
+  harbor.send("eve", anns_burial)
+  harbor.send("cy", "pass\ndig P12\nquit")
+  harbor.send("di", "dig B1\ndig A1")
+  expect harbor.ask("bob", "dig J9\ndone").contains("""
+    Found by red (+60).
+
+    --- The digs ---
+    cy (blue): P12
+    di (blue): B1 A1
+    eve (red): none
+    bob (red): J9
+
+    The scores so far:
+    """)
 }
 
 // Long games, in which players come and go at random. A lookout sits alone in a team, and keeps a

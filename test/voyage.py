@@ -122,7 +122,8 @@ def dig(team, burier, partner, chests):
     burier.until("You have 2 digs")
     found = set()
     for player, clue in [(partner, chests[team][1]), (burier, [best_line])]:
-        for square in later.best_guesses(clue):
+        player.holes = later.best_guesses(clue)
+        for square in player.holes:
             player.send(f"dig {name_of(square)}")
             found |= {owner for owner in TEAMS
                       if chests[owner][0] == square and (player is partner or owner != team)}
@@ -172,6 +173,9 @@ def play_round(pairs, scores):
         finders = [team for team in TEAMS if owner in found[team]]
         for team in finders:
             scores[team] += 60 // len(finders)
+    digs = "".join(f"{player.name} ({team}): {' '.join(map(name_of, player.holes))}\n"
+                   for team, pair in pairs.items() for player in pair)
+    assert f"\n\n--- The digs ---\n{digs}\n" in report
     assert all(f"{team}: {score} doubloons" in report for team, score in scores.items())
     check_repeat(players, report)
     return report
@@ -181,7 +185,8 @@ def play_voyage():
     pairs = {team: [Client(), Client()] for team in TEAMS}
     for team, pair in pairs.items():
         for letter, player in zip("ab", pair):
-            player.send(f"join {letter}{team[:15]} {team}")
+            player.name = f"{letter}{team[:15]}"
+            player.send(f"join {player.name} {team}")
             player.until("Waiting for")
     scores = dict.fromkeys(TEAMS, 0)
     reports = []

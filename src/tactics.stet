@@ -48,6 +48,25 @@ fn confusion(note: [Phrase], map: Island) -> Int {
   map.land.keys().sum(square => 1 << lines_fitted(note, map, square))
 }
 
+// All the land, starting with the squares that fit the most lines.
+pub fn follow_note(note: [Phrase], map: Island, edit rng: Rng) -> List<Square> {
+  claim if result.first() is some(best) {
+    every square in map.land {
+      lines_fitted(note, map, square) <= lines_fitted(note, map, best)
+    }
+  }
+
+  shuffled_land(map, edit rng).sorted_by(square => -lines_fitted(note, map, square))
+}
+
+// All the land, starting with the squares of the line that covers the fewest.
+pub fn follow_torn_lines(lines: [Phrase], map: Island, edit rng: Rng) -> List<Square> {
+  areas = lines.map(line => picked_out([line], map))
+  shuffled_land(map, edit rng).sorted_by(square => {
+    areas.filter(area => area.has(square)).map(area => area.size).min() else Int.max_value()
+  })
+}
+
 fn lines_fitted(note: [Phrase], map: Island, square: Square) -> Int {
   note.count(line => line.covers(map, square))
 }

@@ -10,6 +10,7 @@ pub type Command =
   | who
   | join(name: Name, team: Name)
   | rejoin(key: Text)
+  | hire(name: Name, team: Name)
   | ready
   | look
   | reckoning
@@ -28,12 +29,20 @@ pub type Move =
   | pass
   | done
 
-pub type BadCommand = unknown | bad_name | bad_team | bad_square | bad_phrase | bad_line_number
+pub type BadCommand =
+  | unknown
+  | bad_name
+  | bad_hire
+  | bad_team
+  | bad_square
+  | bad_phrase
+  | bad_line_number
 
 pub const help = """
   Commands:
     join NAME TEAM     take a seat; a team is two players
     rejoin KEY         take your seat back on a new connection
+    hire NAME TEAM     seat a hired hand, which the server plays
     ready              ask for the next round
     look               where things stand, with your map if you have one
     phrases            what a note can say
@@ -60,9 +69,11 @@ pub fn parse(line: Str) -> Command {
     ["help"] => :help
     ["phrases"] => :phrases
     ["who"] => :who
-    ["join", name, team] => :join(parse_name(name), parse_name(team))
+    ["join", name, team] => :join(parse_name(name, :bad_name), parse_name(team, :bad_name))
     ["join", ..] => fail BadCommand.bad_name
     ["rejoin", key] => :rejoin(key)
+    ["hire", name, team] => :hire(parse_name(name, :bad_hire), parse_name(team, :bad_hire))
+    ["hire", ..] => fail BadCommand.bad_hire
     ["ready"] => :ready
     ["look"] => :look
     ["reckoning"] => :reckoning
@@ -70,7 +81,7 @@ pub fn parse(line: Str) -> Command {
     ["write", ..] => :play(:write(parse_phrase(words[1..])))
     ["erase", ..] => :play(:erase(parse_line_number(words[1..])))
     ["bury", ..] => :play(:bury(parse_square(words[1..])))
-    ["read", team] => :play(:read(Name.of(team) else fail BadCommand.bad_team))
+    ["read", team] => :play(:read(parse_name(team, :bad_team)))
     ["read", ..] => fail BadCommand.bad_team
     ["try", ..] => :play(:try_phrase(parse_phrase(words[1..])))
     ["dig", ..] => :play(:dig(parse_square(words[1..])))
@@ -81,7 +92,7 @@ pub fn parse(line: Str) -> Command {
   }
 }
 
-fn parse_name(word: Str) -> Name { Name.of(word) else fail BadCommand.bad_name }
+fn parse_name(word: Str, fault: BadCommand) -> Name { Name.of(word) else fail fault }
 
 fn parse_square(words: [Str]) -> Square {
   [word] = words else fail BadCommand.bad_square
@@ -99,6 +110,7 @@ pub fn BadCommand.advice(self) -> Text {
   match self {
     :unknown => "That isn't a command. Type `help` for the list."
     :bad_name => "Type `join NAME TEAM`. Each is one word of up to 16 letters (a to z) or digits."
+    :bad_hire => "Type `hire NAME TEAM`. Each is one word of up to 16 letters (a to z) or digits."
     :bad_team => "Name one team, as in `read red`."
     :bad_square => "Name one square, from A1 to P12."
     :bad_phrase => "That isn't a phrase. Type `phrases` for the list."
@@ -109,6 +121,12 @@ pub fn BadCommand.advice(self) -> Text {
 expect parse("  HELP ") == :help
 expect parse("join Ann Red5") == :join("ann", "red5")
 expect parse("join {each("", "é", "a\rb", "*", "x".repeat(17))} red") fails :bad_name
+expect parse("Hire Polly RED") == :hire("polly", "red")
+
+expect parse(
+  "hire {each("", "polly", "é red", "polly *", "x".repeat(17) + " red")}"
+) fails :bad_hire
+
 expect parse("write North of the Arch") == :play(:write(:bearing(:north, :arch)))
 expect parse(each("write", "write at F7")) fails :bad_phrase
 expect parse(each("bury", "bury Z9", "bury F7 F8")) fails :bad_square

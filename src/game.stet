@@ -1,5 +1,6 @@
 // A voyage of several rounds: when each starts and moves on. The caller supplies the time.
 import random { Rng }
+import ./hand
 import ./outcome { Outcome }
 import ./roster { Player, Roster }
 import ./round { Round, Seat }
@@ -28,7 +29,7 @@ pub type Game {
   // The latest reckoning. It's frozen, or every change to the shared state would copy it.
   pub readonly ending: Frozen<Ending>? = none,
   has_warned: Bool = false,
-  ready: Set<Text> = Set(),  // the names of the players who want the next round
+  ready: Set<Text> = Set(),  // the names of the people who want the next round
   is_seeded: Bool,           // whether the host asked for islands that repeat
   rng: Rng,
 }
@@ -54,9 +55,9 @@ pub fn Game.mark_ready(edit self, player: Player) -> Bool {
   @ready.add(player.name)
 }
 
-// The players who have yet to do their part.
+// The people who have yet to do their part. A hand is never waited for.
 pub fn Game.awaited(self, now: MonotonicTime) -> List<Player> {
-  present = @roster.players.filter(player => not player.is_gone(now))
+  present = @roster.players.filter(player => not player.is_hired() and not player.is_gone(now))
   current = @round else return present.filter(player => not @ready.has(player.name))
   present.filter(player => @is_playing(player) and current.is_waiting_for(player.seat))
 }
@@ -77,10 +78,14 @@ pub spec fn Game.is_overdue(self, now: MonotonicTime) -> Bool {
   @round is not none and @deadline is some(limit) and now >= limit
 }
 
+// A whole team is ready, and has a person in it.
 spec fn Game.has_ready_team(self) -> Bool {
   any one in @roster.players {
     any other in @roster.players {
-      other.seat == one.seat.mate() and @ready.has(one.name) and @ready.has(other.name)
+      other.seat == one.seat.mate()
+        and one.presence is not :hired
+        and @ready.has(one.name)
+        and (other.presence is :hired or @ready.has(other.name))
     }
   }
 }
@@ -99,7 +104,7 @@ pub fn Game.advance(edit self, now: MonotonicTime) -> Event? {
     @deadline == now + @settings.dig_time
   }
 
-  // Between rounds, the clock runs only while a whole team is ready.
+  // Between rounds, the clock runs only while a whole team with a person in it is ready.
   claim if @round is none and @deadline is not none { @has_ready_team() }
 
   // A countdown is announced as it starts, and is never shortened or put off.
@@ -217,7 +222,7 @@ fn Game.gather(edit self, now: MonotonicTime) -> Event? {
   // No round starts before its countdown has run out, unless everyone is ready or gone.
   claim if result is some(:surfaced) {
     (old @deadline is some(limit) and now >= limit) or every player in old @roster.players {
-      (old @ready).has(player.name) or player.is_gone(now)
+      (old @ready).has(player.name) or player.is_hired() or player.is_gone(now)
     }
   }
 
@@ -229,13 +234,11 @@ fn Game.gather(edit self, now: MonotonicTime) -> Event? {
 
   @ready.retain(name => players.any(player => player.name == name))
 
-  ready_teams = roster.whole_teams(players.filter(player => @ready.has(player.name)))
-  if ready_teams.is_empty() {
+  if not players.any(player => @is_ready_with_teammate(player)) {
     @deadline = none
     return none
   }
 
-  prove ready_teams.has(ready_teams[0])
   prove @has_ready_team()
   prove every player in @roster.players {
     if @ready.has(player.name) { (old @ready).has(player.name) }
@@ -249,6 +252,14 @@ fn Game.gather(edit self, now: MonotonicTime) -> Event? {
   if @deadline is not none { return none }
   @deadline = now + countdown
   :counting_down
+}
+
+// A hand is always ready, but only a person can ask for a round.
+fn Game.is_ready_with_teammate(self, player: Player) -> Bool {
+  not player.is_hired()
+    and @ready.has(player.name)
+    and @roster.player_in(player.seat.mate()) is some(mate)
+    and (mate.is_hired() or @ready.has(mate.name))
 }
 
 fn Game.start_round(edit self, now: MonotonicTime) {
@@ -276,6 +287,13 @@ fn Game.reseed(edit self) {
 fn Game.start_stage(edit self, now: MonotonicTime, length: Duration) {
   @deadline = now + length
   @has_warned = length <= last_call  // So short a stage needs no warning.
+
+  edit current = @round else panic("a stage is part of a round")
+  for player in @roster.players {
+    if player.is_hired() and current.teams.has(player.seat.team) {
+      hand.take_turn(edit current, player.seat)
+    }
+  }
 }
 
 fn Game.play(edit self, now: MonotonicTime) -> Event? {

@@ -9,14 +9,16 @@ const grace = 1m  // how long a lost connection is waited for
 // Everyone sees a name, so it mustn't be able to pass for a message or control a terminal.
 pub type Name = Text where 1 <= it.size <= 16, it.bytes.all(byte => byte is 'a'..='z' | '0'..='9')
 
-pub type Presence = here(ClientId) | away(expected_by: MonotonicTime)
+pub type Presence = here(ClientId) | away(expected_by: MonotonicTime) | hired
 
 pub type Player {
   pub readonly name: Name,
   pub readonly seat: Seat,
   pub readonly presence: Presence,
-  key: Text,
+  key: Text?,
 }
+
+pub fn Player.is_hired(self) -> Bool { @presence is :hired }
 
 pub fn Player.is_gone(self, now: MonotonicTime) -> Bool {
   @presence is :away(expected_by) and now >= expected_by
@@ -36,6 +38,9 @@ pub type Roster {
   // No two players share a seat, and so its secrets.
   claim every player in @players { @players.count(other => other.seat == player.seat) == 1 }
 
+  // Every person has a key, and no hand has one.
+  claim every player in @players { (player.key is none) == player.is_hired() }
+
   // A team keeps its purse as long as it has a player, and no longer.
   claim every player in @players { @doubloons.has(player.seat.team) }
   claim every team, _ in @doubloons {
@@ -54,7 +59,7 @@ pub type Roster {
   }
 
   // A connection only comes to speak for a player by joining or rejoining, and no key is changed.
-  claim every method except [join, rejoin] {
+  claim every method except [join, hire, rejoin] {
     every player in @players {
       any was in old @players {
         was.name == player.name
@@ -90,7 +95,7 @@ pub fn Roster.names(self) -> Map<Seat, Text> {
   Map.of(@players, player => (player.seat, player.name))
 }
 
-// A team's first player buries first. `key` is the secret that gets the seat back.
+// `key` is the secret that gets the seat back.
 pub fn Roster.join(edit self, client: ClientId, name: Name, team: Name, key: Str) {
   // A newcomer displaces nobody, and gets the key that they're told.
   claim if succeeds {
@@ -104,13 +109,33 @@ pub fn Roster.join(edit self, client: ClientId, name: Name, team: Name, key: Str
   }
 
   if @find(client) is not none { fail Refusal.already_joined }
+  @players.push(Player { name, seat: @seat_for(name, team), presence: :here(client), key })
+  if not @doubloons.has(team) { @doubloons[team] = 0 }
+}
+
+pub fn Roster.hire(edit self, name: Name, team: Name) {
+  // A hand displaces nobody either.
+  claim if succeeds {
+    @players.last() is some(added)
+      and @players == old @players + [added]
+      and added.is_hired()
+      and added.name == name
+      and added.seat.team == team
+  } else {
+    identical(self, old self)
+  }
+
+  @players.push(Player { name, seat: @seat_for(name, team), presence: :hired, key: none })
+  if not @doubloons.has(team) { @doubloons[team] = 0 }
+}
+
+// The seat that a newcomer gets, whether a person or a hand. A team's first player buries first.
+fn Roster.seat_for(self, name: Name, team: Name) -> Seat {
   if @players.any(player => player.name == name) { fail Refusal.name_taken }
   if @doubloons.size >= max_teams and not @doubloons.has(team) { fail Refusal.too_many_teams }
   role = Role.all.first_where(role => @player_in(Seat { team, role }) is none)
     else fail Refusal.team_full
-
-  @players.push(Player { name, seat: Seat { team, role }, presence: :here(client), key })
-  if not @doubloons.has(team) { @doubloons[team] = 0 }
+  Seat { team, role }
 }
 
 // Moves a player to a new connection, and returns where they were.
@@ -132,8 +157,9 @@ pub fn Roster.rejoin(edit self, client: ClientId, key: Str) -> Presence {
   }
 
   if @find(client) is not none { fail Refusal.already_joined }
-  index = @players.find_where(player => sha256.constant_time_eq(player.key, key))
-    else fail Refusal.wrong_key
+  index = @players.find_where(
+    player => player.key is some(own) and sha256.constant_time_eq(own, key)
+  ) else fail Refusal.wrong_key
   replace(edit @players[index].presence, :here(client))
 }
 
@@ -145,14 +171,18 @@ pub fn Roster.quit(edit self, client: ClientId, now: MonotonicTime) {
   if @find(client) is some(index) { @players[index].presence = :away(now) }
 }
 
-// Frees the seats of those who have gone. The teams that are `playing` keep theirs, or a rival
-// could sit down in one and read the whole note.
+// Frees the seats of those who have gone, and the hands' too once no person has one. The teams that
+// are `playing` keep theirs, or a rival could sit down in one and read the whole note.
 pub fn Roster.free_seats(edit self, playing: [Text], now: MonotonicTime) {
   claim every player in old @players {
     if playing.has(player.seat.team) { @players.has(player) }
   }
 
   @players.retain(player => playing.has(player.seat.team) or not player.is_gone(now))
+  if @players.all(player => player.is_hired()) {
+    @players.retain(player => playing.has(player.seat.team))
+  }
+
   teams = @players.map(player => player.seat.team)
   @doubloons.retain((team, _) => teams.has(team))
   @contenders.retain(team => teams.has(team))

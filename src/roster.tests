@@ -36,6 +36,12 @@ test "only a player's own key takes their seat, and a connection has one seat" {
   expect roster.player_at(bob) is none
 }
 
+test "no key takes a hand's seat" {
+  var roster = red_team()
+  roster.hire("polly", "blue")
+  expect roster.rejoin(stranger, each("", "polly", "none")) fails :wrong_key
+}
+
 test "a seat is kept for a minute, or as long as its team is playing" {
   var roster = red_team()
   now = Clock.monotonic()

@@ -30,6 +30,10 @@ pub fn announcement(name: Name, team: Str, deed: Deed) -> Text {
   "* {name} ({team}) {deed.wording}."
 }
 
+pub fn hiring(person: Name, hand: Name, team: Name) -> Text {
+  "* {person} hired {hand} for team {team}."
+}
+
 // What everyone is told of an event that has just happened.
 pub fn headline(voyage: Game, event: Event, now: MonotonicTime) -> Text {
   // A reckoning is announced in the words that repeat it.
@@ -117,10 +121,10 @@ pub fn standings(players: Roster) -> Text {
 fn members(players: Roster, team: Str) -> Text {
   names = players.players
     .filter(player => player.seat.team == team)
-    .map(player => if player.presence is :here(_) {
-      "{player.name}"
-    } else {
-      "{player.name} [away]"
+    .map(player => match player.presence {
+      :here(_) => "{player.name}"
+      :away(_) => "{player.name} [away]"
+      :hired => "{player.name} [hired]"
     })
 
   names.join(" and ") + if names.size == 1 { ", who needs a partner" } else { "" }

@@ -103,7 +103,7 @@ proof fn same_awaited(one: Game, other: Game, seat: Seat, now: MonotonicTime) {
 
   // Both lists come from the same filter. Without these steps, the search only just finishes.
   if one.round is some(mine) {
-    present = one.roster.players.filter(player => not player.is_gone(now))
+    present = one.roster.players.filter(player => not player.is_hired() and not player.is_gone(now))
     due = present.filter(player => one.is_playing(player) and mine.is_waiting_for(player.seat))
     prove one.awaited(now) == due
     prove other.awaited(now) == due

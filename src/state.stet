@@ -147,6 +147,7 @@ fn State.run(edit self, edit tx: Tx, client: ClientId, request: Command, now: Mo
     :who => @clients.tell(edit tx, client, screen.standings(@game.roster))
     :join(name, team) => @join(edit tx, client, name, team, now)
     :rejoin(key) => @rejoin(edit tx, client, key, now)
+    :hire(name, team) => @hire(edit tx, client, name, team)
     :ready => @ready(edit tx, client)
     :look => @show(edit tx, client, now)
     :reckoning => @repeat_reckoning(edit tx, client)
@@ -184,6 +185,12 @@ fn State.rejoin(edit self, edit tx: Tx, client: ClientId, key: Str, now: Monoton
   @announce(edit tx, client, :back)
   @clients.tell(edit tx, client, "Welcome back.")
   @show(edit tx, client, now)
+}
+
+fn State.hire(edit self, edit tx: Tx, client: ClientId, name: Name, team: Name) {
+  person = @seated(client)
+  @game.roster.hire(name, team)
+  @tell_everyone(edit tx, screen.hiring(person.name, name, team))
 }
 
 fn State.seated(self, client: ClientId) -> Player {
@@ -227,5 +234,11 @@ fn State.announce(edit self, edit tx: Tx, client: ClientId, deed: Deed) {
     if player.presence is :here(other) and other != client {
       @clients.tell(edit tx, other, screen.announcement(doer.name, doer.seat.team, deed))
     }
+  }
+}
+
+fn State.tell_everyone(edit self, edit tx: Tx, message: Str) {
+  for player in @game.roster.players {
+    if player.presence is :here(client) { @clients.tell(edit tx, client, message) }
   }
 }

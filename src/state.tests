@@ -370,6 +370,112 @@ test "the digs list just the round's players, by the report's order, even one wh
     """)
 }
 
+// Hired hands
+
+// Ann has joined red, and typed `lines`.
+fn ann_aboard(lines: Str, rounds: Int = 4) -> Harbor {
+  var harbor = Harbor(rounds: rounds)
+  _ = harbor.ask("ann", "join ann red\n{lines}")
+  harbor
+}
+
+// The squares that the reckoning in `news` lists for a player, such as "polly (red)".
+fn holes_in(news: Str, player: Str) -> List<Text> {
+  digs = news.cut_text("\n--- The digs ---").1 else panic("no reckoning")
+  (digs.cut_text("\n{player}: ").1 else panic("not listed")).cut('\n').0
+    .words()
+    .map(word => "{word}")
+}
+
+test "one person and a hand play a round in each role" {
+  var harbor = ann_aboard("")
+  expect harbor.ask("ann", "hire polly red") == "* ann hired polly for team red.\n"
+  expect harbor.ask("ann", "who") == "  red: 0 doubloons (ann and polly [hired])\n"
+  first = harbor.ask("ann", "ready")
+  expect first.contains("=== Round 1 of 4") and first.ends_with(" Waiting for ann.\n")
+
+  news = harbor.ask("ann", anns_burial)
+  expect news.contains("Found by red (+60).\n\n--- The digs ---\nann (red): none\npolly (red): J9 ")
+  expect holes_in(news, "polly (red)") is ["J9", other] and other != "J9"
+  expect not news.contains("* polly")
+
+  harbor.wait(1h)
+  expect harbor.receive("ann") == ""
+  (surfacing, returning) = harbor.ask("ann", "ready").cut_text("=== The island sinks.")
+  expect surfacing.contains("=== Round 2 of 4") and not surfacing.contains("~")
+  expect returning is some(view)
+    and view.contains("Your teammate's note:")
+    and view.contains("\n  4. ")
+    and view.contains("You have 2 digs.")
+}
+
+test "a team of two hands plays and scores beside a person's" {
+  var harbor = ann_aboard("hire polly red\nhire flint blue\nhire gunn blue\nready", rounds: 1)
+  expect harbor.ask("ann", anns_burial).count("Torn from team blue's note: ") == 1
+
+  news = harbor.ask("ann", "done")
+  expect news.cut_text("--- Team blue").0.ends_with("\nFound by red (+30), blue (+30).\n\n")
+  polly = holes_in(news, "polly (red)")
+  flint = holes_in(news, "flint (blue)")
+  gunn = holes_in(news, "gunn (blue)")
+  expect polly is ["J9", _] and flint is ["J9", _] and gunn.size == 2
+  expect news.contains("""
+    --- The digs ---
+    ann (red): none
+    polly (red): {polly.join(" ")}
+    flint (blue): {flint.join(" ")}
+    gunn (blue): {gunn.join(" ")}
+
+    The voyage is over.
+    """)
+}
+
+test "hands start no countdown and no round without a ready team that has a person in it" {
+  var harbor = ann_aboard("hire flint blue\nhire gunn blue\nready")
+  harbor.wait(1h)
+  expect harbor.receive("ann") == ""
+  expect harbor.ask("bob", "join bob red").ends_with("for round 1 of 4.\nWaiting for bob.\n")
+  harbor.wait(1h)
+  expect harbor.receive("ann") == "* bob (red) has joined.\n"
+}
+
+test "a hand is refused a seat as a person would be" {
+  var harbor = ann_aboard("hire polly red")
+  expect harbor.ask("ann", each("hire ann blue", "hire polly blue"))
+    .starts_with("That name is taken.")
+  full = "That team has two players already.\n"
+  expect harbor.ask("ann", "hire flint red") == full
+  expect harbor.ask("bob", "join bob red").ends_with(full)
+  expect harbor.ask("bob", "join polly blue").starts_with("That name is taken.")
+  expect harbor.ask("bob", "hire flint blue") == no_seat
+
+  for index in 0..5 { _ = harbor.ask("ann", "hire hand{index} team{index}") }
+  expect harbor.ask("ann", "hire flint blue").starts_with("There's no room for another team.")
+  expect harbor.receive("bob") == ""
+}
+
+test "a hand keeps its team's score, until no person has a seat" {
+  var harbor = ann_aboard("hire polly red\nready")
+  harbor.send("eve", "join eve green")
+  harbor.send("ann", "{anns_burial}\nquit")
+  expect harbor.ask("eve", "who")
+    .contains("  red: 60 doubloons (polly [hired], who needs a partner)\n")
+
+  harbor.send("eve", "quit")
+  _ = harbor.ask("cy", "join cy green")
+  expect harbor.ask("cy", "who") == "  green: 0 doubloons (cy, who needs a partner)\n"
+  expect harbor.ask("cy", "reckoning") == no_reckoning
+}
+
+test "hands stay while the last person may come back, and then go, even from a round" {
+  var harbor = ann_aboard("hire polly red\nhire flint blue\nhire gunn blue\n{each("", "ready")}")
+  harbor.hang_up("ann")
+  harbor.wait(59s)
+  expect harbor.ask("eve", "who").count("[hired]") == 3
+  harbor.wait(1s)
+  expect harbor.ask("eve", "who") == "Nobody has joined yet.\n"
+}
+
 // Long games, in which players come and go at random. A lookout sits alone in a team, and keeps a
 // log from nothing but what she's sent.
 

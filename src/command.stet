@@ -11,6 +11,7 @@ pub type Command =
   | join(name: Name, team: Name)
   | rejoin(key: Text)
   | hire(name: Name, team: Name)
+  | dismiss(name: Text)
   | ready
   | look
   | reckoning
@@ -33,6 +34,7 @@ pub type BadCommand =
   | unknown
   | bad_name
   | bad_hire
+  | bad_dismissal
   | bad_team
   | bad_square
   | bad_phrase
@@ -43,6 +45,7 @@ pub const help = """
     join NAME TEAM     take a seat; a team is two players
     rejoin KEY         take your seat back on a new connection
     hire NAME TEAM     seat a hired hand, which the server plays
+    dismiss NAME       free a hired hand's seat
     ready              ask for the next round
     look               where things stand, with your map if you have one
     phrases            what a note can say
@@ -74,6 +77,8 @@ pub fn parse(line: Str) -> Command {
     ["rejoin", key] => :rejoin(key)
     ["hire", name, team] => :hire(parse_name(name, :bad_hire), parse_name(team, :bad_hire))
     ["hire", ..] => fail BadCommand.bad_hire
+    ["dismiss", name] => :dismiss(name)
+    ["dismiss", ..] => fail BadCommand.bad_dismissal
     ["ready"] => :ready
     ["look"] => :look
     ["reckoning"] => :reckoning
@@ -111,6 +116,7 @@ pub fn BadCommand.advice(self) -> Text {
     :unknown => "That isn't a command. Type `help` for the list."
     :bad_name => "Type `join NAME TEAM`. Each is one word of up to 16 letters (a to z) or digits."
     :bad_hire => "Type `hire NAME TEAM`. Each is one word of up to 16 letters (a to z) or digits."
+    :bad_dismissal => "Name one hired hand, as in `dismiss polly`."
     :bad_team => "Name one team, as in `read red`."
     :bad_square => "Name one square, from A1 to P12."
     :bad_phrase => "That isn't a phrase. Type `phrases` for the list."
@@ -127,6 +133,7 @@ expect parse(
   "hire {each("", "polly", "é red", "polly *", "x".repeat(17) + " red")}"
 ) fails :bad_hire
 
+expect parse(each("dismiss", "dismiss polly red")) fails :bad_dismissal
 expect parse("write North of the Arch") == :play(:write(:bearing(:north, :arch)))
 expect parse(each("write", "write at F7")) fails :bad_phrase
 expect parse(each("bury", "bury Z9", "bury F7 F8")) fails :bad_square

@@ -26,7 +26,14 @@ pub fn Player.is_gone(self, now: MonotonicTime) -> Bool {
 
 pub spec fn Player.has_key(self, key: Str) -> Bool { @key == key }
 
-pub type Refusal = already_joined | name_taken | team_full | too_many_teams | wrong_key
+pub type Refusal =
+  | already_joined
+  | name_taken
+  | team_full
+  | too_many_teams
+  | wrong_key
+  | no_such_hand
+  | hand_is_playing
 
 pub type Roster {
   pub readonly players: List<Player> = [],
@@ -183,9 +190,28 @@ pub fn Roster.free_seats(edit self, playing: [Text], now: MonotonicTime) {
     @players.retain(player => playing.has(player.seat.team))
   }
 
-  teams = @players.map(player => player.seat.team)
-  @doubloons.retain((team, _) => teams.has(team))
-  @contenders.retain(team => teams.has(team))
+  forget_empty_teams(@players, edit @doubloons, edit @contenders)
+}
+
+// Frees a hand's seat, unless its team is one of those that are `playing`.
+pub fn Roster.dismiss(edit self, name: Str, playing: [Text]) {
+  hand = @players.first_where(player => player.is_hired() and player.name == name)
+    else fail Refusal.no_such_hand
+  if playing.has(hand.seat.team) { fail Refusal.hand_is_playing }
+
+  seat = hand.seat
+  @players.retain(player => player.seat != seat)
+  forget_empty_teams(@players, edit @doubloons, edit @contenders)
+}
+
+fn forget_empty_teams(
+  players: [Player],
+  edit doubloons: Map<Text, Int>,
+  edit contenders: Set<Text>,
+) {
+  teams = players.map(player => player.seat.team)
+  doubloons.retain((team, _) => teams.has(team))
+  contenders.retain(team => teams.has(team))
 }
 
 // Pays the teams that played a round, and has each pair change places for the next.

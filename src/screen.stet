@@ -34,6 +34,8 @@ pub fn hiring(person: Name, hand: Name, team: Name) -> Text {
   "* {person} hired {hand} for team {team}."
 }
 
+pub fn dismissal(person: Name, hand: Str) -> Text { "* {person} dismissed {hand}." }
+
 // What everyone is told of an event that has just happened.
 pub fn headline(voyage: Game, event: Event, now: MonotonicTime) -> Text {
   // A reckoning is announced in the words that repeat it.
@@ -130,12 +132,14 @@ fn members(players: Roster, team: Str) -> Text {
   names.join(" and ") + if names.size == 1 { ", who needs a partner" } else { "" }
 }
 
-pub fn no_seat(refusal: roster.Refusal) -> Text {
+pub fn explain(refusal: roster.Refusal) -> Text {
   match refusal {
     :already_joined => "You've already joined."
     :name_taken => "That name is taken. If it's yours, type `rejoin KEY`."
     :team_full => "That team has two players already."
     :too_many_teams => "There's no room for another team. Type `who` to look for a free seat."
     :wrong_key => "No seat has that key."
+    :no_such_hand => "No hired hand has that name."
+    :hand_is_playing => "Wait until the round is over."
   }
 }

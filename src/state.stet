@@ -60,8 +60,8 @@ pub fn State.handle_line(edit self, edit tx: Tx, client: ClientId, line: Str, no
   request = command.parse(line) catch e { return @clients.tell(edit tx, client, e.advice()) }
   @run(edit tx, client, request, now) catch e {
     match e {
-      roster.Refusal(:wrong_key) => @clients.dismiss(edit tx, client, screen.no_seat(:wrong_key))
-      roster.Refusal(refusal) => @clients.tell(edit tx, client, screen.no_seat(refusal))
+      roster.Refusal(:wrong_key) => @clients.dismiss(edit tx, client, screen.explain(:wrong_key))
+      roster.Refusal(refusal) => @clients.tell(edit tx, client, screen.explain(refusal))
       Refused(refused) => @clients.tell(edit tx, client, refused.reason)
     }
   }
@@ -148,6 +148,7 @@ fn State.run(edit self, edit tx: Tx, client: ClientId, request: Command, now: Mo
     :join(name, team) => @join(edit tx, client, name, team, now)
     :rejoin(key) => @rejoin(edit tx, client, key, now)
     :hire(name, team) => @hire(edit tx, client, name, team)
+    :dismiss(name) => @dismiss(edit tx, client, name)
     :ready => @ready(edit tx, client)
     :look => @show(edit tx, client, now)
     :reckoning => @repeat_reckoning(edit tx, client)
@@ -191,6 +192,12 @@ fn State.hire(edit self, edit tx: Tx, client: ClientId, name: Name, team: Name) 
   person = @seated(client)
   @game.roster.hire(name, team)
   @tell_everyone(edit tx, screen.hiring(person.name, name, team))
+}
+
+fn State.dismiss(edit self, edit tx: Tx, client: ClientId, name: Str) {
+  person = @seated(client)
+  @game.roster.dismiss(name, @game.round?.teams else [])
+  @tell_everyone(edit tx, screen.dismissal(person.name, name))
 }
 
 fn State.seated(self, client: ClientId) -> Player {

@@ -437,6 +437,9 @@ test "hands start no countdown and no round without a ready team that has a pers
   expect harbor.ask("bob", "join bob red").ends_with("for round 1 of 4.\nWaiting for bob.\n")
   harbor.wait(1h)
   expect harbor.receive("ann") == "* bob (red) has joined.\n"
+
+  expect harbor.ask("bob", "dismiss gunn\nready").contains("=== Round 1 of 4")
+  expect harbor.state.game.round?.teams == ["red"]
 }
 
 test "a hand is refused a seat as a person would be" {
@@ -474,6 +477,67 @@ test "hands stay while the last person may come back, and then go, even from a r
   expect harbor.ask("eve", "who").count("[hired]") == 3
   harbor.wait(1s)
   expect harbor.ask("eve", "who") == "Nobody has joined yet.\n"
+}
+
+test "everyone seated hears of a hiring and a dismissal, and only a hand can be dismissed" {
+  var harbor = ann_aboard("")
+  _ = harbor.ask("eve", "join eve green")
+  _ = harbor.ask("bob", "who")
+  _ = harbor.receive("ann")
+  harbor.send("eve", "hire Polly red")
+  for name in ["ann", "eve"] {
+    expect harbor.receive(name) == "* eve hired polly for team red.\n"
+  }
+
+  expect harbor.ask("bob", "dismiss polly") == no_seat
+  expect harbor.ask("ann", "dismiss {each("ann", "eve", "nobody", "red", "é")}")
+    == "No hired hand has that name.\n"
+
+  harbor.send("ann", "dismiss POLLY")
+  for name in ["ann", "eve"] { expect harbor.receive(name) == "* ann dismissed polly.\n" }
+  expect harbor.receive("bob") == ""
+  expect not harbor.ask("ann", "who").contains("polly")
+}
+
+test "hands come and go during a round, but not those who are in it" {
+  var harbor = ann_aboard("hire polly red\nready")
+  expect harbor.ask("ann", "dismiss polly") == "Wait until the round is over.\n"
+  harbor.send("ann", "hire flint blue\nhire gunn blue")
+  expect harbor.ask("ann", "dismiss gunn\nhire gunn blue")
+    .ends_with("* ann dismissed gunn.\n* ann hired gunn for team blue.\n")
+
+  told = reckoning_in(harbor.ask("ann", anns_burial)) else panic("the round didn't end")
+  expect not told.contains("blue")
+  expect told.ends_with(
+    "---\nann (red): none\npolly (red): {holes_in(told, "polly (red)").join(" ")}\n"
+  )
+  expect harbor.ask("ann", "dismiss polly\nreckoning") == "* ann dismissed polly.\n{told}"
+
+  harbor.send("bob", "join bob red\nready")
+  harbor.send("ann", "ready")
+  expect harbor.receive("bob").contains("You bury.")
+  expect harbor.state.game.round?.teams == ["blue", "red"]
+}
+
+test "dismissing the hand of the only ready team calls off the countdown" {
+  var harbor = red_aboard()
+  expect harbor.ask("cy", "join cy green\nhire polly green\nready")
+    .ends_with("* The island surfaces in 2:00, or when everyone is ready.\n")
+  expect harbor.ask("ann", "look").ends_with("\n2:00 left. Waiting for ann, bob.\n")
+  expect harbor.ask("ann", "dismiss polly\nlook").ends_with("\nWaiting for ann, bob.\n")
+}
+
+test "a team's score and its standing go with its last hand" {
+  var harbor = ann_aboard("hire polly red\nhire flint blue\nhire gunn blue\nready", rounds: 2)
+  _ = harbor.ask("ann", "{anns_burial}\ndone")
+  expect purses_in(harbor.ask("ann", "dismiss flint\nwho"))["blue"] >= 30
+  expect purses_in(harbor.ask("ann", "dismiss gunn\nhire gunn blue\nwho"))["blue"] == 0
+  expect not harbor.state.game.roster.contenders.has("blue")
+}
+
+test "a person who takes a dismissed hand's name and seat isn't ready" {
+  var harbor = ann_aboard("hire polly red\ndismiss polly\nready")
+  expect harbor.ask("polly", "join polly red").ends_with("\nWaiting for polly.\n")
 }
 
 // Long games, in which players come and go at random. A lookout sits alone in a team, and keeps a

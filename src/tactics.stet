@@ -36,7 +36,7 @@ fn compose(map: Island, square: Square, min_reach: Int, edit rng: Rng) -> List<P
   var note = List<Phrase>()
   for _ in 0..max_note_lines {
     unused = lines.filter(line => not note.has(line))
-    note.push(try unused.min_by(line => confusion([line] + note, map)))
+    note.push(try unused.min_by(line => confusion((copy note) + [line], map)))
   }
 
   if picked_out(note, map).keys() == [square] { note } else { none }

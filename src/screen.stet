@@ -3,6 +3,7 @@ import ./briefing
 import ./game { Ending, Event, Game }
 import ./reckoning
 import ./roster { Name, Player, Roster }
+import ./round { Seat }
 
 pub const welcome = """
   DIRECTIONS FOR A CENTURY HENCE
@@ -74,7 +75,7 @@ pub fn recount(ending: Ending) -> Text {
 // Where things stand for one player. Under a headline, it doesn't offer to repeat the reckoning.
 pub fn look(voyage: Game, player: Player, now: MonotonicTime, is_news: Bool) -> Text {
   situation = match voyage.round {
-    none => between_rounds(voyage, is_news)
+    none => between_rounds(voyage, player.seat, is_news)
     some(current) if voyage.is_playing(player) => briefing.describe(current, player.seat)
     some(_) => "A round is under way. If your team has two players, it will be in the next."
   }
@@ -84,7 +85,7 @@ pub fn look(voyage: Game, player: Player, now: MonotonicTime, is_news: Bool) -> 
   "{situation}\n{clock}{waiting_for(voyage, now)}"
 }
 
-fn between_rounds(voyage: Game, is_news: Bool) -> Text {
+fn between_rounds(voyage: Game, seat: Seat, is_news: Bool) -> Text {
   next = if voyage.is_voyage_over() {
     "a new voyage"
   } else {
@@ -97,7 +98,9 @@ fn between_rounds(voyage: Game, is_news: Bool) -> Text {
     "Type `reckoning` for the last round's report.\n"
   }
 
-  "{standings(voyage.roster)}\n{offer}Type `ready` for {next}."
+  is_alone = voyage.roster.player_in(seat.mate()) is none
+  hint = if is_alone { "Type `hire NAME {seat.team}` for a partner.\n" } else { "" }
+  "{standings(voyage.roster)}\n{hint}{offer}Type `ready` for {next}."
 }
 
 // Minutes and seconds, rounded up. A deadline can pass just before the game notices it.

@@ -387,6 +387,23 @@ fn holes_in(news: Str, player: Str) -> List<Text> {
     .map(word => "{word}")
 }
 
+test "between rounds, just a person who has no teammate is told how to hire one" {
+  var harbor = Harbor()
+  expect harbor.ask("ann", "join ann red").contains("\nType `hire NAME red` for a partner.\n")
+  expect not harbor.ask("ann", "hire polly red\nlook\nready").contains("`hire")
+  expect not harbor.ask("eve", "join eve green").contains("`hire")
+
+  expect not harbor.ask("ann", anns_burial).contains("`hire")
+  expect harbor.receive("eve").contains("\nType `hire NAME green` for a partner.\n")
+
+  harbor.send("bob", "join bob green")
+  harbor.hang_up("bob")
+  expect not harbor.ask("eve", "look").contains("`hire")
+  harbor.wait(1m)
+  expect harbor.ask("eve", "look").contains("\nType `hire NAME green` for a partner.\n")
+  expect harbor.ask("eve", "help").contains(each("\n  hire NAME TEAM ", "\n  dismiss NAME "))
+}
+
 test "one person and a hand play a round in each role" {
   var harbor = ann_aboard("")
   expect harbor.ask("ann", "hire polly red") == "* ann hired polly for team red.\n"

@@ -66,6 +66,20 @@ test "of the players who join a team at once, two get seats" with scenarios {
   })
 }
 
+test "hirings, a join and dismissals that race for a seat each take effect once" with scenarios {
+  with_server(() => {
+    for index in 0..3 { _ = join("p{index}", "t{index}") }
+    lines = ["hire h0 t0\n", "hire h1 t0\n", "hire h2 t0\n", "join p3 t0\n"]
+    replies = simulate(only: [], () => tasks.map_index(4, i => send("p{i}", lines[i])))
+    expect replies.count(reply => reply.contains("That team has two players already.")) == 3
+
+    _ = send("p1", "hire polly t1\n")
+    dismissals = simulate(only: [], () => tasks.map_index(3, i => send("p{i}", "dismiss polly\n")))
+    expect dismissals.count(reply => reply.contains("No hired hand has that name.")) == 2
+    expect dismissals.all(reply => reply.count(" dismissed polly.") == 1)
+  })
+}
+
 test "a key takes a seat back, and a wrong one closes the connection" with scenarios {
   with_server(() => {
     rejoin = join("ann", "red")

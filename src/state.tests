@@ -1,6 +1,7 @@
 import random
 import ./game { Settings }
 import ./helpers { at, cove, later_cove, red_burial, red_note }
+import ./island { Island }
 import ./round { Round, Stage }
 import ./square { all_squares }
 
@@ -557,6 +558,22 @@ test "a person who takes a dismissed hand's name and seat isn't ready" {
   expect harbor.ask("polly", "join polly red").ends_with("\nWaiting for polly.\n")
 }
 
+// The two maps of each of three rounds, in which every person lets their time run out.
+fn maps_of_three_rounds(take harbor: Harbor) -> List<(Island, Island)> {
+  List.filled_by(3, _ => {
+    harbor.send_each(["ann", "bob"], "ready")
+    for _ in 0..2 { harbor.wait(5m) }
+    outcome = (harbor.state.game.ending else panic("no round has ended")).outcome
+    (outcome.old_map, outcome.later_map)
+  })
+}
+
+test "with a seed, the maps are the same with hands as without" {
+  maps = maps_of_three_rounds(red_aboard())
+  expect maps[0] != maps[1] and maps[1] != maps[2]
+  expect maps_of_three_rounds(ann_aboard("hire polly red\nhire flint blue\nhire gunn blue")) == maps
+}
+
 // Long games, in which players come and go at random. A lookout sits alone in a team, and keeps a
 // log from nothing but what she's sent.
 
@@ -692,6 +709,49 @@ test "whoever comes and goes, any player can have just the latest reckoning that
   }
 }
 
+// Someone hires or dismisses a hand, whose name may be a sailor's.
+fn Harbor.stir_hands(edit self, edit rng: random.Rng) {
+  name = sailors[rng.below(sailors.size)]
+  hand = "{if rng.chance(0.9) { "h" } else { "s" }}{rng.below(6)}"
+  @send(name, if rng.chance(0.7) { "hire {hand} team{rng.below(4)}" } else { "dismiss {hand}" })
+  for sailor in @connections.keys().filter(sailor => sailor != "lookout") { _ = @receive(sailor) }
+}
+
+fn Harbor.expect_hands_in_their_place(self) {
+  game = @state.game
+  hands = game.roster.players.filter(player => player.is_hired())
+  people = game.roster.players.filter(player => not player.is_hired())
+  expect hands.is_empty() or not people.is_empty()
+
+  current = game.round else return
+  expect people.any(person => game.is_playing(person))
+  expect not hands.any(hand => game.is_playing(hand) and current.is_waiting_for(hand.seat))
+}
+
+test "as hands come and go too, none is left with a move to make, and every verdict is right" {
+  seed = each(0..4)
+  var rng = random.new(seed), lookout = Lookout(seed), has_a_hand_played = false
+  for step in 1..=300 {
+    if step % 100 == 0 {
+      lookout.start_over()
+      expect lookout.harbor.state.game.roster.players.size == 1
+    } else if rng.chance(0.3) {
+      lookout.harbor.stir_hands(edit rng)
+    } else {
+      lookout.harbor.stir(edit rng)
+    }
+
+    lookout.listen()
+    lookout.check_repeat(sailors[rng.below(sailors.size)])
+    lookout.harbor.expect_hands_in_their_place()
+    if lookout.latest is some(text) and text.lines().any(line => line.starts_with("h")) {
+      has_a_hand_played = true
+    }
+  }
+
+  expect has_a_hand_played and not lookout.verdicts.is_empty()
+}
+
 // Secrets. A round is played in two worlds that differ in one secret and in everyone's key, and
 // all that each connection is sent is compared.
 
@@ -741,6 +801,7 @@ fn World.pry(edit self) {
   for name in crowd {
     @harbor.send(name, "look\nwho\nreckoning\nread red\nread blue\ntry inland\nideas d4")
     @harbor.send(name, "ready\njoin spy red")
+    @harbor.send(name, "hire spy red\ndismiss bob\nhire spy gold\nwho\ndismiss spy")
     @listen()
     if @keys.get(name) is some(key) {
       @harbor.hang_up(name)

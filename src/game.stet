@@ -126,13 +126,37 @@ pub fn Game.advance(edit self, now: MonotonicTime) -> Event? {
 
   claim if result is none { not @is_overdue(now) }
 
-  // A stage ends early only if everyone who still had a part to play in it has gone.
+  // Hands never hold up a stage. It goes on only while it's waiting for a person.
+  claim if @round is some(current) and result is none | some(:running_out) {
+    any player in @roster.players {
+      player.presence is not :hired and current.is_waiting_for(player.seat)
+    }
+  }
+
+  // A round starts only with a person in it, and between rounds no hand outstays the last person.
+  claim if old @round is none and @round is some(current) {
+    any player in @roster.players {
+      player.presence is not :hired and current.teams.has(player.seat.team)
+    }
+  }
+
+  claim if old @round is none {
+    @roster.players.is_empty() or any player in @roster.players { player.presence is not :hired }
+  }
+
+  // The server moves only for hands, and only for those that are in the round.
+  claim before hand.take_turn(current, seat) {
+    current.teams.has(seat.team)
+      and any player in old @roster.players { player.seat == seat and player.presence is :hired }
+  }
+
+  // A stage ends early only if every person who still had a part to play in it has gone.
   claim if old @round is some(was)
       and @round?.stage != was.stage
       and not (old self).is_overdue(now) {
     every player in old @roster.players {
       if was.teams.has(player.seat.team) and was.is_waiting_for(player.seat) {
-        player.presence is :away(expected_by) and now >= expected_by
+        player.presence is :hired or (player.presence is :away(expected_by) and now >= expected_by)
       }
     }
   }
@@ -219,11 +243,25 @@ fn Game.is_due(self, now: MonotonicTime) -> Bool {
 fn Game.gather(edit self, now: MonotonicTime) -> Event? {
   proved require @round is none
 
+  claim (@round is not none) == (result is some(:surfaced))
+
+  // Hands never start a round by themselves.
+  claim if result is some(:surfaced) { (old self).has_ready_team() }
+
   // No round starts before its countdown has run out, unless everyone is ready or gone.
   claim if result is some(:surfaced) {
     (old @deadline is some(limit) and now >= limit) or every player in old @roster.players {
       (old @ready).has(player.name) or player.is_hired() or player.is_gone(now)
     }
+  }
+
+  // Only a new voyage touches the scores.
+  claim if result is some(:surfaced) and old @round_number == @settings.rounds {
+    @roster.contenders.is_empty() and every team, purse in @roster.doubloons {
+      purse == 0 and (old @roster.doubloons).has(team)
+    }
+  } else {
+    identical(@roster, old @roster)
   }
 
   players = @roster.players
@@ -263,6 +301,13 @@ fn Game.is_ready_with_teammate(self, player: Player) -> Bool {
 }
 
 fn Game.start_round(edit self, now: MonotonicTime) {
+  // Every whole team is in the round, even a team of two hands.
+  claim @round is some(current) and every one in @roster.players {
+    if any other in @roster.players { other.seat == one.seat.mate() } {
+      current.teams.has(one.seat.team)
+    }
+  }
+
   if @is_voyage_over() {
     @round_number = 0
     @roster.clear_scores()
@@ -285,6 +330,12 @@ fn Game.reseed(edit self) {
 }
 
 fn Game.start_stage(edit self, now: MonotonicTime, length: Duration) {
+  claim @deadline == now + length
+  claim old @round is some(was)
+    and @round is some(current)
+    and current.continues(was)
+    and current.stage == was.stage
+
   @deadline = now + length
   @has_warned = length <= last_call  // So short a stage needs no warning.
 
@@ -297,6 +348,8 @@ fn Game.start_stage(edit self, now: MonotonicTime, length: Duration) {
 }
 
 fn Game.play(edit self, now: MonotonicTime) -> Event? {
+  claim if result is none { not @is_overdue(now) }
+
   if not @is_due(now) {
     if @has_warned or not @is_near_deadline(now) { return none }
     @has_warned = true

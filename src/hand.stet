@@ -18,10 +18,27 @@ pub type Task =
 
 // Makes all of the seat's moves for a stage that has just opened.
 pub fn take_turn(edit current: Round, seat: Seat) {
+  // A hand makes just the moves that follow from its task and from chance, and only for its seat.
+  claim before moves.attempt(_, mover, move) {
+    mover == seat
+      and last Random.below(_) returned seed
+      and last plan(planned_for, planned_by) returned planned
+      and identical(planned_for, task_for(old current, seat))
+      and planned_by == seed
+      and planned.has(move)
+  }
+
+  // It has no way to bury or dig but the one that people have.
+  claim never uses Round.bury except [moves.attempt]
+  claim never uses Round.dig except [moves.attempt]
+  claim current.continues(old current) and current.stage == old current.stage
+
   task = task_for(current, seat)
 
   // The seed is fresh each time, so that no hand's choices give away another's, or the sea's.
   for move in plan(task, Random.below(Int.max_value())) {
+    invariant current.continues(old current)
+
     if moves.attempt(edit current, seat, move) is not none { panic("a hand's moves are legal") }
   }
 }

@@ -185,8 +185,17 @@ pub fn Roster.free_seats(edit self, playing: [Text], now: MonotonicTime) {
     if playing.has(player.seat.team) { @players.has(player) }
   }
 
+  claim every player in @players {
+    playing.has(player.seat.team) or any person in @players { not person.is_hired() }
+  }
+
   @players.retain(player => playing.has(player.seat.team) or not player.is_gone(now))
+  proof seats_stay_unique(
+    old @players,
+    player => playing.has(player.seat.team) or not player.is_gone(now),
+  )
   if @players.all(player => player.is_hired()) {
+    proof seats_stay_unique(@players, player => playing.has(player.seat.team))
     @players.retain(player => playing.has(player.seat.team))
   }
 
@@ -195,13 +204,40 @@ pub fn Roster.free_seats(edit self, playing: [Text], now: MonotonicTime) {
 
 // Frees a hand's seat, unless its team is one of those that are `playing`.
 pub fn Roster.dismiss(edit self, name: Str, playing: [Text]) {
+  claim if fails { identical(self, old self) }
+
+  // The hand of that name loses its seat, and nobody else does.
+  claim if succeeds {
+    any was in old @players {
+      was.is_hired() and was.name == name and not @players.has(was)
+    }
+  }
+
+  claim every was in old @players {
+    @players.has(was) or (was.is_hired() and was.name == name and not playing.has(was.seat.team))
+  }
+
   hand = @players.first_where(player => player.is_hired() and player.name == name)
     else fail Refusal.no_such_hand
   if playing.has(hand.seat.team) { fail Refusal.hand_is_playing }
 
   seat = hand.seat
+  proof seats_stay_unique(@players, player => player.seat != seat)
   @players.retain(player => player.seat != seat)
   forget_empty_teams(@players, edit @doubloons, edit @contenders)
+}
+
+proof fn seats_stay_unique(players: [Player], stays: fn(Player) -> Bool) {
+  require every player in players { players.count(other => other.seat == player.seat) == 1 }
+
+  spec left = players.filter(stays)
+  claim every player in left { left.count(other => other.seat == player.seat) == 1 }
+
+  prove every player in left {
+    1
+      <= left.count(other => other.seat == player.seat)
+      <= players.count(other => other.seat == player.seat)
+  }
 }
 
 fn forget_empty_teams(
@@ -209,6 +245,14 @@ fn forget_empty_teams(
   edit doubloons: Map<Text, Int>,
   edit contenders: Set<Text>,
 ) {
+  claim every team: Text {
+    is_seated = any player in players { player.seat.team == team }
+    doubloons.get(team) == (if is_seated { (old doubloons).get(team) } else { none })
+      and contenders.has(team) == (is_seated and (old contenders).has(team))
+  }
+
+  claim doubloons.size <= old doubloons.size
+
   teams = players.map(player => player.seat.team)
   doubloons.retain((team, _) => teams.has(team))
   contenders.retain(team => teams.has(team))
@@ -270,6 +314,10 @@ pub fn whole_teams(players: [Player]) -> List<Text> {
   claim every team in result {
     (any player in players { player.seat == Seat { team, role: :burier } })
       and any player in players { player.seat == Seat { team, role: :partner } }
+  }
+
+  claim every one in players {
+    if any other in players { other.seat == one.seat.mate() } { result.has(one.seat.team) }
   }
 
   seats = players.map(player => player.seat)

@@ -3,6 +3,7 @@
 import ./briefing
 import ./command { Move }
 import ./game { Event, Game }
+import ./hand
 import ./moves
 import ./roster { Player }
 import ./round { Round, Seat }
@@ -53,6 +54,20 @@ pub proof fn reply_keeps_secrets(
   }
 
   round.same_answers(one, other, seat)
+}
+
+// A hand has nothing to go on that a person in its seat wouldn't have.
+pub proof fn hands_never_peek(one: Round, other: Round, seat: Seat) {
+  require one.is_same_to(seat, other)
+
+  claim if hand.task_for(one, seat) returns task and hand.task_for(other, seat) returns other_task {
+    identical(task, other_task)
+  }
+
+  round.same_answers(one, other, seat)
+  rivals = one.teams.filter(team => team != seat.team)
+  prove rivals.flat_map(team => one.clue(seat, team) else [])
+    == rivals.flat_map(team => other.clue(seat, team) else [])
 }
 
 // This covers a player who is sitting the round out too, and may know none of its secrets.

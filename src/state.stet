@@ -101,24 +101,32 @@ fn State.run(edit self, edit tx: Tx, client: ClientId, request: Command, now: Mo
     purse == ((old @game.roster.doubloons).get(team) else 0)
   }
 
-  claim identical(@game.roster.contenders, old @game.roster.contenders)
+  // The one exception is that a team is forgotten when its last hand is dismissed.
+  claim request is :dismiss(_) or identical(@game.roster.contenders, old @game.roster.contenders)
+  claim every team, _ in @game.roster.doubloons {
+    @game.roster.contenders.has(team) == (old @game.roster.contenders).has(team)
+  }
 
-  // Nor does any free a seat, or give it to a connection that didn't send its key.
+  // Nor does any give a seat to a connection that didn't send its key, or free one, unless it's
+  // that of a hand who is dismissed while it isn't in a round.
   claim every was in old @game.roster.players {
-    any player in @game.roster.players {
-      player.seat == was.seat
-        and player.name == was.name
-        and (player.presence == was.presence
-          or (was.presence == :here(client) and request is :quit)
-          or (request is :rejoin(key) and was.has_key(key)))
-    }
+    (was.is_hired() and request == :dismiss(was.name) and not @game.is_playing(was))
+      or any player in @game.roster.players {
+        player.seat == was.seat
+          and player.name == was.name
+          and (player.presence == was.presence
+            or (was.presence == :here(client) and request is :quit)
+            or (request is :rejoin(key) and was.has_key(key)))
+      }
   }
 
   // The reply goes to the connection that asked. Any other only gets an announcement or a goodbye.
   claim before Clients.tell(_, _, to, message) {
     to == client
       or message == screen.replaced
-      or last screen.announcement returned text and message == text
+      or (last screen.announcement returned text and message == text)
+      or (last screen.hiring returned hired and message == hired)
+      or (last screen.dismissal returned dismissed and message == dismissed)
   }
 
   // Any seated player can have the kept reckoning, which no command changes. Only they are sent it.

@@ -50,13 +50,20 @@ fn confusion(note: [Phrase], map: Island) -> Int {
 
 // All the land, starting with the squares that fit the most lines.
 pub fn follow_note(note: [Phrase], map: Island, edit rng: Rng) -> List<Square> {
+  claim every square in map.land { result.has(square) }
   claim if result.first() is some(best) {
     every square in map.land {
       lines_fitted(note, map, square) <= lines_fitted(note, map, best)
     }
   }
 
-  shuffled_land(map, edit rng).sorted_by(square => -lines_fitted(note, map, square))
+  ranked = shuffled_land(map, edit rng).sorted_by(square => -lines_fitted(note, map, square))
+  prove every square in map.land { ranked.has(square) }
+  prove every index in 0..ranked.size {
+    lines_fitted(note, map, ranked[index]) <= lines_fitted(note, map, ranked[0])
+  }
+
+  ranked
 }
 
 // All the land, starting with the squares of the line that covers the fewest.
@@ -68,6 +75,8 @@ pub fn follow_torn_lines(lines: [Phrase], map: Island, edit rng: Rng) -> List<Sq
 }
 
 fn lines_fitted(note: [Phrase], map: Island, square: Square) -> Int {
+  claim result == note.count(line => phrase.describes(line, map, square))
+
   note.count(line => line.covers(map, square))
 }
 

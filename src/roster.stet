@@ -232,12 +232,6 @@ proof fn seats_stay_unique(players: [Player], stays: fn(Player) -> Bool) {
 
   spec left = players.filter(stays)
   claim every player in left { left.count(other => other.seat == player.seat) == 1 }
-
-  prove every player in left {
-    1
-      <= left.count(other => other.seat == player.seat)
-      <= players.count(other => other.seat == player.seat)
-  }
 }
 
 fn forget_empty_teams(

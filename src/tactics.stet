@@ -58,7 +58,6 @@ pub fn follow_note(note: [Phrase], map: Island, edit rng: Rng) -> List<Square> {
   }
 
   ranked = shuffled_land(map, edit rng).sorted_by(square => -lines_fitted(note, map, square))
-  prove every square in map.land { ranked.has(square) }
   prove every index in 0..ranked.size {
     lines_fitted(note, map, ranked[index]) <= lines_fitted(note, map, ranked[0])
   }

@@ -144,11 +144,8 @@ pub fn Game.advance(edit self, now: MonotonicTime) -> Event? {
     @roster.players.is_empty() or any player in @roster.players { player.presence is not :hired }
   }
 
-  // The server moves only for hands, and only for those that are in the round.
-  claim before hand.take_turn(current, seat) {
-    current.teams.has(seat.team)
-      and any player in old @roster.players { player.seat == seat and player.presence is :hired }
-  }
+  // Hands move only as a stage opens.
+  claim never uses hand.take_turn except [Game.start_stage]
 
   // A stage ends early only if every person who still had a part to play in it has gone.
   claim if old @round is some(was)
@@ -244,6 +241,7 @@ fn Game.gather(edit self, now: MonotonicTime) -> Event? {
   proved require @round is none
 
   claim (@round is not none) == (result is some(:surfaced))
+  claim if @round is not none { @deadline == now + @settings.bury_time }
 
   // Hands never start a round by themselves.
   claim if result is some(:surfaced) { (old self).has_ready_team() }
@@ -301,6 +299,8 @@ fn Game.is_ready_with_teammate(self, player: Player) -> Bool {
 }
 
 fn Game.start_round(edit self, now: MonotonicTime) {
+  claim @deadline == now + @settings.bury_time
+
   // Every whole team is in the round, even a team of two hands.
   claim @round is some(current) and every one in @roster.players {
     if any other in @roster.players { other.seat == one.seat.mate() } {
@@ -330,6 +330,12 @@ fn Game.reseed(edit self) {
 }
 
 fn Game.start_stage(edit self, now: MonotonicTime, length: Duration) {
+  // The server moves only for hands, and only for those that are in the round.
+  claim before hand.take_turn(current, seat) {
+    current.teams.has(seat.team)
+      and any player in old @roster.players { player.seat == seat and player.presence is :hired }
+  }
+
   claim @deadline == now + length
   claim old @round is some(was)
     and @round is some(current)
@@ -349,6 +355,12 @@ fn Game.start_stage(edit self, now: MonotonicTime, length: Duration) {
 
 fn Game.play(edit self, now: MonotonicTime) -> Event? {
   claim if result is none { not @is_overdue(now) }
+  claim if @round is not none and @round?.stage == old @round?.stage { @deadline == old @deadline }
+  claim if @round is some(current) and result is none | some(:running_out) {
+    any player in @roster.players {
+      not player.is_hired() and current.is_waiting_for(player.seat)
+    }
+  }
 
   if not @is_due(now) {
     if @has_warned or not @is_near_deadline(now) { return none }

@@ -19,13 +19,14 @@ pub type Task =
 // Makes all of the seat's moves for a stage that has just opened.
 pub fn take_turn(edit current: Round, seat: Seat) {
   // A hand makes just the moves that follow from its task and from chance, and only for its seat.
+  claim before plan(given, seed) {
+    identical(given, task_for(old current, seat))
+      and last Random.below(_) returned drawn
+      and seed == drawn
+  }
+
   claim before moves.attempt(_, mover, move) {
-    mover == seat
-      and last Random.below(_) returned seed
-      and last plan(planned_for, planned_by) returned planned
-      and identical(planned_for, task_for(old current, seat))
-      and planned_by == seed
-      and planned.has(move)
+    mover == seat and last plan returned planned and planned.has(move)
   }
 
   // It has no way to bury or dig but the one that people have.
@@ -57,7 +58,7 @@ pub fn task_for(current: Round, seat: Seat) -> Task {
   :follow_torn_lines(rivals.flat_map(team => current.clue(seat, team) else []), map, digs)
 }
 
-fn plan(task: Task, seed: Int) -> List<Move> {
+fn plan(task: Task, seed: Int) -> List<Move> uses nothing {
   var rng = random.new(seed)
   match task {
     :rest => []

@@ -1,6 +1,6 @@
 # Directions for a Century Hence
 
-A treasure game for one to six teams of two, played over TCP with any line-by-line client.
+A treasure game for one to six teams of two, played over TCP with any line-by-line client. One person is enough, since the server can play the other seats.
 
     stet build
     tmp/main --listen 127.0.0.1:9000
@@ -19,7 +19,7 @@ Host it for friends who trust each other. Anyone who can connect can take seats,
 
 2. **A century passes.** The coast wears, landmarks topple into ruins, and look-alikes appear. "The tower" now means every tower.
 3. **Everyone digs,** twice each and in secret, as in `dig J9`. A partner has the whole note, and rivals have one line, torn off at random. `read TEAM` marks what you hold on the new map. Sharp lines help your partner, but any of them may be the one that your rivals get.
-4. **The reckoning** shows each note on both maps, and where each line drifted. The teams that found a chest share its 60 doubloons.
+4. **The reckoning** shows each note on both maps, and where each line drifted. It then lists where everyone dug. The teams that found a chest share its 60 doubloons.
 
        "west of the palm" (torn off): NO LONGER TRUE
            covered 15 squares then, and 11 now
@@ -29,6 +29,18 @@ Host it for friends who trust each other. Anyone who can connect can take seats,
            lost J9 K9 L9 M9
 
 A player who missed the reckoning can type `reckoning` to see it. Partners then change places. After the last round, the richest of the teams that played wins.
+
+## Hired hands
+`hire polly red` seats a hand that the server plays, and `dismiss polly` frees its seat, unless its team is in a round. Anyone who has a seat may do either, for any team. A hand is always ready and moves at once, but a round needs a whole, ready team with a person in it. The hands leave with the last person.
+
+A hand buries inland, with four lines that each cover at least five squares, and settles for less only if the island has no such note. It digs on the two squares that best fit its teammate's note, or without one, along the sharpest torn line. We measured 10,000 chests that teams of two hands buried on the built server:
+
+| Who digs | Finds the chest | The aim |
+|-|-|-|
+| The hand's teammate, also a hand | 82% | at least 60% |
+| A rival, on two random squares of the torn line | 16% | at most 25% |
+
+To repeat that, run `PROGRAM=tmp/main PORT=9000 test/hands.py 2000`. A whole round with eleven hands took about 6 ms.
 
 ## What's proved
 Each proof is about calls that return, so none rules out a panic. Where one says that a note, a dig or a key is accepted, it's about the rule itself. That a typed line reaches that rule is only tested. Those about rounds, reckonings, seats and purses cover each command, step of the clock and lost connection. That the code around those changes nothing else is only tested.
@@ -43,7 +55,7 @@ Each proof is about calls that return, so none rules out a panic. Where one says
 **Secrets**
 - Once the island is back, a team holds its own note whole, and one line of each rival's. A random number drawn at the burial chooses that line.
 - Until the reckoning, `look`, the news of each stage, and the reply to any move, even a refusal, depend only on what that player may know (src/secrecy.stet). That's the map that they play on, their own draft and digs, the lines that they hold, and what's public: the teams, scores, clock and who is still awaited. It's never where a chest lies or where anyone else dug.
-- A connection looks and moves only as its own player, and gets only that player's news. A player who is sitting a round out makes no move in it, even to see a map. Carrying out a command tells other connections nothing but fixed announcements such as "is done", or that their seat was rejoined.
+- A connection looks and moves only as its own player, and gets only that player's news. A player who is sitting a round out makes no move in it, even to see a map. Carrying out a command tells other connections nothing but fixed announcements such as "is done", who hired or dismissed whom, or that their seat was rejoined.
 - A seated player who asks for the reckoning is sent the latest one, in the words that announced it, and nobody else is sent anything for it. It changes only as a round ends, so it holds nothing of a round that's still being played. It's forgotten only when every seat has been freed, and always then.
 - These proofs stop at the commands in src/state.stet. That those add nothing secret to a reply, as to `who` or a greeting, and that no secret decides when an announcement is made, is only tested. Nothing checks how long a reply takes.
 
@@ -56,14 +68,22 @@ Each proof is about calls that return, so none rules out a panic. Where one says
 **Seats and time**
 - No two players share a seat. No command gives a player's seat to a connection that didn't send their key, and that key always works on a connection that has no seat. A key is at least 128 random bits. That only its owner is told it is only tested.
 - While a round lasts, its players keep their seats, even if they've gone.
-- Each check of the clock calls off the countdown unless a whole team is ready. No round starts before its two minutes have run out, unless everyone is ready or gone.
+- Each check of the clock calls off the countdown unless a whole team with a person in it is ready. No round starts before its two minutes have run out, unless every person is ready or gone.
 - Nothing puts off a stage's deadline. Checking the clock ends the stage if its deadline has passed, and no move is made in a stage whose deadline has passed. A move for one stage does nothing in the other.
 - A stage doesn't end early while it's waiting for a connected player. That it waits for just those who can still bury or dig is only tested.
 
+**Hired hands**
+- A hand's moves are worked out from a random number and from what its seat may know, as under Secrets, and from nothing else.
+- It buries and digs only through the code that takes a person's moves, and only for its own seat. The server never moves for a person. The proofs above about notes, digs and purses cover hands too.
+- The note that a hand chooses has four different lines, and picks out just its square. That it always finds one is only tested, as is where it digs.
+- After a check of the clock, a stage goes on only if it's waiting for a person. That the hands have made all of their moves by then is only tested.
+- No round starts without a whole, ready team that has a person in it, and every round starts with a person among its players. Between rounds, each check of the clock frees every hand's seat if no person has one.
+- A hand has no key. Hiring displaces nobody, and dismissing frees only the seat of the hand that was named, and never one in the round. When either is allowed is otherwise only tested.
+
 ## What's checked at run time
-Names and options are checked as they're read. So are a few of the server's own assumptions, as it goes: that stages come in order, and that a reckoning has at most six teams, each with a purse. One of those that failed would be a panic.
+Names and options are checked as they're read. So are a few of the server's own assumptions, as it goes: that stages come in order, that a hand finds a note and has each of its moves accepted, and that a reckoning has at most six teams, each with a purse and two players. One of those that failed would be a panic.
 
 ## What's only tested
-Beside the parts named above: reading commands, the wording and the drawn maps, ideas, the drift report, that a ready team gets its round and who is in it, partners changing places, when `look` mentions `reckoning`, freeing seats, a connection's limits, and checking the clock each second.
+Beside the parts named above: reading commands, the wording and the drawn maps, ideas, the drift report, the list of digs, that a ready team gets its round and who is in it, partners changing places, when `look` mentions `reckoning` or `hire`, how well hands play, that they leave a seed's maps alone, freeing people's seats, a connection's limits, and checking the clock each second.
 
-In src/state.tests, a round is played in two worlds that differ in one secret, and all that every connection is sent is compared. There too, a lookout checks each verdict and each repeated reckoning in long games where players come and go at random. In test/voyage.py, twelve bots play the built server and check it against a separate model of the phrases.
+In src/state.tests, a round is played in two worlds that differ in one secret, and all that every connection is sent is compared. There too, a lookout checks each verdict and each repeated reckoning in long games where players come and go at random. In test/voyage.py, twelve bots play the built server and check it against a separate model of the phrases. In test/hands.py, that model checks the notes, first digs and pay of eleven hands.

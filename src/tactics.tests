@@ -69,7 +69,7 @@ test "with no useful line, any land will do" {
 }
 
 // In how many of every 100 rounds a hand's chest is found by a hand who has the note, and by a
-// rival who digs on two random squares of the torn line. README.md quotes this.
+// rival who digs on two random squares of the torn line.
 fn measure(rounds: Size) -> (F64, F64) {
   var rng = random.new(1), by_partner = 0, by_rival = 0
   for _ in 0..rounds {

@@ -1,13 +1,13 @@
 # Notes
 
 ## Open questions
-There are none.
+- **Should an onlooker see the island while chests are being buried?** The onlookers' ticket asks for "the island as it stands" at each stage. Until it sinks, that's the old map, which rule 4 keeps for buriers: on it a note picks out its chest exactly, so a partner who got it from an onlooker, or from a second seat of their own, couldn't miss. The ticket doesn't name that rule, and all of its cases are in the digging, so the rule is kept. To show that map, rule 4 has to change.
 
 ## What must always hold
 1. My note is accepted only if it picks out exactly one square, my chest's, on the day that I write it.
 2. Once my chest is buried, it never moves, and its note never changes.
 3. A phrase covers every landmark that fits it. The one that the burier meant counts no more than a look-alike.
-4. My partner gets my whole note, and a rival gets one line of it, chosen by chance. Until the digging is over, nothing that anyone else is sent gives away where my chest is or where I dug, unless I signal it myself, and only buriers see the old map. Unless the host gives a seed, no map helps anyone to foresee the sea's next choices.
+4. My partner gets my whole note, and a rival or an onlooker gets one line of it, chosen by chance. Until the digging is over, nothing that anyone else is sent gives away where my chest is or where I dug, unless I signal it myself, and only the round's buriers see the old map. Unless the host gives a seed, no map helps anyone to foresee the sea's next choices.
 5. A chest is shared equally by the teams that dug on its square, whoever typed first. I can't dig up the one that I buried, and nobody gets extra digs. My team's purse grows by just its shares, once each round.
 6. A player who stalls or vanishes can't hold up a round for ever, and nobody else can take my seat during one. Only my key takes it, and nobody can guess that.
 7. No move is made in a stage once its deadline has passed, and a move for one stage does nothing in the other.
@@ -17,17 +17,21 @@ There are none.
 11. A hired hand's moves depend only on chance, and on what a person in its seat would have been shown by then. It never peeks at a chest, a note, a dig or a map.
 12. A hand buries, digs and is paid by the same rules as I am.
 13. Hands never hold up a round, start one by themselves, or outstay the last person.
+14. Nothing that I do to follow a round as an onlooker changes it, its scores or when it ends.
+15. The round's players aren't sent anything because I looked.
 
 ## Other rules
 - Players are friends who trust each other, so the server needn't keep strangers out or stop signalling.
 - The island is remade for each round.
 - Whatever topples is a ruin, and all ruins look alike.
 - A chest that the sea covers stays, and can be dug up, though no phrase covers its square.
-- A round needs a whole, ready team with a person in it, and a hand is always ready. It begins when everyone is ready, or two minutes after such a team is. That countdown lasts only while there is one, and the next starts afresh. Every team that has two players is then in the round, ready or not, and even if both are hands. The others wait for the next, and see the reckoning.
+- A round needs a whole, ready team with a person in it, and a hand is always ready. It begins when everyone is ready, or two minutes after such a team is. That countdown lasts only while there is one, and the next starts afresh. Every team that has two players is then in the round, ready or not, and even if both are hands. The others look on, and see the reckoning.
+- An onlooker is a seated person whose team isn't in the current round. On joining, rejoining and `look`, and with the news of each stage, they're told that a round is under way. During the digging, the legend, the map and a rival's line for each team follow. The clock and who is awaited come last. They aren't told how to bury or dig.
+- During the digging, an onlooker's `read`, `try` and `ideas` get a rival's replies. During the burying, an onlooker has no legend or map, and those three get a partner's "Only buriers see the island before it sinks." Their other moves, and anyone's moves between rounds, get "You aren't in a round. Type `look`."
 - The first player to join a team buries first, and a newcomer to a team of one takes the free role. Commands and names ignore case.
 - A chest can go on any land, even under a landmark. Two chests can share a square, since refusing would give the first away, and one dig finds both.
 - A note may repeat a line, or be padded with lines that narrow nothing. That bluff costs the burier their spare lines. If a note has only one line, rivals hold all of it.
-- All rivals get the same torn line.
+- All rivals and onlookers get the same torn line.
 - For a line that drifted, the reckoning names every square that it lost or gained. It also lists each change to a kind of landmark that the line names, even one that made no difference.
 - After the last team's report, a reckoning lists where each player of the round dug, in the order dug. Teams are in the report's order, with that round's burier first.
 - `reckoning` repeats the latest one word for word, whoever has left since, without the scores, and with the line that named the winners if there was one. Any seated player may ask at any time, and only they are sent it. It's kept until the next one, or until every seat has been freed.

@@ -34,6 +34,10 @@ pub type Round {
   // No team is counted twice when a chest is shared.
   claim every team in @teams { @teams.count(other => other == team) == 1 }
 
+  // An onlooker, whose team isn't in the round, has no chest and makes no dig.
+  claim every team, _ in @chests { @teams.has(team) }
+  claim every dig in @digs { @teams.has(dig.seat.team) }
+
   // Nobody gets extra digs.
   claim every dig in @digs { @digs.count(other => other.seat == dig.seat) <= digs_each }
 
@@ -98,11 +102,11 @@ pub fn Round.is_waiting_for(self, seat: Seat) -> Bool { @may_bury(seat) or @digs
 
 // Burying
 
+// An onlooker's seat has a role too, but that's for a later round.
+fn Round.is_burier(self, seat: Seat) -> Bool { seat.role is :burier and @teams.has(seat.team) }
+
 fn Round.may_bury(self, seat: Seat) -> Bool {
-  @stage is :burying
-    and seat.role is :burier
-    and not @chests.has(seat.team)
-    and not @passed.has(seat)
+  @stage is :burying and @is_burier(seat) and not @chests.has(seat.team) and not @passed.has(seat)
 }
 
 // The lines that a burier has written so far.
@@ -132,6 +136,7 @@ pub fn Round.bury(edit self, seat: Seat, square: Square, roll: Size) {
   claim succeeds
     == (@stage is :burying
       and seat.role is :burier
+      and @teams.has(seat.team)
       and not (old @chests).has(seat.team)
       and not @passed.has(seat)
       and singles_out(note, @old_map, square))
@@ -158,9 +163,9 @@ pub fn Round.dug_by(self, seat: Seat) -> List<Square> {
   @digs.filter(dig => dig.seat == seat).map(dig => dig.square)
 }
 
-// A player with no chest to look for has no digs.
+// An onlooker has no digs, and nor has a player with no chest to look for.
 pub fn Round.digs_left(self, seat: Seat) -> Int {
-  if @stage is not :digging or @passed.has(seat) { return 0 }
+  if @stage is not :digging or not @teams.has(seat.team) or @passed.has(seat) { return 0 }
   if not @chests.any((owner, _) => outcome.may_find(seat, owner)) { return 0 }
   digs_each - @digs.count(dig => dig.seat == seat)
 }
@@ -169,9 +174,10 @@ pub fn Round.digs_left(self, seat: Seat) -> Int {
 pub fn Round.dig(edit self, seat: Seat, square: Square) {
   claim @digs == if succeeds { old @digs + [Dig { seat, square }] } else { old @digs }
 
-  // Anyone who has a chest to look for and hasn't passed gets their digs, on different squares.
+  // A player who has a chest to look for and hasn't passed gets their digs, on different squares.
   claim succeeds
     == (@stage is :digging
+      and @teams.has(seat.team)
       and not @passed.has(seat)
       and (any owner, _ in @chests { seat != Seat { team: owner, role: :burier } })
       and (old @digs).count(dig => dig.seat == seat) < digs_each
@@ -198,6 +204,7 @@ pub spec fn Round.is_same_to(self, seat: Seat, other: Round) -> Bool {
     and @digs.filter(dig => dig.seat == seat) == other.digs.filter(dig => dig.seat == seat)
     and if @stage is :burying {
       seat.role is :partner
+        or not @teams.has(seat.team)
         or (identical(@old_map, other.old_map)
           and @drafts.get(seat.team) == other.drafts.get(seat.team)
           and @chests.has(seat.team) == other.chests.has(seat.team))
@@ -211,7 +218,8 @@ pub spec fn Round.is_same_to(self, seat: Seat, other: Round) -> Bool {
 }
 
 pub fn Round.visible_map(self, seat: Seat) -> Island? {
-  claim (result is none) == (@stage is :burying and seat.role is :partner)
+  claim (result is none)
+    == (@stage is :burying and (seat.role is :partner or not @teams.has(seat.team)))
 
   // Once the island is back, everyone plays on the later map.
   claim if @stage is not :burying and result is some(map) { identical(map, @later_map) }
@@ -219,11 +227,14 @@ pub fn Round.visible_map(self, seat: Seat) -> Island? {
   // A partner who saw the old map could simply solve the note on it.
   claim if seat.role is :partner and result is some(map) { identical(map, @later_map) }
 
+  // So could anyone whom an onlooker showed it to.
+  claim if not @teams.has(seat.team) and result is some(map) { identical(map, @later_map) }
+
   // A burier who saw the later map would know which landmarks last.
   claim if @stage is :burying and result is some(map) { identical(map, @old_map) }
 
   if @stage is not :burying { return @later_map }
-  if seat.role is :burier { @old_map } else { none }
+  if @is_burier(seat) { @old_map } else { none }
 }
 
 // What `seat` holds of a team's note.

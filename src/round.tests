@@ -84,3 +84,17 @@ test "a burier with no rival chest to look for isn't waited for" {
   round.sink()
   expect round.is_waiting_for(partner("blue")) and not round.is_waiting_for(burier("blue"))
 }
+
+test "an onlooker in either role has no old map, no chest to bury and no digs" {
+  var round = buried_round()
+  onlooker = each(burier("green"), partner("green"))
+  expect round.visible_map(onlooker) is none and round.clue(onlooker, "red") is none
+  expect round.write(onlooker, :shore) fails Refusal.not_burying
+  expect not round.is_waiting_for(onlooker)
+
+  round.sink()
+  expect round.visible_map(onlooker) == later_cove()
+  expect round.clue(onlooker, "red") == [:bearing(:west, :tower)]
+  expect round.dig(onlooker, at("D4")) fails Refusal.not_digging
+  expect not round.is_waiting_for(onlooker)
+}

@@ -1,4 +1,5 @@
-// What one player is shown of a round. All of it comes from what the Round tells their seat.
+// What a player or an onlooker is shown of a round. All of it comes from what the Round tells their
+// seat.
 import ./chart { Marks }
 import ./island { Island }
 import ./outcome { chest_doubloons }
@@ -26,7 +27,7 @@ pub fn describe(current: Round, seat: Seat) -> Text {
   "{chart.legend}\n{show_draft(draft, map)}\n{how_to_bury}"
 }
 
-// What a digger has to go on, beside the map.
+// What a digger has to go on, beside the map. An onlooker's has only the torn lines.
 data Kit {
   own_note: List<Phrase>?,
   clues: List<(Text, List<Phrase>?)>,

@@ -17,6 +17,8 @@ pub const welcome = """
 
 pub const replaced = "You've rejoined from somewhere else."
 
+const under_way = "A round is under way. If your team has two players, it will be in the next."
+
 // All that players are told of each other's doings. No case holds anything, such as a square.
 pub table Deed | wording: Str {
   joined       | "has joined"
@@ -77,7 +79,8 @@ pub fn look(voyage: Game, player: Player, now: MonotonicTime, is_news: Bool) -> 
   situation = match voyage.round {
     none => between_rounds(voyage, player.seat, is_news)
     some(current) if voyage.is_playing(player) => briefing.describe(current, player.seat)
-    some(_) => "A round is under way. If your team has two players, it will be in the next."
+    some(current) if current.stage is :burying => under_way  // Only buriers see the old map.
+    some(current) => "{under_way}\n{briefing.describe(current, player.seat)}"
   }
 
   if voyage.awaited(now).is_empty() { return situation }

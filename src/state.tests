@@ -1,4 +1,5 @@
 import random
+import ./chart
 import ./game { Settings }
 import ./helpers { at, cove, later_cove, red_burial, red_note }
 import ./island { Island }
@@ -574,6 +575,105 @@ test "with a seed, the maps are the same with hands as without" {
   expect maps_of_three_rounds(ann_aboard("hire polly red\nhire flint blue\nhire gunn blue")) == maps
 }
 
+// Onlookers
+
+const under_way = "A round is under way. If your team has two players, it will be in the next.\n"
+const players: List<Text> = ["ann", "bob", "cy", "di"]
+
+// Ann is burying for red, and cy has passed for blue.
+fn blue_has_passed() -> Harbor {
+  var harbor = red_aboard()
+  for name in ["cy", "di"] { harbor.send(name, "join {name} blue") }
+  harbor.send_each(players, "ready")
+  harbor.send("cy", "pass")
+  harbor
+}
+
+fn Harbor.clear_output(edit self) {
+  for name in @connections.keys() { _ = @receive(name) }
+}
+
+// Eve has joined green during the digging.
+fn eve_looking_on(burial: Str = anns_burial) -> Harbor {
+  var harbor = blue_has_passed()
+  harbor.send("ann", burial)
+  harbor.send("eve", "join eve green")
+  harbor.clear_output()
+  harbor
+}
+
+// What an onlooker should see once ann has buried by `anns_burial`, with the map that di has.
+fn Harbor.onlookers_view(edit self, time_left: Str = "3:00") -> Text {
+  _ = @receive("di")
+  map = @ask("di", "look").lines()[1..14].join("\n")
+  expect map.contains("\n 9 ~ ~ ~ ~ ~ ~ . . . P . . . R . ~\n")
+  """
+    {under_way}{chart.legend}
+    {map}
+    Torn from team red's note: 6 paces south of the statue (1 square)
+    Team blue buried nothing.
+    {time_left} left. Waiting for bob, cy, di.
+
+    """
+}
+
+test "an onlooker is shown the later map and a line for each team, on joining and on `look`" {
+  var harbor = blue_has_passed()
+  harbor.send("ann", anns_burial)
+  greeting = harbor.ask("eve", "join eve green")
+  expect greeting.cut_text("  rejoin {key_in(greeting)}\n").1 == harbor.onlookers_view()
+
+  harbor.wait(10s)
+  expect harbor.ask("eve", "look") == harbor.onlookers_view("2:50")
+  expect harbor.ask("fay", "join fay green").ends_with(harbor.onlookers_view("2:50"))
+}
+
+test "an onlooker in either role sees no map until the news that the island is back" {
+  var harbor = red_aboard()
+  for name in ["cy", "di"] { harbor.send(name, "join {name} blue") }
+  harbor.send("eve", "join eve green")
+  harbor.send_each(players + ["eve"], "ready")
+  waiting = "{under_way}5:00 left. Waiting for ann, cy.\n"
+  expect harbor.receive("eve").ends_with("the island surfaces ===\n{waiting}")
+  greeting = harbor.ask("fay", "join fay green")
+  expect greeting.ends_with("{key_in(greeting)}\n{waiting}")
+
+  harbor.clear_output()
+  onlooker = each("eve", "fay")
+  expect harbor.ask(onlooker, "look") == waiting
+
+  harbor.send("cy", "pass")
+  harbor.send("ann", anns_burial)
+  expect harbor.receive(onlooker).ends_with("it comes back changed ===\n{harbor.onlookers_view()}")
+}
+
+test "an onlooker who is cut off needs their key to see the round again" {
+  var harbor = blue_has_passed()
+  harbor.send("ann", anns_burial)
+  key = key_in(harbor.ask("eve", "join eve green"))
+  harbor.hang_up("eve")
+  _ = harbor.ask("eve", "")
+  for line in ["look", "read red", "try inland"] { expect harbor.ask("eve", line) == no_seat }
+  expect harbor.ask("eve", "rejoin {key}") == "Welcome back.\n{harbor.onlookers_view()}"
+}
+
+const not_in_round = "You aren't in a round. Type `look`.\n"
+
+test "an onlooker who hires a teammate still only looks on, and plays the next round" {
+  var harbor = eve_looking_on()
+  _ = harbor.ask("eve", "hire polly green")
+  expect harbor.ask("eve", "look") == harbor.onlookers_view()
+  expect harbor.ask("eve", "dig J9") == not_in_round
+
+  harbor.send_each(["bob", "cy", "di"], "done")
+  told = reckoning_in(harbor.receive("eve")) else panic("the round didn't end")
+  expect not told.contains("green")
+
+  harbor.send_each(players + ["eve"], "ready")
+  news = harbor.receive("eve")
+  expect news.contains("=== Round 2 of 4") and news.contains("You bury.")
+}
+
 // Long games, in which players come and go at random. A lookout sits alone in a team, and keeps a
 // log from nothing but what she's sent.
 
@@ -770,7 +870,7 @@ const crowd: List<Text> = ["ann", "bob", "cat", "dan", "eve", "stranger"]
 
 table who_may_know(secret: Secret, stage: Stage) -> List<Text> {
   :old_map                 | :burying => ["ann", "cat"]
-  :later_map               | :digging => ["ann", "bob", "cat", "dan"]
+  :later_map               | :digging => ["ann", "bob", "cat", "dan", "eve"]
   :red_draft or :red_chest | :burying => ["ann"]
   :red_chest               | :digging => ["ann", "bob"]
   :anns_digs               | :digging => ["ann"]

@@ -30,6 +30,9 @@ pub type Move =
   | pass
   | done
 
+// These moves change nothing, so an onlooker may make them.
+pub fn Move.is_question(self) -> Bool { self is :ideas(_) | :read(_) | :try_phrase(_) }
+
 pub type BadCommand =
   | unknown
   | bad_name

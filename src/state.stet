@@ -146,7 +146,7 @@ fn State.run(edit self, edit tx: Tx, client: ClientId, request: Command, now: Mo
   claim before screen.look(_, player, _, _) { player.presence == :here(client) }
   claim before moves.answer(_, seat, _) { (old @game).roster.player_at(client)?.seat == seat }
 
-  // A player who is sitting the round out can't move in it, or ask it for a map or a clue.
+  // An onlooker can't move in the round.
   claim before moves.answer(current, seat, _) { current.teams.has(seat.team) }
 
   match request {
@@ -231,15 +231,22 @@ fn State.ready(edit self, edit tx: Tx, client: ClientId) {
 
 fn State.play(edit self, edit tx: Tx, client: ClientId, move: Move) {
   player = @seated(client)
-  if not @game.is_playing(player) {
-    fail Refused { reason: "You aren't in a round. Type `look`." }
-  }
+  if not @game.is_playing(player) { return @follow(edit tx, client, player, move) }
 
   edit current = @game.round else panic("a player who is playing has a round")
 
   was_awaited = current.is_waiting_for(player.seat)
   @clients.tell(edit tx, client, moves.answer(edit current, player.seat, move))
   if was_awaited and not current.is_waiting_for(player.seat) { @announce(edit tx, client, :done) }
+}
+
+// Answers an onlooker's question. The round is only read.
+fn State.follow(edit self, edit tx: Tx, client: ClientId, onlooker: Player, move: Move) {
+  if @game.round is some(current) and move.is_question() {
+    return @clients.tell(edit tx, client, moves.reply(current, onlooker.seat, move, setback: none))
+  }
+
+  fail Refused { reason: "You aren't in a round. Type `look`." }
 }
 
 // Tells the other players what the one at `client` has done, if that client has a seat.

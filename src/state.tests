@@ -1,10 +1,10 @@
 import random
 import ./chart
 import ./game { Settings }
-import ./helpers { at, cove, later_cove, red_burial, red_note }
+import ./helpers { at, cove, later_cove, red_burial, red_note, squares }
 import ./island { Island }
 import ./round { Round, Stage }
-import ./square { all_squares }
+import ./square { Square, all_squares }
 
 // A server without its sockets, whose clock only moves when a test says so.
 type Harbor { state: State, now: MonotonicTime, connections: Map<Text, ClientId> = Map() }
@@ -594,9 +594,9 @@ fn Harbor.clear_output(edit self) {
 }
 
 // Eve has joined green during the digging.
-fn eve_looking_on(burial: Str = anns_burial) -> Harbor {
+fn eve_looking_on() -> Harbor {
   var harbor = blue_has_passed()
-  harbor.send("ann", burial)
+  harbor.send("ann", anns_burial)
   harbor.send("eve", "join eve green")
   harbor.clear_output()
   harbor
@@ -641,6 +641,9 @@ test "an onlooker in either role sees no map until the news that the island is b
   harbor.clear_output()
   onlooker = each("eve", "fay")
   expect harbor.ask(onlooker, "look") == waiting
+  for line in ["read red", "try inland", "ideas J9", "ideas A1"] {
+    expect harbor.ask(onlooker, line) == "Only buriers see the island before it sinks.\n"
+  }
 
   harbor.send("cy", "pass")
   harbor.send("ann", anns_burial)
@@ -672,6 +675,80 @@ test "an onlooker who hires a teammate still only looks on, and plays the next r
   harbor.send_each(players + ["eve"], "ready")
   news = harbor.receive("eve")
   expect news.contains("=== Round 2 of 4") and news.contains("You bury.")
+}
+
+// The squares that have a star on the map that begins `reply`.
+fn starred_in(reply: Str) -> List<Square> {
+  rows = reply.lines()[1..13]
+  all_squares.filter(square => rows[square.row].get(4 + 2 * square.column) == '*')
+}
+
+test "an onlooker reads the torn line, and holds no other note" {
+  var harbor = eve_looking_on()
+  reading = harbor.ask("eve", "read red")
+  expect starred_in(reading) == [at("J9")]
+  expect reading.ends_with("\n* 6 paces south of the statue (1 square)\n")
+
+  team = each("blue", "green")
+  expect harbor.ask("eve", "read {team}") == "You hold no note from team {team}.\n"
+}
+
+test "an onlooker tries phrases and asks for ideas, and nobody else is sent anything" {
+  var harbor = eve_looking_on()
+  ideas = harbor.ask("di", "ideas J9")
+  marked = harbor.ask("eve", "try beside the tower")
+  expect starred_in(marked) == squares("K4 L4 K5 M5 K6 L6 M6 B7 C7 D7 D8")
+  expect marked.ends_with("\n* beside the tower (11 squares)\n")
+  expect harbor.ask("eve", "ideas A1") == "A1 is in the sea.\n"
+  expect harbor.ask("eve", "ideas J9") == ideas and ideas.starts_with("J9 is:\n")
+
+  harbor.send("eve", "look\nread red")
+  for name in players { expect harbor.receive(name) == "" }
+}
+
+const players_moves: List<Text> = ["write inland", "erase 1", "bury J9", "pass", "dig J9", "done"]
+
+test "an onlooker makes no move and isn't awaited, and nobody asks questions between rounds" {
+  var harbor = blue_has_passed()
+  _ = harbor.ask("eve", "join eve green")
+  for line in players_moves { expect harbor.ask("eve", line) == not_in_round }
+
+  harbor = eve_looking_on()
+  for line in players_moves { expect harbor.ask("eve", line) == not_in_round }
+  harbor.send_each(["bob", "cy", "di"], "done")
+  expect harbor.receive("eve").contains("""
+    Nobody found it.
+
+    --- Team blue buried nothing ---
+
+    --- The digs ---
+    ann (red): none
+    bob (red): none
+    cy (blue): none
+    di (blue): none
+
+    The scores so far:
+    """)
+
+  harbor.clear_output()
+  for line in ["read red", "try inland", "ideas J9"] {
+    for name in ["eve", "di"] { expect harbor.ask(name, line) == not_in_round }
+  }
+}
+
+test "an onlooker holds the same line of a longer note as a rival" {
+  roll = each(0..3)
+  var harbor = blue_has_passed()
+  Random.below.answer_next(roll)
+  harbor.send("ann", red_burial)
+  _ = harbor.ask("eve", "join eve green")
+  _ = harbor.receive("di")
+
+  torn = red_note.lines()[roll].trim_prefix("write ")
+  views = ["eve", "di"].map(name => harbor.ask(name, "look"))
+  lines = views.map(view => view.lines().filter(line => line.starts_with("Torn")).join("\n"))
+  expect lines[0] == lines[1] and lines[0].starts_with("Torn from team red's note: {torn} (")
+  expect harbor.ask("eve", "read red") == harbor.ask("di", "read red")
 }
 
 // Long games, in which players come and go at random. A lookout sits alone in a team, and keeps a

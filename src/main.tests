@@ -237,6 +237,30 @@ test "a request that races the last dig is answered from just before or after it
   })
 }
 
+test "an onlooker whose questions race the burying and the digs disturbs nobody" with scenarios {
+  with_server(() => {
+    _ = start_round()
+    _ = join("eve", "gold")
+    _ = send("cat", "pass\n")
+    for name in everyone { _ = receive(name) }
+
+    prying = "look\nread red\ntry inland\nideas j9\npass\ndig j9\ndone\n"
+    burying = race([("ann", red_burial), ("eve", prying)])
+    expect not burying[1].cut_text("=== The island sinks.").0.contains("~")
+    expect burying[1].count("You aren't in a round.") == 3
+
+    digging =
+      race([("bob", "dig j9\ndone\n"), ("cat", "done\n"), ("dan", "done\n"), ("eve", prying)])
+    expect digging.all(text => text.count("Found by red (+60).") == 1)
+    expect digging[..3].all(text => not text.contains("* eve") and not text.contains("* inland"))
+  })
+}
+
+// Sends each connection's text at the same time, and returns what each is sent.
+fn race(texts: [(Text, Text)]) -> List<Text> {
+  simulate(only: [], () => tasks.map(texts, ((name, text)) => send(name, text) + receive(name)))
+}
+
 test "a partner who was cut off gets the note on rejoining" with scenarios {
   with_server(() => {
     _ = join("ann", "red")

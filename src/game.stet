@@ -66,8 +66,7 @@ pub fn Game.awaited(self, now: MonotonicTime) -> List<Player> {
 // nobody may know the generator's state, which decides the islands to come.
 pub spec fn Game.is_same_to(self, seat: Seat, other: Game) -> Bool {
   identical(self, Game { ..other, round: @round, rng: @rng }) and match (@round, other.round) {
-    (some(mine), some(theirs)) => mine.teams == theirs.teams
-      and (mine.is_same_to(seat, theirs) or not mine.teams.has(seat.team))
+    (some(mine), some(theirs)) => mine.is_same_to(seat, theirs)
       and every anyone: Seat { mine.is_waiting_for(anyone) == theirs.is_waiting_for(anyone) }
     (none, none) => true
     else => false

@@ -34,9 +34,10 @@ pub type Round {
   // No team is counted twice when a chest is shared.
   claim every team in @teams { @teams.count(other => other == team) == 1 }
 
-  // An onlooker, whose team isn't in the round, has no chest and makes no dig.
+  // An onlooker, whose team isn't in the round, has no chest, no dig and nothing to give up.
   claim every team, _ in @chests { @teams.has(team) }
   claim every dig in @digs { @teams.has(dig.seat.team) }
+  claim every seat in @passed { @teams.has(seat.team) }
 
   // Nobody gets extra digs.
   claim every dig in @digs { @digs.count(other => other.seat == dig.seat) <= digs_each }
@@ -253,6 +254,17 @@ pub fn Round.clue(self, seat: Seat, team: Str) -> List<Phrase>? {
   if seat.team == team { buried.note } else { [buried.torn_line] }
 }
 
+// The two rounds agree on all that an onlooker may know. While chests are being buried that's only
+// who is playing, and afterward it's the later map and the torn lines.
+pub spec fn Round.is_same_to_onlookers(self, other: Round) -> Bool {
+  @teams == other.teams
+    and @stage == other.stage
+    and (@stage is :burying
+      or (identical(@later_map, other.later_map) and every team: Text {
+        @chests.get(team)?.torn_line == other.chests.get(team)?.torn_line
+      }))
+}
+
 // What a round tells a seat depends only on what that seat may know.
 pub proof fn same_answers(one: Round, other: Round, seat: Seat) {
   require one.is_same_to(seat, other)
@@ -271,4 +283,11 @@ pub proof fn same_answers(one: Round, other: Round, seat: Seat) {
     prove one.chests.any((owner, _) => outcome.may_find(seat, owner))
       == other.chests.any((owner, _) => outcome.may_find(seat, owner))
   }
+}
+
+// Whatever its role, an onlooker's seat may know no more than that.
+pub proof fn same_to_onlooker(one: Round, other: Round, seat: Seat) {
+  require not one.teams.has(seat.team) and one.is_same_to_onlookers(other)
+
+  claim one.is_same_to(seat, other)
 }

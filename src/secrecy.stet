@@ -70,7 +70,18 @@ pub proof fn hands_never_peek(one: Round, other: Round, seat: Seat) {
     == rivals.flat_map(team => other.clue(seat, team) else [])
 }
 
-// This covers a player who is sitting the round out too, and may know none of its secrets.
+// While the others dig, an onlooker's question gets the reply that any rival's would.
+pub proof fn onlookers_ask_as_rivals(current: Round, onlooker: Seat, rival: Seat, move: Move) {
+  require current.stage is :digging and not current.teams.has(onlooker.team)
+  require move is :ideas(_) | :try_phrase(_) or (move is :read(team) and team != rival.team)
+
+  claim if moves.reply(current, onlooker, move, none) returns text
+      and moves.reply(current, rival, move, none) returns rivals_text {
+    text == rivals_text
+  }
+}
+
+// This covers an onlooker too, and `round.same_to_onlooker` says how little one may know.
 pub proof fn look_keeps_secrets(
   one: Game,
   other: Game,
@@ -87,7 +98,7 @@ pub proof fn look_keeps_secrets(
 
   same_awaited(one, other, player.seat, now)
 
-  if one.is_playing(player) and one.round is some(mine) and other.round is some(theirs) {
+  if one.round is some(mine) and other.round is some(theirs) {
     briefing_keeps_secrets(mine, theirs, player.seat)
   }
 }

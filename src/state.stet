@@ -145,9 +145,35 @@ fn State.run(edit self, edit tx: Tx, client: ClientId, request: Command, now: Mo
   // A connection looks and moves only as the player who is on it.
   claim before screen.look(_, player, _, _) { player.presence == :here(client) }
   claim before moves.answer(_, seat, _) { (old @game).roster.player_at(client)?.seat == seat }
+  claim before moves.reply(_, seat, _, _) { (old @game).roster.player_at(client)?.seat == seat }
 
   // An onlooker can't move in the round.
   claim before moves.answer(current, seat, _) { current.teams.has(seat.team) }
+
+  // Looking, and any move that an onlooker tries, change nothing and tell nobody else anything.
+  spec is_following = request is :look
+    or (request is :play(_)
+      and (old @game).roster.player_at(client) is some(asker)
+      and not (old @game).is_playing(asker))
+  claim if is_following { identical(@game, old @game) }
+  claim before Clients.tell(_, _, to, _) {
+    if is_following { to == client }
+  }
+
+  // An onlooker's `read`, `try` and `ideas` are answered in any round, and no other move is.
+  claim if is_following and request is :play(move) {
+    succeeds == (@game.round is not none and move is :read(_) | :try_phrase(_) | :ideas(_))
+  }
+
+  claim before Clients.tell(_, _, _, message) {
+    if is_following and request is :play(move) {
+      last moves.reply(current, _, asked, _) returned text
+        and message == text
+        and asked == move
+        and (old @game).round is some(was)
+        and identical(current, was)
+    }
+  }
 
   match request {
     :help => @clients.tell(edit tx, client, command.help)

@@ -30,6 +30,11 @@ Host it for friends who trust each other. Anyone who can connect can take seats,
 
 A player who missed the reckoning can type `reckoning` to see it. Partners then change places. After the last round, the richest of the teams that played wins.
 
+## Onlookers
+If you have a seat but your team isn't in the round, you can puzzle along. Once the digging begins, you're shown the island and each team's torn line, and `look` shows them again. `read TEAM`, `try PHRASE` and `ideas SQUARE` answer you as they would a rival. You can't bury or dig, the round doesn't wait for you, and its players aren't told that you looked.
+
+While chests are being buried you get only the clock and who is awaited, since the old map is for the buriers alone.
+
 ## Hired hands
 `hire polly red` seats a hand that the server plays, and `dismiss polly` frees its seat, unless its team is in a round. Anyone who has a seat may do either, for any team. A hand is always ready and moves at once, but a round needs a whole, ready team with a person in it. The hands leave with the last person.
 
@@ -55,7 +60,7 @@ Each proof is about calls that return, so none rules out a panic. Where one says
 **Secrets**
 - Once the island is back, a team holds its own note whole, and one line of each rival's. A random number drawn at the burial chooses that line.
 - Until the reckoning, `look`, the news of each stage, and the reply to any move, even a refusal, depend only on what that player may know (src/secrecy.stet). That's the map that they play on, their own draft and digs, the lines that they hold, and what's public: the teams, scores, clock and who is still awaited. It's never where a chest lies or where anyone else dug.
-- A connection looks and moves only as its own player, and gets only that player's news. A player who is sitting a round out makes no move in it, even to see a map. Carrying out a command tells other connections nothing but fixed announcements such as "is done", who hired or dismissed whom, or that their seat was rejoined.
+- A connection looks and moves only as its own player, and gets only that player's news. Carrying out a command tells other connections nothing but fixed announcements such as "is done", who hired or dismissed whom, or that their seat was rejoined.
 - A seated player who asks for the reckoning is sent the latest one, in the words that announced it, and nobody else is sent anything for it. It changes only as a round ends, so it holds nothing of a round that's still being played. It's forgotten only when every seat has been freed, and always then.
 - These proofs stop at the commands in src/state.stet. That those add nothing secret to a reply, as to `who` or a greeting, and that no secret decides when an announcement is made, is only tested. Nothing checks how long a reply takes.
 
@@ -72,6 +77,11 @@ Each proof is about calls that return, so none rules out a panic. Where one says
 - Nothing puts off a stage's deadline. Checking the clock ends the stage if its deadline has passed, and no move is made in a stage whose deadline has passed. A move for one stage does nothing in the other.
 - A stage doesn't end early while it's waiting for a connected player. That it waits for just those who can still bury or dig is only tested.
 
+**Onlookers**
+- An onlooker has no chest and no digs. What they're shown of a round depends only on what's public and, once the digging begins, on the later map and the torn lines. It never depends on the old map.
+- Carrying out anyone's `look`, or any move that an onlooker tries, changes nothing in the game and sends nothing to anyone else.
+- An onlooker's `read`, `try` and `ideas` are answered during any round, and their other moves are refused. During the digging, the answer is the one that a rival gets. What their `look` lists is only tested.
+
 **Hired hands**
 - A hand's moves are worked out from a random number and from what its seat may know, as under Secrets, and from nothing else.
 - It buries and digs only through the code that takes a person's moves, and only for its own seat. The server never moves for a person. The proofs above about notes, digs and purses cover hands too.
@@ -86,4 +96,4 @@ Names and options are checked as they're read. So are a few of the server's own 
 ## What's only tested
 Beside the parts named above: reading commands, the wording and the drawn maps, ideas, the drift report, the list of digs, that a ready team gets its round and who is in it, partners changing places, when `look` mentions `reckoning` or `hire`, how well hands play, that they leave a seed's maps alone, freeing people's seats, a connection's limits, and checking the clock each second.
 
-In src/state.tests, a round is played in two worlds that differ in one secret, and all that every connection is sent is compared. There too, a lookout checks each verdict and each repeated reckoning in long games where players come and go at random. In test/voyage.py, twelve bots play the built server and check it against a separate model of the phrases. In test/hands.py, that model checks the notes, first digs and pay of eleven hands.
+In src/state.tests, a round is played in two worlds that differ in one secret, and all that every connection is sent is compared. There too, a lookout checks each verdict and each repeated reckoning in long games where players come and go at random. In test/voyage.py, twelve bots play the built server and check it against a separate model of the phrases. In test/hands.py, that model checks the notes, first digs and pay of eleven hands. In test/onlooker.py, an onlooker follows five teams, and what she's shown is checked against that model and against what a rival is shown.

@@ -361,6 +361,16 @@ fn Game.play(edit self, now: MonotonicTime) -> Event? {
     }
   }
 
+  claim if old @round is some(was)
+      and @round?.stage != was.stage
+      and not (old self).is_overdue(now) {
+    every player in old @roster.players {
+      if was.teams.has(player.seat.team) and was.is_waiting_for(player.seat) {
+        player.is_hired() or player.is_gone(now)
+      }
+    }
+  }
+
   if not @is_due(now) {
     if @has_warned or not @is_near_deadline(now) { return none }
     @has_warned = true

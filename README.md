@@ -48,7 +48,12 @@ A hand buries inland, with four lines that each cover at least five squares, and
 To repeat that, run `PROGRAM=tmp/main PORT=9000 test/hands.py 2000`. A whole round with eleven hands took about 6 ms.
 
 ## What's proved
-Each proof is about calls that return, so none rules out a panic. Where one says that a note, a dig or a key is accepted, it's about the rule itself. That a typed line reaches that rule is only tested. Those about rounds, reckonings, seats and purses cover each command, step of the clock and lost connection. That the code around those changes nothing else is only tested.
+The proofs share these limits:
+- None rules out a panic.
+- They cover the rule that accepts a note, a dig or a key. That what you type reaches that rule is only tested, as is keeping your draft as you wrote it.
+- They cover what each command, check of the clock and lost connection does to rounds, reckonings, seats and purses. That no other code changes those is only tested.
+- They take the game's numbers from the code. That it's two digs, four lines and a two-minute countdown is only tested.
+- They take the server's word for who is ready and who has gone. That you're ready only if you asked for this round, and that a lost connection gets its minute, is only tested.
 
 **Notes and maps**
 - A burier who hasn't yet buried or passed has a note accepted if, and only if, it has a line and fits the chest's square and no other on the old map.
@@ -60,9 +65,9 @@ Each proof is about calls that return, so none rules out a panic. Where one says
 **Secrets**
 - Once the island is back, a team holds its own note whole, and one line of each rival's. A random number drawn at the burial chooses that line.
 - Until the reckoning, `look`, the news of each stage, and the reply to any move, even a refusal, depend only on what that player may know (src/secrecy.stet). That's the map that they play on, their own draft and digs, the lines that they hold, and what's public: the teams, scores, clock and who is still awaited. It's never where a chest lies or where anyone else dug.
-- A connection looks and moves only as its own player, and gets only that player's news. Carrying out a command tells other connections nothing but fixed announcements such as "is done", who hired or dismissed whom, or that their seat was rejoined.
+- A connection looks and moves only as its own player, and gets only that player's news. A command's reply goes only to whoever typed it. Others get at most an announcement, such as "is done", who hired or dismissed whom, or that their seat was rejoined.
 - A seated player who asks for the reckoning is sent the latest one, in the words that announced it, and nobody else is sent anything for it. It changes only as a round ends, so it holds nothing of a round that's still being played. It's forgotten only when every seat has been freed, and always then.
-- These proofs stop at the commands in src/state.stet. That those add nothing secret to a reply, as to `who` or a greeting, and that no secret decides when an announcement is made, is only tested. Nothing checks how long a reply takes.
+- It's only tested that no secret gets into `who`, a greeting or an announcement, is added to a reply on its way out, or decides when an announcement is made. Nothing checks how long a reply takes.
 
 **Digs and scores**
 - A player with a chest to look for gets two digs, on different squares, unless they give them up. Nobody gets more.
@@ -71,20 +76,21 @@ Each proof is about calls that return, so none rules out a panic. Where one says
 - The winners are just the richest of the teams that were in a round of this voyage, and have held a seat ever since. Counting a voyage's rounds, and putting the winners' names in its last line, are only tested.
 
 **Seats and time**
-- No two players share a seat. No command gives a player's seat to a connection that didn't send their key, and that key always works on a connection that has no seat. A key is at least 128 random bits. That only its owner is told it is only tested.
+- No two players share a seat. No command gives a player's seat to a connection that didn't send their key, and until the seat is freed, that key works on any connection that has no seat. A key is at least 128 random bits. That nobody else is shown it is only tested.
 - While a round lasts, its players keep their seats, even if they've gone.
 - Each check of the clock calls off the countdown unless a whole team with a person in it is ready. No round starts before its two minutes have run out, unless every person is ready or gone.
 - Nothing puts off a stage's deadline. Checking the clock ends the stage if its deadline has passed, and no move is made in a stage whose deadline has passed. A move for one stage does nothing in the other.
 - A stage doesn't end early while it's waiting for a connected player. That it waits for just those who can still bury or dig is only tested.
 
 **Onlookers**
-- An onlooker has no chest and no digs. What they're shown of a round depends only on what's public and, once the digging begins, on the later map and the torn lines. It never depends on the old map.
+- An onlooker has no chest and no digs. Until the reckoning, what they're shown of a round depends only on what's public and, once the digging begins, on the later map and the torn lines. The old map plays no part in it.
 - Carrying out anyone's `look`, or any move that an onlooker tries, changes nothing in the game and sends nothing to anyone else.
-- An onlooker's `read`, `try` and `ideas` are answered during any round, and their other moves are refused. During the digging, the answer is the one that a rival gets. What their `look` lists is only tested.
+- An onlooker's moves are refused, except for `read`, `try` and `ideas` during a round. During the digging, those three get a rival's answers. It's proved that an answer is worded alike for both, but only tested that the onlooker isn't sent a refusal in its place. What their `look` lists is only tested too.
 
 **Hired hands**
 - A hand's moves are worked out from a random number and from what its seat may know, as under Secrets, and from nothing else.
-- It buries and digs only through the code that takes a person's moves, and only for its own seat. The server never moves for a person. The proofs above about notes, digs and purses cover hands too.
+- It buries and digs only through the code that takes a person's moves, and only for its own seat. So the proofs above about notes, digs and purses cover hands too.
+- The server never moves for a person. It's proved that it takes a hand's turn only for a hand's seat, but only tested that it makes no other move by itself.
 - The note that a hand chooses has four different lines, and picks out just its square. That it always finds one is only tested, as is where it digs.
 - After a check of the clock, a stage goes on only if it's waiting for a person. That the hands have made all of their moves by then is only tested.
 - No round starts without a whole, ready team that has a person in it, and every round starts with a person among its players. Between rounds, each check of the clock frees every hand's seat if no person has one.

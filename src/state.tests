@@ -751,6 +751,87 @@ test "an onlooker holds the same line of a longer note as a rival" {
   expect harbor.ask("eve", "read red") == harbor.ask("di", "read red")
 }
 
+// Lost connections
+
+const no_such_key = "\nNo seat has that key.\n"
+const name_taken = "That name is taken. If it's yours, type `rejoin KEY`.\n"
+
+// Ann and polly won 60 doubloons, and ann has just been cut off in round 2's digging. Returns her
+// key too.
+fn ann_cut_off() -> (Harbor, Text) {
+  var harbor = Harbor(rounds: 4)
+  key = key_in(harbor.ask("ann", "join ann red\nhire polly red\nready\n{anns_burial}"))
+  expect harbor.ask("ann", "ready").contains("You have 2 digs.")
+  harbor.hang_up("ann")
+  (harbor, key)
+}
+
+test "the only person has her voyage back after 29 minutes" {
+  var (harbor, key) = ann_cut_off()
+  harbor.wait(each(63s, 29m, 30m - 1ms))
+  expect harbor.ask("ann", "rejoin {key}").ends_with("""
+    Welcome back.
+      red: 60 doubloons (ann and polly [hired]){offer} for round 3 of 4.
+    Waiting for ann.
+
+    """)
+  expect harbor.ask("ann", "reckoning").ends_with("---\npolly (red): none\nann (red): none\n")
+}
+
+test "after 30 minutes, the only person's voyage is abandoned" {
+  var (harbor, key) = ann_cut_off()
+  harbor.wait(1m)
+  harbor.wait(each(29m, 30m))
+  expect harbor.ask("ann", "rejoin {key}").ends_with(no_such_key)
+  expect harbor.ask("eve", "who").ends_with("\nNobody has joined yet.\n")
+}
+
+test "a refused join gives a kept seat one last minute, which another doesn't prolong" {
+  var (harbor, _) = ann_cut_off()
+  harbor.wait(5m)
+  expect harbor.ask("new", "join ann red").ends_with(name_taken)
+  harbor.wait(30s)
+  expect harbor.ask("new", "join ann red") == name_taken
+  harbor.wait(32s)
+  expect harbor.ask("new", "join ann red").ends_with("""
+      red: 0 doubloons (ann, who needs a partner)
+    Type `hire NAME red` for a partner.
+    Type `ready` for round 1 of 4.
+    Waiting for ann.
+
+    """)
+}
+
+// Ann and bob have won round 1 for red. Returns their keys too.
+fn red_has_won() -> (Harbor, List<Text>) {
+  var harbor = red_aboard()
+  keys = ["ann", "bob"].map(name => key_in(harbor.receive(name)))
+  harbor.send_each(["ann", "bob"], "ready")
+  harbor.send("ann", anns_burial)
+  harbor.send("bob", "dig J9\ndone")
+  harbor.clear_output()
+  (harbor, keys)
+}
+
+test "when one player is back, the other's kept seat is awaited for a last minute" {
+  var (harbor, keys) = red_has_won()
+  for name in ["ann", "bob"] { harbor.hang_up(name) }
+  harbor.wait(5m)
+  view = harbor.ask("ann", "rejoin {keys[0]}")
+  expect view.contains("\n  red: 60 doubloons (ann and bob [away])\n")
+  expect view.ends_with("\nWaiting for ann, bob.\n")
+
+  elapsed = each(50s, 62s)
+  harbor.wait(elapsed)
+  reply = harbor.ask("bob", "rejoin {keys[1]}")
+  if elapsed == 50s {
+    expect reply.contains("Welcome back.\n  red: 60 doubloons (ann and bob)\n")
+  } else {
+    expect reply.ends_with(no_such_key)
+    expect harbor.ask("ann", "who") == "  red: 60 doubloons (ann, who needs a partner)\n"
+  }
+}
+
 // Long games, in which players come and go at random. A lookout sits alone in a team, and keeps a
 // log from nothing but what she's sent.
 

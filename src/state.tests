@@ -1010,6 +1010,120 @@ test "as hands come and go too, none is left with a move to make, and every verd
   expect has_a_hand_played and not lookout.verdicts.is_empty()
 }
 
+// Long games with no lookout to hold the voyage open. The sailors keep their keys, and come back.
+
+type Crew {
+  harbor: Harbor,
+  rng: random.Rng,
+  keys: Map<Text, Text> = Map(),  // the latest that each sailor was given
+}
+
+fn Crew.new(seed: Int) -> Crew {
+  Crew { harbor: Harbor(seed, rounds: 3), rng: random.new(seed) }
+}
+
+// Takes one step at random, and returns what each connection that's still open was sent.
+fn Crew.stir(edit self) -> Map<Text, Text> {
+  name = sailors[@rng.below(sailors.size)]
+  team = "team{@rng.below(3)}"
+  match @rng.below(30) {
+    0..=3 => @harbor.send(name, "join {name} {team}")
+    4..=7 => if @keys.get(name) is some(key) { @harbor.send(name, "rejoin {key}") }
+    8..=12 => @harbor.send(name, "ready")
+    13 | 14 => @harbor.send(name, "hire h{@rng.below(3)} {team}")
+    15 | 16 => @harbor.send(name, "dismiss h{@rng.below(3)}")
+    17..=19 => if @harbor.state.game.round is not none { @harbor.bury_and_dig(name, sailors) }
+    20 | 21 => @harbor.send(name, "quit")
+    22 | 23 => if @harbor.connections.has(name) { @harbor.hang_up(name) }
+    24 => if @rng.chance(0.5) { @harbor.hang_up_all() }
+    else => @harbor.wait(20s * @rng.below(8))
+  }
+
+  @harbor.wait(1s)
+  var news = Map<Text, Text>()
+  for sailor, client in copy @harbor.connections {
+    output = @harbor.state.clients.take_output(client)
+    if output.text.contains("  rejoin ") { @keys[sailor] = key_in(output.text) }
+    if output.is_last { @harbor.hang_up(sailor) } else { news[sailor] = output.text }
+  }
+
+  news
+}
+
+fn Harbor.hang_up_all(edit self) {
+  for name in @connections.keys() { @hang_up(name) }
+}
+
+// The connections that have a seat.
+fn Harbor.seated(self) -> List<Text> {
+  @connections.filter((_, client) => @state.game.roster.player_at(client) is not none).keys()
+}
+
+// Runs `check` on a copy of each of many games, just after its last people have been cut off. It's
+// also given their names and keys.
+fn at_each_outage(check: fn(Harbor, List<(Text, Text)>)) {
+  var stages = Set<Stage?>(), has_scored = false
+  for seed in 0..6 {
+    var crew = Crew(seed)
+    for step in 1..=400 {
+      _ = crew.stir()
+      keys = crew.harbor.seated().map(name => (name, crew.keys[name]))
+      if keys.is_empty() or step % 5 != 0 { continue }
+
+      var harbor = copy crew.harbor
+      harbor.hang_up_all()
+      check(harbor, keys)
+      stages.add(harbor.state.game.round?.stage)
+      has_scored = has_scored or harbor.state.game.roster.doubloons.any((_, purse) => purse > 0)
+    }
+  }
+
+  expect stages.size == 3 and has_scored
+}
+
+test "whenever the last people are cut off, their voyage waits for them for 30 minutes" {
+  at_each_outage((outage, keys) => {
+    var harbor = copy outage
+    before = outage.state.game
+    for time in [59s, 1s, 1m, 28m - 1ms] {
+      harbor.wait(time)
+      _ = harbor.ask("stranger", "who\nlook\nready\nhire h9 team0\njoin\nrejoin nothing")
+    }
+
+    after = copy harbor.state.game
+    expect after.round is none and after.round_number == before.round_number
+    expect (after.ending is none) == (before.ending is none and before.round is none)
+    expect after.roster.players.filter(player => player.is_hired()).map(hand => hand.name)
+      == before.roster.players.filter(player => player.is_hired()).map(hand => hand.name)
+    for team, purse in after.roster.doubloons {
+      winnings = if before.round is none { 0 } else { after.ending?.outcome.winnings(team) else 0 }
+      expect purse == before.roster.doubloons[team] + winnings
+    }
+
+    var too_late = copy harbor
+    too_late.wait(1ms)
+    expect too_late.ask("stranger", "who") == "Nobody has joined yet.\n"
+    for (name, key) in keys {
+      expect harbor.ask(name, "rejoin {key}").contains("\nWelcome back.\n")
+    }
+  })
+}
+
+test "whenever seats are kept, anyone who wants one has it a minute after first asking" {
+  at_each_outage((outage, keys) => {
+    var harbor = copy outage
+    harbor.wait(if outage.state.game.round is none { 1m } else { 30m - 1s })
+    attempt = "join {keys[0].0} team0"
+    for time in [30s, 30s - 1ms, 1ms] {
+      expect harbor.ask("stranger", attempt).ends_with(name_taken)
+      harbor.wait(time)
+    }
+
+    expect harbor.ask("stranger", attempt).contains("Type `ready` for round 1 of 3.")
+    expect harbor.state.game.roster.players.size == 1
+  })
+}
+
 // Secrets. A round is played in two worlds that differ in one secret and in everyone's key, and
 // all that each connection is sent is compared.
 

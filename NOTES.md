@@ -19,6 +19,7 @@
 13. Hands never hold up a round, start one by themselves, or outstay the last person.
 14. Nothing that I do to follow a round as an onlooker changes it, its scores or when it ends.
 15. The round's players aren't sent anything because I looked.
+16. If nobody else is there or tries to join, my key gets my seat and score back for 30 minutes.
 
 ## Other rules
 - Players are friends who trust each other, so the server needn't keep strangers out or stop signalling.
@@ -41,6 +42,8 @@
 - A stage ends early once nobody is awaited. One that's longer than 30 seconds gives a warning 30 seconds before its end.
 - A line that arrives at or after a deadline is taken in whatever comes next. So a late `bury`, `pass`, `dig` or `done` is refused.
 - A lost connection is awaited for a minute, and a player who quits isn't awaited. Their seat is then freed, but not before their round ends. Until then `rejoin KEY` takes it back, and closes any older connection.
+- If a lost connection's seat would be freed while no seated person is connected, it's kept until 30 minutes after the loss, with the hands, scores, round number and reckoning. Nothing waits for a kept seat, and it's listed as away. No countdown runs, and no round starts, while no seated person is connected.
+- A successful `rejoin`, or a `join` that's seated or refused for a taken name or a lack of room, gives every kept seat one last minute, even if that runs past the 30. It's awaited for that minute and then freed, whoever is connected, but not before its round ends. Further attempts don't prolong it. A wrong key, or a `join` that isn't well formed, starts no last minute.
 - Only a team that was in at least one round of this voyage can win, and those that finish level tie. The standings still list every team.
 - A team loses its score, and its standing as one that played, when its last seat is freed. A hand's seat counts, so dismissing a team's last hand does that too. Both start again with each voyage. Once no person has a seat, every hand's seat is freed, and the voyage is abandoned.
 - Any seated person may hire a hand at any time, for any team, with the limits and refusals of `join`. A hand has no key. Any of them may dismiss any hand, unless its team is in the current round. Everyone seated is told of both.

@@ -30,6 +30,11 @@ Host it for friends who trust each other. Anyone who can connect can take seats,
 
 A player who missed the reckoning can type `reckoning` to see it. Partners then change places. After the last round, the richest of the teams that played wins.
 
+## Losing your connection
+Joining gives you a key, and `rejoin KEY` takes your seat back. A lost connection is awaited for a minute. Its seat is then freed, though never before its round ends.
+
+If no seated person is connected by then, the seat is kept until 30 minutes after the loss, and so are the hands, scores, round number and reckoning. As soon as anyone rejoins or tries to join, each seat that's still kept gets one last minute. `quit` gives up your seat for good, once your round is over.
+
 ## Onlookers
 If you have a seat but your team isn't in the round, you can puzzle along. Once the digging begins, you're shown the island and each team's torn line, and `look` shows them again. `read TEAM`, `try PHRASE` and `ideas SQUARE` answer you as they would a rival. You can't bury or dig, the round doesn't wait for you, and its players aren't told that you looked.
 

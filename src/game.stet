@@ -106,6 +106,11 @@ pub fn Game.advance(edit self, now: MonotonicTime) -> Event? {
   // Between rounds, the clock runs only while a whole team with a person in it is ready.
   claim if @round is none and @deadline is not none { @has_ready_team() }
 
+  // No countdown runs, and no round starts, while nobody is connected.
+  claim if old @round is none and @deadline is not none {
+    any player in @roster.players { player.presence is :here(_) }
+  }
+
   // A countdown is announced as it starts, and is never shortened or put off.
   claim if old @round is none and @round is none and @deadline is not none {
     if old @deadline is none {
@@ -152,7 +157,12 @@ pub fn Game.advance(edit self, now: MonotonicTime) -> Event? {
       and not (old self).is_overdue(now) {
     every player in old @roster.players {
       if was.teams.has(player.seat.team) and was.is_waiting_for(player.seat) {
-        player.presence is :hired or (player.presence is :away(expected_by) and now >= expected_by)
+        match player.presence {
+          :here(_) => false
+          :away(since) => now >= since + 1m
+          :leaving(at) => now >= at
+          :kept(_) | :hired => true
+        }
       }
     }
   }
@@ -269,7 +279,8 @@ fn Game.gather(edit self, now: MonotonicTime) -> Event? {
 
   @ready.retain(name => players.any(player => player.name == name))
 
-  if not players.any(player => @is_ready_with_teammate(player)) {
+  if not @roster.is_anyone_connected()
+      or not players.any(player => @is_ready_with_teammate(player)) {
     @deadline = none
     return none
   }

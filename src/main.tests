@@ -98,6 +98,23 @@ test "a key takes a seat back, and a wrong one closes the connection" with scena
   })
 }
 
+test "a rejoin that races two joins gets its kept seat, and the other kept seat is freed"
+    with scenarios {
+  with_server(() => {
+    rejoin = join("ann", "red")
+    _ = join("bob", "red")
+    for name in ["ann", "bob"] { close(name) }
+    wait(29m)
+    replies = race([("ann", rejoin), ("eve", "join eve red\n"), ("fay", "join bob red\n")])
+    expect replies[0].contains("Welcome back.\n  red: 0 doubloons (ann and bob [away])\n")
+    expect replies[1].ends_with("That team has two players already.\n")
+    expect replies[2].contains("That name is taken.")
+
+    wait(1m)
+    expect send("eve", "join eve red\n").contains("  red: 0 doubloons (ann and eve)\n")
+  })
+}
+
 const everyone: List<Text> = ["ann", "bob", "cat", "dan"]
 
 // Starts a round in which ann buries for red and cat for blue, and returns what each player saw.

@@ -4,12 +4,18 @@ import ./clients { ClientId }
 import ./outcome { Outcome, max_teams }
 import ./round { Role, Seat }
 
-const grace = 1m  // how long a lost connection is waited for
+const grace = 1m       // how long a lost connection is waited for
+const keep_time = 30m  // how long after the loss its seat is kept, if nobody else is there
 
 // Everyone sees a name, so it mustn't be able to pass for a message or control a terminal.
 pub type Name = Text where 1 <= it.size <= 16, it.bytes.all(byte => byte is 'a'..='z' | '0'..='9')
 
-pub type Presence = here(ClientId) | away(expected_by: MonotonicTime) | hired
+pub type Presence =
+  | here(ClientId)
+  | away(since: MonotonicTime)  // The connection was lost.
+  | kept(until: MonotonicTime)  // The seat would have been freed, but nobody was connected.
+  | leaving(at: MonotonicTime)  // The player quit, or a kept seat has its last minute.
+  | hired
 
 pub type Player {
   pub readonly name: Name,
@@ -20,8 +26,19 @@ pub type Player {
 
 pub fn Player.is_hired(self) -> Bool { @presence is :hired }
 
+// Nothing waits for a player who is gone.
 pub fn Player.is_gone(self, now: MonotonicTime) -> Bool {
-  @presence is :away(expected_by) and now >= expected_by
+  match @presence {
+    :away(since) => now >= since + grace
+    :kept(_) => true
+    :leaving(at) => now >= at
+    :here(_) | :hired => false
+  }
+}
+
+// Only a round holds the seat of a player whose time has lapsed.
+fn Player.has_lapsed(self, now: MonotonicTime) -> Bool {
+  if @presence is :kept(until) { now >= until } else { @is_gone(now) }
 }
 
 pub spec fn Player.has_key(self, key: Str) -> Bool { @key == key }
@@ -72,7 +89,7 @@ pub type Roster {
         was.name == player.name
           and was.key == player.key
           and was.seat.team == player.seat.team
-          and (was.presence == player.presence or player.presence is :away(_))
+          and (was.presence == player.presence or player.presence is not :here(_) | :hired)
       }
     }
   }
@@ -92,6 +109,10 @@ pub fn Roster.player_at(self, client: ClientId) -> Player? {
 
 spec fn Roster.has_client(self, client: ClientId) -> Bool {
   any player in @players { player.presence == :here(client) }
+}
+
+pub fn Roster.is_anyone_connected(self) -> Bool {
+  @players.any(player => player.presence is :here(_))
 }
 
 pub fn Roster.player_in(self, seat: Seat) -> Player? {
@@ -171,15 +192,40 @@ pub fn Roster.rejoin(edit self, client: ClientId, key: Str) -> Presence {
 }
 
 pub fn Roster.lose_connection(edit self, client: ClientId, now: MonotonicTime) {
-  if @find(client) is some(index) { @players[index].presence = :away(now + grace) }
-}
-
-pub fn Roster.quit(edit self, client: ClientId, now: MonotonicTime) {
   if @find(client) is some(index) { @players[index].presence = :away(now) }
 }
 
-// Frees the seats of those who have gone, and the hands' too once no person has one. The teams that
-// are `playing` keep theirs, or a rival could sit down in one and read the whole note.
+pub fn Roster.quit(edit self, client: ClientId, now: MonotonicTime) {
+  if @find(client) is some(index) { @players[index].presence = :leaving(now) }
+}
+
+// Gives each kept seat one last minute, since someone has come who may want it.
+pub fn Roster.stop_keeping(edit self, now: MonotonicTime) {
+  @players = @players.map(player => {
+    if player.presence is :kept(_) {
+      Player { ..player, presence: :leaving(now + grace) }
+    } else {
+      player
+    }
+  })
+}
+
+// Keeps the seats that would be freed for a lost connection.
+fn Roster.keep_seats(edit self, playing: [Text], now: MonotonicTime) {
+  @players = @players.map(player => {
+    if player.presence is :away(since)
+        and player.is_gone(now)
+        and not playing.has(player.seat.team) {
+      Player { ..player, presence: :kept(since + keep_time) }
+    } else {
+      player
+    }
+  })
+}
+
+// Frees the seats of those who have gone, unless they're kept, and the hands' too once no person
+// has one. The teams that are `playing` hold theirs, or a rival could sit down in one and read the
+// whole note.
 pub fn Roster.free_seats(edit self, playing: [Text], now: MonotonicTime) {
   claim every player in old @players {
     if playing.has(player.seat.team) { @players.has(player) }
@@ -189,11 +235,24 @@ pub fn Roster.free_seats(edit self, playing: [Text], now: MonotonicTime) {
     playing.has(player.seat.team) or any person in @players { not person.is_hired() }
   }
 
-  @players.retain(player => playing.has(player.seat.team) or not player.is_gone(now))
+  // A lost connection's seat is kept for 30 minutes, unless somebody else is connected.
+  claim every was in old @players {
+    if was.presence is :away(since) and now < since + 30m and not (old self).is_anyone_connected() {
+      @players.has(was) or @players.has(Player { ..was, presence: :kept(since + 30m) })
+    }
+  }
+
+  claim every was in old @players {
+    if was.presence is :kept(until) and now < until { @players.has(was) }
+  }
+
+  if not @is_anyone_connected() { @keep_seats(playing, now) }
+
   proof seats_stay_unique(
-    old @players,
-    player => playing.has(player.seat.team) or not player.is_gone(now),
+    @players,
+    player => playing.has(player.seat.team) or not player.has_lapsed(now),
   )
+  @players.retain(player => playing.has(player.seat.team) or not player.has_lapsed(now))
   if @players.all(player => player.is_hired()) {
     proof seats_stay_unique(@players, player => playing.has(player.seat.team))
     @players.retain(player => playing.has(player.seat.team))

@@ -42,18 +42,20 @@ test "no key takes a hand's seat" {
   expect roster.rejoin(stranger, each("", "polly", "none")) fails :wrong_key
 }
 
-test "a seat is kept for a minute, or as long as its team is playing" {
+test "while anyone is connected, a seat is held for a minute, or as long as its team is playing" {
   var roster = red_team()
+  roster.join(stranger, "eve", "blue", "eve's key")
   now = Clock.monotonic()
   roster.quit(ann, now)
   roster.lose_connection(bob, now)
 
   roster.free_seats(["red"], now + 1h)
-  expect roster.players.size == 2
+  expect roster.players.size == 3
 
   roster.free_seats([], now + 59s)
-  expect roster.players.map(player => player.name) == ["bob"]
+  expect roster.players.map(player => player.name) == ["bob", "eve"]
 
   roster.free_seats([], now + 1m)
-  expect roster.players.is_empty() and roster.doubloons.is_empty()
+  expect roster.players.map(player => player.name) == ["eve"]
+    and roster.doubloons.keys() == ["blue"]
 }

@@ -116,8 +116,19 @@ fn State.run(edit self, edit tx: Tx, client: ClientId, request: Command, now: Mo
           and player.name == was.name
           and (player.presence == was.presence
             or (was.presence == :here(client) and request is :quit)
-            or (request is :rejoin(key) and was.has_key(key)))
+            or (request is :rejoin(key) and was.has_key(key))
+            or (was.presence is :kept(_) and player.presence == :leaving(now + 1m)))
       }
+  }
+
+  // Any join, and a rejoin that succeeds, leave no seat kept. Nothing else touches one.
+  spec has_someone_come = request is :join(_, _) or (request is :rejoin(_) and succeeds)
+  claim if has_someone_come {
+    every player in @game.roster.players { player.presence is not :kept(_) }
+  } else {
+    every was in old @game.roster.players {
+      if was.presence is :kept(_) { @game.roster.players.has(was) }
+    }
   }
 
   // The reply goes to the connection that asked. Any other only gets an announcement or a goodbye.
@@ -203,6 +214,7 @@ fn State.join(
   team: Name,
   now: MonotonicTime,
 ) {
+  @game.roster.stop_keeping(now)  // The join may be refused just because a seat is kept.
   key = codec.hex(Random.bytes(16))
   @game.roster.join(client, name, team, key)
   @announce(edit tx, client, :joined)
@@ -217,6 +229,7 @@ fn State.rejoin(edit self, edit tx: Tx, client: ClientId, key: Str, now: Monoton
     @clients.dismiss(edit tx, earlier, screen.replaced)
   }
 
+  @game.roster.stop_keeping(now)
   @announce(edit tx, client, :back)
   @clients.tell(edit tx, client, "Welcome back.")
   @show(edit tx, client, now)

@@ -36,6 +36,10 @@ fn Harbor.hang_up(edit self, name: Str) {
   @state.disconnect(edit tx, @connections.swap_remove(name) else panic("not connected"), @now)
 }
 
+fn Harbor.hang_up_all(edit self) {
+  for name in @connections.keys() { @hang_up(name) }
+}
+
 fn Harbor.wait(edit self, time: Duration) {
   var tx = Tx.for_test()
   @now += time
@@ -124,7 +128,7 @@ test "whatever players do, the game moves on, and is empty again once they've le
 
   expect chests_reported > 0
   for client in connections { state.disconnect(edit tx, client, now) }
-  state.advance(edit tx, now + 1m)
+  state.advance(edit tx, now + 30m)
   expect state.game.round is none and state.game.round_number == 0
   expect state.game.roster.players.is_empty()
 }
@@ -492,7 +496,7 @@ test "a hand keeps its team's score, until no person has a seat" {
 test "hands stay while the last person may come back, and then go, even from a round" {
   var harbor = ann_aboard("hire polly red\nhire flint blue\nhire gunn blue\n{each("", "ready")}")
   harbor.hang_up("ann")
-  harbor.wait(59s)
+  harbor.wait(30m - 1s)
   expect harbor.ask("eve", "who").count("[hired]") == 3
   harbor.wait(1s)
   expect harbor.ask("eve", "who") == "Nobody has joined yet.\n"
@@ -832,6 +836,63 @@ test "when one player is back, the other's kept seat is awaited for a last minut
   }
 }
 
+test "a join that's seated or refused gives a whole last minute, even in the thirtieth" {
+  var (harbor, key) = ann_cut_off()
+  harbor.wait(29m + 50s)
+  harbor.send("eve", each("join eve green", "join eve red", "join polly green"))
+  elapsed = each(1m - 1ms, 1m)
+  harbor.wait(elapsed)
+  expect harbor.ask("ann", "rejoin {key}").contains("Welcome back.") == (elapsed < 1m)
+}
+
+test "a seat that's taken back in its last minute can be kept for 30 minutes again" {
+  var (harbor, key) = ann_cut_off()
+  harbor.wait(5m)
+  harbor.send("eve", "join eve red")
+  harbor.send("ann", "rejoin {key}")
+  harbor.hang_up("ann")
+  harbor.wait(29m)
+  expect harbor.ask("ann", "rejoin {key}").contains("  red: 60 doubloons")
+}
+
+test "a seat isn't kept for a player who quit, though a teammate's is" {
+  var (harbor, keys) = red_has_won()
+  harbor.send_each(["ann", "bob"], each("look", "ready"))
+  harbor.hang_up("bob")
+  harbor.send("ann", "quit")
+  harbor.hang_up("ann")
+  harbor.wait(5m)
+  expect harbor.ask("ann", "rejoin {keys[0]}").ends_with(no_such_key)
+  expect harbor.ask("bob", "rejoin {keys[1]}").contains("(bob, who needs a partner)")
+}
+
+test "no countdown runs while nobody is connected, and one starts afresh on a return" {
+  var harbor = Harbor()
+  key = key_in(harbor.ask("ann", "join ann red\nhire polly red"))
+  harbor.send("cy", "join cy blue")
+  harbor.send("ann", "ready")
+  harbor.wait(110s)
+  harbor.hang_up_all()
+  harbor.wait(each(0s, 20s, 10m))
+  expect harbor.ask("ann", "rejoin {key}").ends_with(
+    "round 1 of 2.\nWaiting for cy.\n* The island surfaces in 2:00, or when everyone is ready.\n"
+  )
+}
+
+test "a seat whose last minute ends in a round is held until the round does, and isn't kept again" {
+  var (harbor, keys) = red_has_won()
+  harbor.send("ann", "ready")
+  harbor.hang_up_all()
+  harbor.wait(5m)
+  expect harbor.ask("bob", "rejoin {keys[1]}\nready").contains("You bury.")
+  harbor.wait(2m)
+  expect harbor.ask("bob", "who") == "  red: 60 doubloons (ann [away] and bob)\n"
+
+  harbor.hang_up("bob")
+  harbor.wait(1m)
+  expect harbor.ask("eve", "who").ends_with("(bob [away], who needs a partner)\n")
+}
+
 // Long games, in which players come and go at random. A lookout sits alone in a team, and keeps a
 // log from nothing but what she's sent.
 
@@ -944,8 +1005,8 @@ fn Lookout.check_repeat(edit self, name: Str) {
 
 // Everyone leaves, and the lookout comes back once their seats are free.
 fn Lookout.start_over(edit self) {
-  for name in @harbor.connections.keys() { @harbor.hang_up(name) }
-  @harbor.wait(1m)
+  @harbor.hang_up_all()
+  @harbor.wait(30m)
   @harbor.send("lookout", "join lookout mast")
   @latest = none
 }
@@ -1048,10 +1109,6 @@ fn Crew.stir(edit self) -> Map<Text, Text> {
   }
 
   news
-}
-
-fn Harbor.hang_up_all(edit self) {
-  for name in @connections.keys() { @hang_up(name) }
 }
 
 // The connections that have a seat.

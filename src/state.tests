@@ -893,6 +893,25 @@ test "a seat whose last minute ends in a round is held until the round does, and
   expect harbor.ask("eve", "who").ends_with("(bob [away], who needs a partner)\n")
 }
 
+// Countdowns
+
+const counting_down = "* The island surfaces in 2:00, or when everyone is ready.\n"
+
+test "a teammate who types nothing holds up the next round for just two minutes" {
+  var (harbor, _) = red_has_won()
+  expect harbor.ask("ann", "ready") == "You're ready.\n{counting_down}"
+  expect harbor.receive("bob") == "* ann (red) is ready.\n{counting_down}"
+
+  harbor.wait(2m - 1ms)
+  expect harbor.receive("ann") == ""
+  harbor.wait(1ms)
+  for name in ["ann", "bob"] {
+    news = harbor.receive(name)
+    expect news.starts_with("\n=== Round 2 of 4") and news.contains("You bury.") == (name == "bob")
+    expect not news.contains("The countdown is off.")
+  }
+}
+
 // Long games, in which players come and go at random. A lookout sits alone in a team, and keeps a
 // log from nothing but what she's sent.
 

@@ -77,6 +77,15 @@ pub spec fn Game.is_overdue(self, now: MonotonicTime) -> Bool {
   @round is not none and @deadline is some(limit) and now >= limit
 }
 
+// Someone is ready, connected and has a teammate, but no round is on its way.
+pub spec fn Game.is_stalled(self, now: MonotonicTime) -> Bool {
+  @round is none and not (@deadline is some(limit) and now < limit) and any one in @roster.players {
+    one.presence is :here(_)
+      and @ready.has(one.name)
+      and any other in @roster.players { other.seat == one.seat.mate() }
+  }
+}
+
 // A whole team is ready, and has a person in it.
 spec fn Game.has_ready_team(self) -> Bool {
   any one in @roster.players {
@@ -129,6 +138,9 @@ pub fn Game.advance(edit self, now: MonotonicTime) -> Event? {
   }
 
   claim if result is none { not @is_overdue(now) }
+
+  // Nobody can put off the round of a player who is ready for it.
+  claim if result is none { not @is_stalled(now) }
 
   // Hands never hold up a stage. It goes on only while it's waiting for a person.
   claim if @round is some(current) and result is none | some(:running_out) {

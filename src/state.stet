@@ -71,7 +71,7 @@ pub fn State.handle_line(edit self, edit tx: Tx, client: ClientId, line: Str, no
 
 // Takes every step that's due, and tells each player their side of it.
 pub fn State.advance(edit self, edit tx: Tx, now: MonotonicTime) {
-  claim not @game.is_overdue(now)
+  claim not @game.is_overdue(now) and not @game.is_stalled(now)
 
   // Each connection is sent only the headline, and what its own player sees.
   claim before Clients.tell(_, _, to, message) {

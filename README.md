@@ -10,6 +10,8 @@ Each player connects, as with `nc 127.0.0.1 9000`, and types `join NAME TEAM` an
 Host it for friends who trust each other. Anyone who can connect can take seats, and the server doesn't stop signalling, or one person playing in two teams.
 
 ## A round
+One ready person in a team of two starts a countdown. The round begins when everyone is ready, or after two minutes, and every team of two is in it.
+
 1. **The island surfaces,** and only each team's burier sees it. They write up to four lines that together pick out exactly one square, and bury a chest there. With `--seed 1`, the first island takes this note:
 
        write south of the statue
@@ -41,7 +43,7 @@ If you have a seat but your team isn't in the round, you can puzzle along. Once 
 While chests are being buried you get only the clock and who is awaited, since the old map is for the buriers alone.
 
 ## Hired hands
-`hire polly red` seats a hand that the server plays, and `dismiss polly` frees its seat, unless its team is in a round. Anyone who has a seat may do either, for any team. A hand is always ready and moves at once, but a round needs a whole, ready team with a person in it. The hands leave with the last person.
+`hire polly red` seats a hand that the server plays, and `dismiss polly` frees its seat, unless its team is in a round. Anyone who has a seat may do either, for any team. A hand is always ready and moves at once, but only a person can ask for a round. The hands leave with the last person.
 
 A hand buries inland, with four lines that each cover at least five squares, and settles for less only if the island has no such note. It digs on the two squares that best fit its teammate's note, or without one, along the sharpest torn line. We measured 10,000 chests that teams of two hands buried on the built server:
 

@@ -6,7 +6,7 @@ import ./roster { Player, Roster }
 import ./round { Round, Seat }
 import ./sea
 
-pub const countdown = 2m   // how long a team that's ready waits for the others
+pub const countdown = 2m   // how long a player who is ready waits for the others
 pub const last_call = 30s  // how long before a deadline the warning comes
 
 pub data Settings { rounds: Int, bury_time: Duration, dig_time: Duration }
@@ -86,15 +86,12 @@ pub spec fn Game.is_stalled(self, now: MonotonicTime) -> Bool {
   }
 }
 
-// A whole team is ready, and has a person in it.
+// A team of two has a ready person in it.
 spec fn Game.has_ready_team(self) -> Bool {
   any one in @roster.players {
-    any other in @roster.players {
-      other.seat == one.seat.mate()
-        and one.presence is not :hired
-        and @ready.has(one.name)
-        and (other.presence is :hired or @ready.has(other.name))
-    }
+    one.presence is not :hired
+      and @ready.has(one.name)
+      and any other in @roster.players { other.seat == one.seat.mate() }
   }
 }
 
@@ -112,7 +109,7 @@ pub fn Game.advance(edit self, now: MonotonicTime) -> Event? {
     @deadline == now + @settings.dig_time
   }
 
-  // Between rounds, the clock runs only while a whole team with a person in it is ready.
+  // Between rounds, the clock runs only while a team of two has a ready person.
   claim if @round is none and @deadline is not none { @has_ready_team() }
 
   // No countdown runs, and no round starts, while nobody is connected.
@@ -312,12 +309,11 @@ fn Game.gather(edit self, now: MonotonicTime) -> Event? {
   :counting_down
 }
 
-// A hand is always ready, but only a person can ask for a round.
+// Only a person can ask for a round, and their teammate needn't.
 fn Game.is_ready_with_teammate(self, player: Player) -> Bool {
   not player.is_hired()
     and @ready.has(player.name)
-    and @roster.player_in(player.seat.mate()) is some(mate)
-    and (mate.is_hired() or @ready.has(mate.name))
+    and @roster.player_in(player.seat.mate()) is not none
 }
 
 fn Game.start_round(edit self, now: MonotonicTime) {

@@ -46,14 +46,14 @@ fn sure_line(map: island.Island) -> (Phrase, Square) {
   panic("the arch has no land beside it")
 }
 
-test "a ready team waits two minutes for the others, and a lone player sits out" {
+test "a ready player waits two minutes for the others, and a lone one starts nothing and sits out" {
   var game = two_teams()
   now = Clock.monotonic()
   game.roster.join(ClientId(4), "eve", "gold", "eve")
-  game.make_ready(1)
+  _ = game.mark_ready(game.roster.players[4])
   expect game.advance(now) is none
 
-  game.make_ready(2)
+  game.make_ready(each(1, 2))
   expect game.advance(now) is :counting_down
   expect game.advance(now + 119s) is none
   expect game.advance(now + 2m) is :surfaced

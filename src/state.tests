@@ -255,15 +255,14 @@ test "a countdown that was called off starts afresh for the next team that's rea
     harbor.send(name, "join {name} {team}")
   }
 
-  countdown = "* The island surfaces in 2:00, or when everyone is ready.\n"
   harbor.send_each(["ann", "bob"], "ready")
-  expect harbor.receive("eve").ends_with(countdown)
+  expect harbor.receive("eve").ends_with("{counting_down}* bob (red) is ready.\n")
   harbor.send("bob", "quit")
   expect harbor.ask("eve", "look").ends_with("for round 1 of 4.\nWaiting for cy, di, eve.\n")
 
   harbor.wait(3m)
-  harbor.send_each(["cy", "di"], "ready")
-  for name in ["ann", "cy", "di", "eve"] { expect harbor.receive(name).ends_with(countdown) }
+  harbor.send("cy", "ready")
+  for name in ["ann", "cy", "di", "eve"] { expect harbor.receive(name).ends_with(counting_down) }
   expect harbor.state.game.round is none
 }
 
@@ -453,13 +452,13 @@ test "a team of two hands plays and scores beside a person's" {
     """)
 }
 
-test "hands start no countdown and no round without a ready team that has a person in it" {
+test "hands start no countdown and no round without a ready person who has a teammate" {
   var harbor = ann_aboard("hire flint blue\nhire gunn blue\nready")
   harbor.wait(1h)
   expect harbor.receive("ann") == ""
-  expect harbor.ask("bob", "join bob red").ends_with("for round 1 of 4.\nWaiting for bob.\n")
-  harbor.wait(1h)
-  expect harbor.receive("ann") == "* bob (red) has joined.\n"
+  expect harbor.ask("bob", "join bob red")
+    .ends_with("for round 1 of 4.\nWaiting for bob.\n{counting_down}")
+  expect harbor.receive("ann") == "* bob (red) has joined.\n{counting_down}"
 
   expect harbor.ask("bob", "dismiss gunn\nready").contains("=== Round 1 of 4")
   expect harbor.state.game.round?.teams == ["red"]
@@ -560,7 +559,7 @@ test "a team's score and its standing go with its last hand" {
 
 test "a person who takes a dismissed hand's name and seat isn't ready" {
   var harbor = ann_aboard("hire polly red\ndismiss polly\nready")
-  expect harbor.ask("polly", "join polly red").ends_with("\nWaiting for polly.\n")
+  expect harbor.ask("polly", "join polly red").ends_with("\nWaiting for polly.\n{counting_down}")
 }
 
 // The two maps of each of three rounds, in which every person lets their time run out.
@@ -874,9 +873,7 @@ test "no countdown runs while nobody is connected, and one starts afresh on a re
   harbor.wait(110s)
   harbor.hang_up_all()
   harbor.wait(each(0s, 20s, 10m))
-  expect harbor.ask("ann", "rejoin {key}").ends_with(
-    "round 1 of 2.\nWaiting for cy.\n* The island surfaces in 2:00, or when everyone is ready.\n"
-  )
+  expect harbor.ask("ann", "rejoin {key}").ends_with("1 of 2.\nWaiting for cy.\n{counting_down}")
 }
 
 test "a seat whose last minute ends in a round is held until the round does, and isn't kept again" {

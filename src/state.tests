@@ -890,6 +890,45 @@ test "a seat whose last minute ends in a round is held until the round does, and
   expect harbor.ask("eve", "who").ends_with("(bob [away], who needs a partner)\n")
 }
 
+test "the scores after a reckoning leave out a teammate who has gone, and say how to hire" {
+  var harbor = red_aboard()
+  harbor.send_each(["ann", "bob"], "ready")
+  harbor.send("ann", "{anns_burial}\n{each("quit", "look")}")
+  harbor.hang_up("ann")
+  harbor.wait(1m)
+  expect harbor.ask("bob", "dig J9\ndone").ends_with("""
+    ann (red): none
+    bob (red): J9
+
+    The scores so far:
+      red: 60 doubloons (bob, who needs a partner)
+    Type `hire NAME red` for a partner.
+    Type `ready` for round 2 of 4.
+    Waiting for bob.
+
+    """)
+  expect harbor.ask("bob", "ready") == "You're ready.\n"
+}
+
+test "a team whose last seat goes with the last round can win, and is listed once more" {
+  var harbor = red_aboard(rounds: 1)
+  for name in ["cy", "di"] { harbor.send(name, "join {name} blue") }
+  harbor.send_each(players, "ready")
+  harbor.send("cy", "pass")
+  harbor.send("ann", anns_burial)
+  harbor.send("bob", "dig J9")
+  harbor.send_each(["bob", "ann"], "quit")
+  harbor.send_each(["cy", "di"], "done")
+
+  blue = "  blue: 0 doubloons (cy and di)\n"
+  for name in ["cy", "di"] {
+    expect harbor.receive(name)
+      .contains("\nThe voyage is over. Team red wins!\n  red: 60 doubloons (gone)\n{blue}Type ")
+    expect harbor.ask(name, "who") == blue
+    expect harbor.ask(name, "look").starts_with("{blue}Type ")
+  }
+}
+
 // Countdowns
 
 const counting_down = "* The island surfaces in 2:00, or when everyone is ready.\n"

@@ -1155,7 +1155,7 @@ fn Crew.stir(edit self) -> Map<Text, Text> {
     else => @harbor.wait(20s * @rng.below(8))
   }
 
-  @harbor.wait(1s)
+  @harbor.wait(0s)  // A lost connection is acted on at the next check of the clock.
   var news = Map<Text, Text>()
   for sailor, client in copy @harbor.connections {
     output = @harbor.state.clients.take_output(client)
@@ -1234,6 +1234,36 @@ test "whenever seats are kept, anyone who wants one has it a minute after first 
     expect harbor.ask("stranger", attempt).contains("Type `ready` for round 1 of 3.")
     expect harbor.state.game.roster.players.size == 1
   })
+}
+
+// The standings that follow the reckoning in `news`, and the lines that go with them.
+fn scores_in(news: Str) -> List<Text>? {
+  lines = (try news.cut_text("\n--- The digs ---\n").1).lines()
+  first = try lines.find_where(line => line.contains(" doubloons ("))
+  last = try lines.find_last_where(line => line.starts_with("Waiting for "))
+  lines[first..=last].map(line => "{line}")
+}
+
+test "whoever has gone, the scores after a reckoning are what `look` shows, and the teams that left" {
+  var teams_gone = 0, hints = 0
+  for seed in 0..20 {
+    var crew = Crew(seed)
+    for _ in 0..400 {
+      for name, news in crew.stir() {
+        scores = scores_in(news) else continue
+        view = crew.harbor.ask(name, "look").replace(offer, "\nType `ready`")
+        expect scores.filter(line => not line.ends_with(" (gone)")).join("\n") + "\n" == view
+
+        listed = purses_in(scores.join("\n"))
+        played = (crew.harbor.state.game.ending else panic("no reckoning")).outcome.teams
+        expect played.all(team => listed.has(team)) and listed.values().reversed().is_sorted()
+        teams_gone += listed.size - purses_in(view).size
+        hints += view.count("Type `hire")
+      }
+    }
+  }
+
+  expect teams_gone > 0 and hints > 0
 }
 
 // Secrets. A round is played in two worlds that differ in one secret and in everyone's key, and

@@ -38,6 +38,7 @@
 - After the last team's report, a reckoning lists where each player of the round dug, in the order dug. Teams are in the report's order, with that round's burier first.
 - `reckoning` repeats the latest one word for word, whoever has left since, without the scores, and with the line that named the winners if there was one. Any seated player may ask at any time, and only they are sent it. It's kept until the next one, or until every seat has been freed.
 - Between rounds, `look`, joining and rejoining mention `reckoning` while one is kept. The scores that follow the reckoning itself don't.
+- The scores that follow a reckoning show the seats as they are once those who have gone have lost theirs. A team of that round whose last seat went with it is listed that once, in its place by score, as "(gone)". It can still win if that round was the last.
 - "Halfway" needs two different landmarks, and a square exactly midway. "Within" includes the landmark's own square. A direction crosses water.
 - A burier who passes or runs out of time buries nothing, but the team still digs. A digger gives up the rest of their digs with `done`.
 - A stage ends early once nobody is awaited. One that's longer than 30 seconds gives a warning 30 seconds before its end.

@@ -30,7 +30,7 @@ One ready person in a team of two starts a countdown. The round begins when ever
            a look-alike palm appeared on J10
            lost J9 K9 L9 M9
 
-A player who missed the reckoning can type `reckoning` to see it. Partners then change places. After the last round, the richest of the teams that played wins.
+A player who missed the reckoning can type `reckoning` to see it. The scores follow it, without the players who have gone. A team that lost its last seat as the round ended is listed once more, as "(gone)". Partners then change places. After the last round, the richest of the teams that played wins.
 
 ## Losing your connection
 Joining gives you a key, and `rejoin KEY` takes your seat back. A lost connection is awaited for a minute. Its seat is then freed, though never before its round ends.

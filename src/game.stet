@@ -15,7 +15,18 @@ pub data Settings { rounds: Int, bury_time: Duration, dig_time: Duration }
 pub data Ending {
   outcome: Outcome,
   names: Map<Seat, Text>,  // who sat where, before partners changed places
+  purses: Map<Text, Int>,  // as the round ended, before those who had gone lost their seats
   winners: List<Text>?,
+}
+
+// The team has played, in this round or as one of the `earlier` teams, and no other that has is
+// richer.
+spec fn Ending.deserves_to_win(self, team: Str, earlier: Set<Text>) -> Bool {
+  (earlier.has(team) or @outcome.teams.has(team))
+    and @purses.get(team) is some(purse)
+    and every rival, other in @purses {
+      not (earlier.has(rival) or @outcome.teams.has(rival)) or other <= purse
+    }
 }
 
 pub type Event = counting_down | surfaced | running_out | returned | reckoned(Ending)
@@ -186,6 +197,11 @@ pub fn Game.advance(edit self, now: MonotonicTime) -> Event? {
     }
   }
 
+  // Outside a round, nobody who has gone for good still has a seat to be shown in.
+  claim if @round is none {
+    every player in @roster.players { player.presence is :kept(_) or not player.is_gone(now) }
+  }
+
   // Each round is reckoned once, as it ends, by its own chests and digs.
   claim (result is some(:reckoned(_))) == (old @round is not none and @round is none)
   claim if result is some(:reckoned(ending)) {
@@ -217,7 +233,24 @@ pub fn Game.advance(edit self, now: MonotonicTime) -> Event? {
   }
 
   claim if result is some(:reckoned(ending)) and ending.winners is some(winners) {
-    every team: Text { winners.has(team) == @roster.deserves_to_win(team) }
+    every team: Text {
+      winners.has(team) == ending.deserves_to_win(team, old @roster.contenders)
+    }
+  }
+
+  // The scores of a reckoning are those of the round's teams, and of the others that are still
+  // here.
+  claim if result is some(:reckoned(ending)) {
+    every team, purse in ending.purses {
+      (old @roster.doubloons).get(team) is some(was)
+        and purse == was + ending.outcome.earned_by(team)
+    }
+  }
+
+  claim if result is some(:reckoned(ending)) and not @roster.players.is_empty() {
+    every team: Text {
+      ending.purses.has(team) == (ending.outcome.teams.has(team) or @roster.doubloons.has(team))
+    }
   }
 
   // What's kept is the reckoning that was announced, until the next or until every seat is freed.
@@ -412,9 +445,11 @@ fn Game.play(edit self, now: MonotonicTime) -> Event? {
   ending = Ending {
     outcome: finished,
     names,
+    purses: @roster.doubloons,
     winners: if @is_voyage_over() { @roster.leaders() } else { none },
   }
 
+  @roster.free_seats([], now)
   @ending = Frozen.of(ending)
   :reckoned(ending)
 }

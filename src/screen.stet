@@ -74,7 +74,8 @@ pub fn recount(ending: Ending) -> Text {
   }
 }
 
-// Where things stand for one player. Under a headline, it doesn't offer to repeat the reckoning.
+// Where things stand for one player. Under a reckoning's headline, it gives that reckoning's
+// scores, and doesn't offer to repeat it.
 pub fn look(voyage: Game, player: Player, now: MonotonicTime, is_news: Bool) -> Text {
   situation = match voyage.round {
     none => between_rounds(voyage, player.seat, is_news)
@@ -103,7 +104,13 @@ fn between_rounds(voyage: Game, seat: Seat, is_news: Bool) -> Text {
 
   is_alone = voyage.roster.player_in(seat.mate()) is none
   hint = if is_alone { "Type `hire NAME {seat.team}` for a partner.\n" } else { "" }
-  "{standings(voyage.roster)}\n{hint}{offer}Type `ready` for {next}."
+  purses = if is_news and voyage.ending is some(ending) {
+    ending.purses
+  } else {
+    voyage.roster.doubloons
+  }
+
+  "{standings(purses, voyage.roster)}\n{hint}{offer}Type `ready` for {next}."
 }
 
 // Minutes and seconds, rounded up. A deadline can pass just before the game notices it.
@@ -117,10 +124,10 @@ fn waiting_for(voyage: Game, now: MonotonicTime) -> Text {
   "Waiting for {voyage.awaited(now).map(player => player.name).join(", ")}."
 }
 
-// The teams, richest first.
-pub fn standings(players: Roster) -> Text {
-  if players.doubloons.is_empty() { return "Nobody has joined yet." }
-  players.doubloons.entry_list()
+// The teams, richest first. A reckoning's purses may include those of teams that have just gone.
+pub fn standings(purses: Map<Text, Int>, players: Roster) -> Text {
+  if purses.is_empty() { return "Nobody has joined yet." }
+  purses.entry_list()
     .sorted_by(entry => -entry.value)
     .map(entry => "  {entry.key}: {entry.value} doubloons ({members(players, entry.key)})")
     .join("\n")
@@ -135,7 +142,11 @@ fn members(players: Roster, team: Str) -> Text {
       :hired => "{player.name} [hired]"
     })
 
-  names.join(" and ") + if names.size == 1 { ", who needs a partner" } else { "" }
+  match names {
+    [] => "gone"
+    [name] => "{name}, who needs a partner"
+    else => names.join(" and ")
+  }
 }
 
 pub fn explain(refusal: roster.Refusal) -> Text {

@@ -189,7 +189,7 @@ fn State.run(edit self, edit tx: Tx, client: ClientId, request: Command, now: Mo
   match request {
     :help => @clients.tell(edit tx, client, command.help)
     :phrases => @clients.tell(edit tx, client, wording.guide)
-    :who => @clients.tell(edit tx, client, screen.standings(@game.roster))
+    :who => @clients.tell(edit tx, client, screen.standings(@game.roster.doubloons, @game.roster))
     :join(name, team) => @join(edit tx, client, name, team, now)
     :rejoin(key) => @rejoin(edit tx, client, key, now)
     :hire(name, team) => @hire(edit tx, client, name, team)

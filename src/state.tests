@@ -929,6 +929,22 @@ test "a team whose last seat goes with the last round can win, and is listed onc
   }
 }
 
+test "a team that has gone keeps its place in a tie, and isn't in the next round's scores" {
+  var harbor = blue_has_passed()
+  harbor.send("eve", "join eve green")
+  harbor.send_each(["cy", "di"], "quit")
+  harbor.send("ann", anns_burial)
+  expect harbor.ask("bob", "dig J9\ndone").contains("""
+    The scores so far:
+      red: 60 doubloons (ann and bob)
+      blue: 0 doubloons (gone)
+      green: 0 doubloons (eve, who needs a partner)
+    """)
+
+  news = harbor.pass_round(["ann", "bob"])
+  expect news.contains("The scores so far:") and not news.contains("blue")
+}
+
 // Countdowns
 
 const counting_down = "* The island surfaces in 2:00, or when everyone is ready.\n"

@@ -948,6 +948,7 @@ test "a team that has gone keeps its place in a tie, and isn't in the next round
 // Countdowns
 
 const counting_down = "* The island surfaces in 2:00, or when everyone is ready.\n"
+const called_off = "* The countdown is off. It needs a ready player who has a teammate.\n"
 
 test "a teammate who types nothing holds up the next round for just two minutes" {
   var (harbor, _) = red_has_won()
@@ -961,6 +962,40 @@ test "a teammate who types nothing holds up the next round for just two minutes"
     news = harbor.receive(name)
     expect news.starts_with("\n=== Round 2 of 4") and news.contains("You bury.") == (name == "bob")
     expect not news.contains("The countdown is off.")
+  }
+}
+
+test "everyone seated is told when a dismissal calls off the countdown, and the next starts afresh" {
+  var harbor = ann_aboard("")
+  harbor.send("cy", "join cy blue")
+  harbor.send("stranger", "who")
+  expect harbor.ask("ann", "hire polly red\nready").ends_with(counting_down)
+  harbor.wait(30s)
+  harbor.clear_output()
+
+  harbor.send("cy", "dismiss polly")
+  harbor.wait(1s)
+  for name in ["ann", "cy"] {
+    expect harbor.receive(name) == "* cy dismissed polly.\n{called_off}"
+  }
+
+  expect harbor.receive("stranger") == ""
+  expect harbor.ask("ann", "hire polly red") == "* ann hired polly for team red.\n{counting_down}"
+}
+
+test "a countdown goes on until the last ready player has lost their teammate" {
+  var harbor = red_aboard()
+  for name in ["cy", "di"] { harbor.send(name, "join {name} blue") }
+  harbor.send_each(["ann", "cy"], "ready")
+  for name in players {
+    expect harbor.receive(name).count("The island surfaces in") == 1
+  }
+
+  harbor.send("bob", "quit")
+  for name in ["ann", "cy"] { expect harbor.receive(name) == "* bob (red) has left.\n" }
+  harbor.send("di", "quit")
+  for name in ["ann", "cy"] {
+    expect harbor.receive(name) == "* di (blue) has left.\n{called_off}"
   }
 }
 

@@ -1317,6 +1317,49 @@ test "whoever has gone, the scores after a reckoning are what `look` shows, and 
   expect teams_gone > 0 and hints > 0
 }
 
+// Whether a countdown is running, for all that a player can tell once they've been sent `news`.
+fn expects_a_round(expected_one: Bool, news: Str) -> Bool {
+  var is_counting = expected_one, previous = ""
+  for line in news.lines() {
+    if "{line}\n" == counting_down {
+      expect not is_counting
+      is_counting = true
+    } else if "{line}\n" == called_off {
+      expect is_counting
+      is_counting = false
+    } else if line.ends_with("the island surfaces ===") {
+      is_counting = false
+    } else if previous.starts_with("Type `ready`") and line.contains(" left. Waiting for") {
+      is_counting = true  // They joined or came back while it was running.
+    }
+
+    previous = line
+  }
+
+  is_counting
+}
+
+test "whoever comes and goes, a countdown that a player knows of ends in a round or in word that it's off" {
+  var times_called_off = 0
+  for seed in 0..20 {
+    var crew = Crew(seed), beliefs = Map<Text, Bool>()
+    for _ in 0..400 {
+      news = crew.stir()
+      game = crew.harbor.state.game
+      beliefs = Map.of(
+        crew.harbor.seated(),
+        name => (name, expects_a_round(beliefs.get(name) else false, news[name])),
+      )
+      expect beliefs.all(
+        (_, belief) => belief == (game.round is none and game.deadline is not none)
+      )
+      times_called_off += news.count((_, text) => text.contains(called_off))
+    }
+  }
+
+  expect times_called_off > 0
+}
+
 // Secrets. A round is played in two worlds that differ in one secret and in everyone's key, and
 // all that each connection is sent is compared.
 

@@ -21,13 +21,14 @@
 15. The round's players aren't sent anything because I looked.
 16. If nobody else is there or tries to join, my key gets my seat and score back for 30 minutes.
 17. While I'm ready, connected and have a teammate, the next round is at most two minutes away.
+18. Every countdown that I'm told of ends, while I stay connected, in a round or in word that it's off.
 
 ## Other rules
 - Players are friends who trust each other, so the server needn't keep strangers out or stop signalling.
 - The island is remade for each round.
 - Whatever topples is a ruin, and all ruins look alike.
 - A chest that the sea covers stays, and can be dug up, though no phrase covers its square.
-- A round needs a ready person who has a teammate, ready or not. It begins when everyone is ready, or two minutes after there is such a person, and no hand is waited for. That countdown lasts while any team of two has a ready person, even one who is away, and the next starts afresh. Every team that has two players is then in the round, ready or not, and even if both are hands. The others look on, and see the reckoning.
+- A round needs a ready person who has a teammate, ready or not. It begins when everyone is ready, or two minutes after there is such a person, and no hand is waited for. That countdown lasts while any team of two has a ready person, even one who is away, and the next starts afresh. If it ends without a round, every seated person is told so once, after any announcement of the cause. Every team that has two players is then in the round, ready or not, and even if both are hands. The others look on, and see the reckoning.
 - An onlooker is a seated person whose team isn't in the current round. On joining, rejoining and `look`, and with the news of each stage, they're told that a round is under way. During the digging, the legend, the map and a rival's line for each team follow. The clock and who is awaited come last. They aren't told how to bury or dig.
 - During the digging, an onlooker's `read`, `try` and `ideas` get a rival's replies. During the burying, an onlooker has no legend or map, and those three get a partner's "Only buriers see the island before it sinks." Their other moves, and anyone's moves between rounds, get "You aren't in a round. Type `look`."
 - The first player to join a team buries first, and a newcomer to a team of one takes the free role. Commands and names ignore case.

@@ -10,7 +10,7 @@ Each player connects, as with `nc 127.0.0.1 9000`, and types `join NAME TEAM` an
 Host it for friends who trust each other. Anyone who can connect can take seats, and the server doesn't stop signalling, or one person playing in two teams.
 
 ## A round
-One ready person in a team of two starts a countdown. The round begins when everyone is ready, or after two minutes, and every team of two is in it.
+One ready person in a team of two starts a countdown. The round begins when everyone is ready, or after two minutes, and every team of two is in it. If the countdown is called off, because no ready player has a teammate any more, everyone seated is told.
 
 1. **The island surfaces,** and only each team's burier sees it. They write up to four lines that together pick out exactly one square, and bury a chest there. With `--seed 1`, the first island takes this note:
 

@@ -29,7 +29,7 @@ spec fn Ending.deserves_to_win(self, team: Str, earlier: Set<Text>) -> Bool {
     }
 }
 
-pub type Event = counting_down | surfaced | running_out | returned | reckoned(Ending)
+pub type Event = counting_down | called_off | surfaced | running_out | returned | reckoned(Ending)
 
 pub type Game {
   pub readonly settings: Settings,
@@ -135,6 +135,15 @@ pub fn Game.advance(edit self, now: MonotonicTime) -> Event? {
     } else {
       @deadline == old @deadline
     }
+  }
+
+  // It's called off just when it ends without a round.
+  claim (result is some(:called_off))
+    == (old @round is none and old @deadline is not none and @deadline is none)
+
+  // It isn't called off while a team of two has a ready person, and anyone is connected.
+  claim if result is some(:called_off) {
+    not @has_ready_team() or every player in @roster.players { player.presence is not :here(_) }
   }
 
   // Only `gather` starts a round, so its claim about the countdown covers them all.
@@ -323,8 +332,9 @@ fn Game.gather(edit self, now: MonotonicTime) -> Event? {
 
   if not @roster.is_anyone_connected()
       or not players.any(player => @is_ready_with_teammate(player)) {
+    if @deadline is none { return none }
     @deadline = none
-    return none
+    return :called_off
   }
 
   prove @has_ready_team()

@@ -67,6 +67,7 @@ test "the countdown stops if the ready team breaks up" {
   game.make_ready(2)
   expect game.advance(now) is :counting_down
   game.roster.quit(ClientId(0), now)
+  expect game.advance(now + 2m) is :called_off
   expect game.advance(now + 2m) is none
 }
 

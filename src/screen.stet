@@ -49,6 +49,7 @@ pub fn headline(voyage: Game, event: Event, now: MonotonicTime) -> Text {
   match event {
     :counting_down =>
       "* The island surfaces in {time_left(voyage, now)}, or when everyone is ready."
+    :called_off => "* The countdown is off. It needs a ready player who has a teammate."
     :running_out => "* {time_left(voyage, now)} left. {waiting_for(voyage, now)}"
     :surfaced =>
       "\n=== Round {voyage.round_number} of {voyage.settings.rounds}: the island surfaces ==="

@@ -86,7 +86,7 @@ pub fn State.advance(edit self, edit tx: Tx, now: MonotonicTime) {
     for player in @game.roster.players {
       :here(client) = player.presence else continue
       @clients.tell(edit tx, client, headline)
-      if event is not :counting_down | :running_out {
+      if event is :surfaced | :returned | :reckoned(_) {
         @clients.tell(edit tx, client, screen.look(@game, player, now, is_news: true))
       }
     }

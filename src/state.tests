@@ -999,6 +999,19 @@ test "a countdown goes on until the last ready player has lost their teammate" {
   }
 }
 
+test "a countdown is called off when a lost connection's seat is freed, and not before" {
+  var (harbor, _) = red_has_won()
+  harbor.send(each("ann", "bob"), "ready")
+  harbor.send("eve", "join eve green")
+  harbor.hang_up("bob")
+  harbor.clear_output()
+  harbor.wait(1m - 1ms)
+  expect harbor.receive("ann") == ""
+  harbor.wait(1ms)
+  harbor.wait(2m)
+  for name in ["ann", "eve"] { expect harbor.receive(name) == called_off }
+}
+
 // Long games, in which players come and go at random. A lookout sits alone in a team, and keeps a
 // log from nothing but what she's sent.
 

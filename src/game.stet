@@ -206,6 +206,15 @@ pub fn Game.advance(edit self, now: MonotonicTime) -> Event? {
     }
   }
 
+  // While nobody is connected, a lost connection keeps its seat for 30 minutes.
+  claim if every player in old @roster.players { player.presence is not :here(_) } {
+    every was in old @roster.players {
+      if was.may_be_kept(now) {
+        any player in @roster.players { player.is_still(was) }
+      }
+    }
+  }
+
   // Outside a round, nobody who has gone for good still has a seat to be shown in.
   claim if @round is none {
     every player in @roster.players { player.presence is :kept(_) or not player.is_gone(now) }
@@ -256,7 +265,8 @@ pub fn Game.advance(edit self, now: MonotonicTime) -> Event? {
     }
   }
 
-  claim if result is some(:reckoned(ending)) and not @roster.players.is_empty() {
+  claim if result is some(:reckoned(ending))
+      and any person in @roster.players { not person.is_hired() } {
     every team: Text {
       ending.purses.has(team) == (ending.outcome.teams.has(team) or @roster.doubloons.has(team))
     }
@@ -415,6 +425,10 @@ fn Game.start_stage(edit self, now: MonotonicTime, length: Duration) {
 }
 
 fn Game.play(edit self, now: MonotonicTime) -> Event? {
+  proved require every player in @roster.players {
+    @is_playing(player) or not player.has_lapsed(now)
+  }
+
   claim if result is none { not @is_overdue(now) }
   claim if @round is not none and @round?.stage == old @round?.stage { @deadline == old @deadline }
   claim if @round is some(current) and result is none | some(:running_out) {
@@ -430,6 +444,21 @@ fn Game.play(edit self, now: MonotonicTime) -> Event? {
       if was.teams.has(player.seat.team) and was.is_waiting_for(player.seat) {
         player.is_hired() or player.is_gone(now)
       }
+    }
+  }
+
+  claim if not (old @roster).is_anyone_connected() {
+    every was in old @roster.players {
+      if was.may_be_kept(now) {
+        any player in @roster.players { player.is_still(was) }
+      }
+    }
+  }
+
+  claim if result is some(:reckoned(ending))
+      and any person in @roster.players { not person.is_hired() } {
+    every team, _ in ending.purses {
+      ending.outcome.teams.has(team) or @roster.doubloons.has(team)
     }
   }
 

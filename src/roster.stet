@@ -37,8 +37,26 @@ pub fn Player.is_gone(self, now: MonotonicTime) -> Bool {
 }
 
 // Only a round holds the seat of a player whose time has lapsed.
-fn Player.has_lapsed(self, now: MonotonicTime) -> Bool {
+pub fn Player.has_lapsed(self, now: MonotonicTime) -> Bool {
   if @presence is :kept(until) { now >= until } else { @is_gone(now) }
+}
+
+// The connection was lost less than 30 minutes ago, and no last minute has been given.
+pub spec fn Player.may_be_kept(self, now: MonotonicTime) -> Bool {
+  match @presence {
+    :away(since) => now < since + 30m
+    :kept(until) => now < until
+    :here(_) | :leaving(_) | :hired => false
+  }
+}
+
+// This is the player who `was` in the team, with their key, and they have as long to come back.
+pub spec fn Player.is_still(self, was: Player) -> Bool {
+  @name == was.name
+    and @key == was.key
+    and @seat.team == was.seat.team
+    and (@presence == was.presence
+      or (was.presence is :away(since) and @presence == :kept(since + 30m)))
 }
 
 pub spec fn Player.has_key(self, key: Str) -> Bool { @key == key }
@@ -210,19 +228,6 @@ pub fn Roster.stop_keeping(edit self, now: MonotonicTime) {
   })
 }
 
-// Keeps the seats that would be freed for a lost connection.
-fn Roster.keep_seats(edit self, playing: [Text], now: MonotonicTime) {
-  @players = @players.map(player => {
-    if player.presence is :away(since)
-        and player.is_gone(now)
-        and not playing.has(player.seat.team) {
-      Player { ..player, presence: :kept(since + keep_time) }
-    } else {
-      player
-    }
-  })
-}
-
 // Frees the seats of those who have gone, unless they're kept, and the hands' too once no person
 // has one. The teams that are `playing` hold theirs, or a rival could sit down in one and read the
 // whole note.
@@ -235,24 +240,67 @@ pub fn Roster.free_seats(edit self, playing: [Text], now: MonotonicTime) {
     playing.has(player.seat.team) or any person in @players { not person.is_hired() }
   }
 
+  claim every player in @players { playing.has(player.seat.team) or not player.has_lapsed(now) }
+
+  claim every was in old @players {
+    if not was.has_lapsed(now) and any person in @players { not person.is_hired() } {
+      @players.has(was)
+    }
+  }
+
   // A lost connection's seat is kept for 30 minutes, unless somebody else is connected.
   claim every was in old @players {
-    if was.presence is :away(since) and now < since + 30m and not (old self).is_anyone_connected() {
-      @players.has(was) or @players.has(Player { ..was, presence: :kept(since + 30m) })
+    if was.may_be_kept(now) and not (old self).is_anyone_connected() {
+      any player in @players { player.is_still(was) }
+    }
+  }
+
+  if not @is_anyone_connected() { @keep_seats(playing, now) }
+  @free_lapsed_seats(playing, now)
+}
+
+// Keeps the seats that would be freed for a lost connection.
+fn Roster.keep_seats(edit self, playing: [Text], now: MonotonicTime) {
+  claim every was in old @players {
+    if was.presence is :away(since) and was.is_gone(now) and not playing.has(was.seat.team) {
+      @players.has(Player { ..was, presence: :kept(since + keep_time) })
+    } else {
+      @players.has(was)
+    }
+  }
+
+  @players = @players.map(player => {
+    if player.presence is :away(since)
+        and player.is_gone(now)
+        and not playing.has(player.seat.team) {
+      Player { ..player, presence: :kept(since + keep_time) }
+    } else {
+      player
+    }
+  })
+}
+
+fn Roster.free_lapsed_seats(edit self, playing: [Text], now: MonotonicTime) {
+  claim every was in old @players {
+    if playing.has(was.seat.team) or not (was.is_hired() or was.has_lapsed(now)) {
+      @players.has(was)
     }
   }
 
   claim every was in old @players {
-    if was.presence is :kept(until) and now < until { @players.has(was) }
+    if was.is_hired() and any person in @players { not person.is_hired() } { @players.has(was) }
   }
 
-  if not @is_anyone_connected() { @keep_seats(playing, now) }
+  claim every player in @players {
+    playing.has(player.seat.team)
+      or (not player.has_lapsed(now) and any person in @players { not person.is_hired() })
+  }
 
+  @players.retain(player => playing.has(player.seat.team) or not player.has_lapsed(now))
   proof seats_stay_unique(
-    @players,
+    old @players,
     player => playing.has(player.seat.team) or not player.has_lapsed(now),
   )
-  @players.retain(player => playing.has(player.seat.team) or not player.has_lapsed(now))
   if @players.all(player => player.is_hired()) {
     proof seats_stay_unique(@players, player => playing.has(player.seat.team))
     @players.retain(player => playing.has(player.seat.team))
@@ -325,6 +373,8 @@ pub fn Roster.settle(edit self, finished: Outcome) {
   claim every team: Text {
     @contenders.has(team) == ((old @contenders).has(team) or finished.teams.has(team))
   }
+
+  claim every was in old @players { finished.teams.has(was.seat.team) or @players.has(was) }
 
   for team, edit purse in @doubloons { purse += finished.winnings(team) }
   @contenders.extend(finished.teams)

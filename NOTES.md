@@ -1,7 +1,7 @@
 # Notes
 
 ## Open questions
-- **Should an onlooker see the island while chests are being buried?** The onlookers' ticket asks for "the island as it stands" at each stage. Until it sinks, that's the old map, which rule 4 keeps for buriers: on it a note picks out its chest exactly, so a partner who got it from an onlooker, or from a second seat of their own, couldn't miss. The ticket doesn't name that rule, and all of its cases are in the digging, so the rule is kept. To show that map, rule 4 has to change.
+- **Should a `join` that isn't well formed give kept seats their last minute?** A join does so even if it's "refused for its name or team". That's taken to mean a name that's taken, or a team that has no room. `join`, or `join Ann! red`, is treated as a typo, since no kept seat is what stops it.
 
 ## What must always hold
 1. My note is accepted only if it picks out exactly one square, my chest's, on the day that I write it.

@@ -40,10 +40,10 @@ If no seated person is connected by then, the seat is kept until 30 minutes afte
 ## Onlookers
 If you have a seat but your team isn't in the round, you can puzzle along. Once the digging begins, you're shown the island and each team's torn line, and `look` shows them again. `read TEAM`, `try PHRASE` and `ideas SQUARE` answer you as they would a rival. You can't bury or dig, the round doesn't wait for you, and its players aren't told that you looked.
 
-While chests are being buried you get only the clock and who is awaited, since the old map is for the buriers alone.
+While chests are being buried you get only the clock and who is awaited, since the old map is for the buriers alone. So when only hands have digs, the reckoning comes along with your map, and you get no time to puzzle.
 
 ## Hired hands
-`hire polly red` seats a hand that the server plays, and `dismiss polly` frees its seat, unless its team is in a round. Anyone who has a seat may do either, for any team. A hand is always ready and moves at once, but only a person can ask for a round. The hands leave with the last person.
+`hire polly red` seats a hand that the server plays, and `dismiss polly` frees its seat, unless its team is in a round. Anyone who has a seat may do either, for any team. A hand is always ready and moves at once, but only a person can ask for a round. The hands leave with the last person. A team loses its score when its last hand is dismissed and no person is in it, even if it was winning.
 
 A hand buries inland, with four lines that each cover at least five squares, and settles for less only if the island has no such note. It digs on the two squares that best fit its teammate's note, or without one, along the sharpest torn line. We measured 10,000 chests that teams of two hands buried on the built server:
 
@@ -60,7 +60,7 @@ The proofs share these limits:
 - They cover the rule that accepts a note, a dig or a key. That what you type reaches that rule is only tested, as is keeping your draft as you wrote it.
 - They cover what each command, check of the clock and lost connection does to rounds, reckonings, seats and purses. That no other code changes those is only tested.
 - They take the game's numbers from the code. That it's two digs, four lines and a two-minute countdown is only tested.
-- They take the server's word for who is ready and who has gone. That you're ready only if you asked for this round, and that a lost connection gets its minute, is only tested.
+- They take the server's word for who is ready and who has gone. That you're ready only if you asked for this round, and that a lost connection's time is counted from when it was lost, is only tested.
 
 **Notes and maps**
 - A burier who hasn't yet buried or passed has a note accepted if, and only if, it has a line and fits the chest's square and no other on the old map.
@@ -80,12 +80,15 @@ The proofs share these limits:
 - A player with a chest to look for gets two digs, on different squares, unless they give them up. Nobody gets more.
 - A chest's finders are just the teams that dug on its square, not counting its own burier's digs, and their equal shares add up to the whole chest.
 - Each round is reckoned once, and each purse then grows by just its team's shares. Otherwise a purse only changes when a new voyage empties it, or goes with the team's last seat. No purse outlasts that seat.
-- The winners are just the richest of the teams that were in a round of this voyage, and have held a seat ever since. Counting a voyage's rounds, and putting the winners' names in its last line, are only tested.
+- The scores that a reckoning records are the purses of the round's teams, even one that has just gone, and of every other team that's still seated. Between rounds, each check of the clock, including the one that ends a round, leaves no seat to a player who has gone, unless it's kept. How the scores are then listed is only tested.
+- The winners are just the richest of the teams that were in a round of this voyage, and held a seat from then until its last round ended. Counting a voyage's rounds, and putting the winners' names in its last line, are only tested.
 
 **Seats and time**
 - No two players share a seat. No command gives a player's seat to a connection that didn't send their key, and until the seat is freed, that key works on any connection that has no seat. A key is at least 128 random bits. That nobody else is shown it is only tested.
 - While a round lasts, its players keep their seats, even if they've gone.
-- Each check of the clock calls off the countdown unless a whole team with a person in it is ready. No round starts before its two minutes have run out, unless every person is ready or gone.
+- While no seated person is connected, no check of the clock frees a lost connection's seat, or changes its key, until 30 minutes after the loss, unless it has been given its last minute. Any `join`, or a `rejoin` that succeeds, gives each kept seat that minute, and no other command touches one. No command prolongs the minute. That the seat is freed when the minute or the 30 are up is only tested.
+- After each check of the clock between rounds, if you're ready, connected and have a teammate, a countdown is running and hasn't run out. It starts at two minutes, and is never put off. No round starts before it has run out, unless every person is ready or gone.
+- A check of the clock calls off the countdown if, and only if, no team of two has a ready person, or no seated person is connected. No round starts then either. The game reports each countdown that ends without a round, once. That every seated person is then sent word of it is only tested.
 - Nothing puts off a stage's deadline. Checking the clock ends the stage if its deadline has passed, and no move is made in a stage whose deadline has passed. A move for one stage does nothing in the other.
 - A stage doesn't end early while it's waiting for a connected player. That it waits for just those who can still bury or dig is only tested.
 
@@ -100,13 +103,13 @@ The proofs share these limits:
 - The server never moves for a person. It's proved that it takes a hand's turn only for a hand's seat, but only tested that it makes no other move by itself.
 - The note that a hand chooses has four different lines, and picks out just its square. That it always finds one is only tested, as is where it digs.
 - After a check of the clock, a stage goes on only if it's waiting for a person. That the hands have made all of their moves by then is only tested.
-- No round starts without a whole, ready team that has a person in it, and every round starts with a person among its players. Between rounds, each check of the clock frees every hand's seat if no person has one.
+- No round starts without a ready person in a team of two, and every round starts with a person among its players. Between rounds, each check of the clock frees every hand's seat if no person has one.
 - A hand has no key. Hiring displaces nobody, and dismissing frees only the seat of the hand that was named, and never one in the round. When either is allowed is otherwise only tested.
 
 ## What's checked at run time
 Names and options are checked as they're read. So are a few of the server's own assumptions, as it goes: that stages come in order, that a hand finds a note and has each of its moves accepted, and that a reckoning has at most six teams, each with a purse and two players. One of those that failed would be a panic.
 
 ## What's only tested
-Beside the parts named above: reading commands, the wording and the drawn maps, ideas, the drift report, the list of digs, that a ready team gets its round and who is in it, partners changing places, when `look` mentions `reckoning` or `hire`, how well hands play, that they leave a seed's maps alone, freeing people's seats, a connection's limits, and checking the clock each second.
+Beside the parts named above: reading commands, the wording and the drawn maps, ideas, the drift report, the list of digs, who is in a round, partners changing places, when `look` mentions `reckoning` or `hire`, how well hands play, that they leave a seed's maps alone, when people's seats are freed while someone is connected, a connection's limits, and checking the clock each second.
 
-In src/state.tests, a round is played in two worlds that differ in one secret, and all that every connection is sent is compared. There too, a lookout checks each verdict and each repeated reckoning in long games where players come and go at random. In test/voyage.py, twelve bots play the built server and check it against a separate model of the phrases. In test/hands.py, that model checks the notes, first digs and pay of eleven hands. In test/onlooker.py, an onlooker follows five teams, and what she's shown is checked against that model and against what a rival is shown.
+In src/state.tests, a round is played in two worlds that differ in one secret, and all that every connection is sent is compared. There too, a lookout checks each verdict and each repeated reckoning in long games where players come and go at random. In other such games, everyone is cut off at many points and has to get their voyage back, the scores after each reckoning are compared with `look`, and each player has to know whether a countdown is running from what they were sent. In test/voyage.py, twelve bots play the built server and check it against a separate model of the phrases. In test/hands.py, that model checks the notes, first digs and pay of eleven hands. In test/onlooker.py, an onlooker follows five teams, and what she's shown is checked against that model and against what a rival is shown.

@@ -488,7 +488,7 @@ fn Game.play(edit self, now: MonotonicTime) -> Event? {
     winners: if @is_voyage_over() { @roster.leaders() } else { none },
   }
 
-  @roster.free_seats([], now)
+  @roster.free_seats([], now)  // The scores that follow mustn't show those who have gone.
   @ending = Frozen.of(ending)
   :reckoned(ending)
 }

@@ -280,6 +280,7 @@ fn Roster.keep_seats(edit self, playing: [Text], now: MonotonicTime) {
   })
 }
 
+// Once the seats that are to be kept have been marked, frees the rest of those that are due.
 fn Roster.free_lapsed_seats(edit self, playing: [Text], now: MonotonicTime) {
   claim every was in old @players {
     if playing.has(was.seat.team) or not (was.is_hired() or was.has_lapsed(now)) {

@@ -399,6 +399,14 @@ pub fn Roster.leaders(self) -> List<Text> {
   claim every team: Text { result.has(team) == @deserves_to_win(team) }
 
   purses = @doubloons.filter((team, _) => @contenders.has(team))
+
+  // Without this step, the search only just finishes.
+  prove every team, purse in @doubloons {
+    if @contenders.has(team) {
+      purses.get(team) == purse and purses.values().max() is some(most) and purse <= most
+    }
+  }
+
   purses.filter((_, purse) => purse == purses.values().max()).keys()
 }
 

@@ -4,10 +4,10 @@ import ./phrase { Direction, Phrase, picked_out }
 import ./island { Kind }
 import ./square { Square }
 
-// Ann and bob are red, and cat and dan are blue. Each one's client is their position.
+// Ann and bob are red, and cy and di are blue. Each one's client is their position.
 fn two_teams() -> Game {
   var game = Game(Settings { rounds: 2, bury_time: 5m, dig_time: 3m }, 1)
-  for index, name in ["ann", "bob", "cat", "dan"] {
+  for index, name in ["ann", "bob", "cy", "di"] {
     game.roster.join(ClientId(index), name, if index < 2 { "red" } else { "blue" }, name)
   }
 
@@ -143,7 +143,7 @@ test "a round is paid for once, and a team that sat it out keeps its purse and i
   for minutes in 8..12 { expect game.advance(now + 1m * minutes) is none }
   expect game.roster.doubloons.values() == [60, 0, 0]
   expect ["red", "blue", "gold"].map(team => game.roster.player_in(burier(team))?.name else "")
-    == ["bob", "dan", "eve"]
+    == ["bob", "di", "eve"]
 }
 
 test "only a stage that's longer than 30 seconds gives a warning" {

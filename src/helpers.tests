@@ -59,13 +59,20 @@ pub fn buried_round() -> Round {
   round
 }
 
-// On the first island of seed 1, each of these notes picks out one square.
-pub const red_note =
+// What a burier types on the first island of seed 1. The first two burials are on J9.
+pub const one_line_burial = "write 6 paces south of the statue\nbury J9\n"
+
+pub const three_line_note =
   "write south of the statue\nwrite west of the palm\nwrite 4 paces from the tower\n"
 
-pub const red_burial: Text = "{red_note}bury j9\n"
+pub const three_line_burial: Text = "{three_line_note}bury j9\n"
 
-pub const blue_burial = "write west of the cairn\nwrite 1 pace east of the boulder\nwrite east of the boulder\nwrite south of the boulder\nbury h6\n"
+pub const four_line_burial = "write west of the cairn\nwrite 1 pace east of the boulder\nwrite east of the boulder\nwrite south of the boulder\nbury h6\n"
+
+// The key in a greeting, if `text` has one.
+pub fn find_key(text: Str) -> Text? { (try text.cut_text("\n  rejoin ").1).cut('\n').0 }
+
+pub fn key_in(text: Str) -> Text { find_key(text) else panic("no key") }
 
 // The sea has taken only shore, toppled two landmarks and added six look-alikes.
 pub fn expect_a_century(before: Island, later: Island) {

@@ -1,7 +1,7 @@
 // These tests run the real main on a simulated network and clock.
 import tasks
 import server/scenarios { checkpoint, close, send_sigterm, wait, write_bytes }
-import ./helpers { blue_burial, red_burial, red_note }
+import ./helpers { four_line_burial, key_in, one_line_burial, three_line_burial, three_line_note }
 
 fn with_server(scenario: fn()) {
   scenarios.run(
@@ -17,6 +17,14 @@ fn send(connection: Str, text: Str) -> Text {
 }
 
 fn receive(connection: Str) -> Text { send(connection, "") }
+
+// Sends each connection's text at the same time, and returns what each is sent.
+fn race(texts: [(Text, Text)]) -> List<Text> {
+  simulate(only: [], () => tasks.map(texts, ((name, text)) => send(name, text) + receive(name)))
+}
+
+// Joins on a connection named after the player, and returns the line that rejoins.
+fn join(name: Str, team: Str) -> Text { "rejoin {key_in(send(name, "join {name} {team}\n"))}\n" }
 
 test "a typo is forgiven, and quit closes the connection" with scenarios {
   with_server(() => {
@@ -51,16 +59,9 @@ test "a connection may be silent for an hour longer than a round can last" with 
   })
 }
 
-// Joins on a connection named after the player, and returns the line that rejoins.
-fn join(name: Str, team: Str) -> Text {
-  reply = send(name, "join {name} {team}\n")
-  line = reply.lines().first_where(line => line.starts_with("  rejoin ")) else panic("no key")
-  "{line}\n"
-}
-
 test "of the players who join a team at once, two get seats" with scenarios {
   with_server(() => {
-    replies = simulate(only: [], () => tasks.map_index(4, i => send("p{i}", "join p{i} red\n")))
+    replies = race(List.filled_by(4, i => ("p{i}", "join p{i} red\n")))
     expect replies.count(reply => reply.contains("Welcome to team red")) == 2
     expect replies.count(reply => reply.contains("That team has two players already.")) == 2
   })
@@ -70,11 +71,11 @@ test "hirings, a join and dismissals that race for a seat each take effect once"
   with_server(() => {
     for index in 0..3 { _ = join("p{index}", "t{index}") }
     lines = ["hire h0 t0\n", "hire h1 t0\n", "hire h2 t0\n", "join p3 t0\n"]
-    replies = simulate(only: [], () => tasks.map_index(4, i => send("p{i}", lines[i])))
+    replies = race(List.filled_by(4, i => ("p{i}", lines[i])))
     expect replies.count(reply => reply.contains("That team has two players already.")) == 3
 
     _ = send("p1", "hire polly t1\n")
-    dismissals = simulate(only: [], () => tasks.map_index(3, i => send("p{i}", "dismiss polly\n")))
+    dismissals = race(List.filled_by(3, i => ("p{i}", "dismiss polly\n")))
     expect dismissals.count(reply => reply.contains("No hired hand has that name.")) == 2
     expect dismissals.all(reply => reply.count(" dismissed polly.") == 1)
   })
@@ -115,9 +116,9 @@ test "a rejoin that races two joins gets its kept seat, and the other kept seat 
   })
 }
 
-const everyone: List<Text> = ["ann", "bob", "cat", "dan"]
+const everyone: List<Text> = ["ann", "bob", "cy", "di"]
 
-// Starts a round in which ann buries for red and cat for blue, and returns what each player saw.
+// Starts a round in which ann buries for red and cy for blue, and returns what each player saw.
 fn start_round() -> List<Text> {
   for index, name in everyone {
     _ = join(name, if index < 2 { "red" } else { "blue" })
@@ -171,8 +172,8 @@ fn maps_after_drawing(number: Int) -> (List<Text>, List<Text>) {
   Random.below.answer_next(number)
   scenarios.start(["--listen", "127.0.0.1:8090"])
   old_map = first_map()
-  _ = send("ann", red_burial)
-  later_map = map_in(send("cat", "pass\n"))
+  _ = send("ann", three_line_burial)
+  later_map = map_in(send("cy", "pass\n"))
   for name in everyone { close(name) }
   (old_map, later_map)
 }
@@ -182,7 +183,7 @@ test "the island sinks on time, though a burier never answers" with scenarios {
     _ = start_round()
     _ = send("ann", "pass\n")
     wait(280s)
-    expect receive("bob") == "* ann (red) is done.\n* 0:30 left. Waiting for cat.\n"
+    expect receive("bob") == "* ann (red) is done.\n* 0:30 left. Waiting for cy.\n"
     wait(20s)
     expect receive("bob").contains("--- Team blue buried nothing ---")
   })
@@ -198,7 +199,7 @@ test "the options set the number of rounds and the time for each stage" with sce
     surfacing = send("ann", "ready\n")
     expect surfacing.contains("=== Round 1 of {rounds}:")
     expect surfacing.ends_with("\n{bury_time} left. Waiting for ann.\n")
-    expect send("ann", red_burial).ends_with("\n{dig_time} left. Waiting for bob.\n")
+    expect send("ann", three_line_burial).ends_with("\n{dig_time} left. Waiting for bob.\n")
   })
 }
 
@@ -210,7 +211,7 @@ test "a chest can't be buried between a deadline and the next check of the clock
       for name in ["ann", "bob"] { _ = join(name, "red") }
       _ = send("bob", "ready\n")
       wait(200ms * each(0..5))  // Start the stage at each point between two checks.
-      _ = send("ann", "ready\n{red_note}")
+      _ = send("ann", "ready\n{three_line_note}")
       wait(1500ms)
       reply = send("ann", "bury j9\n")
       expect reply.contains("Team red buried nothing") and not reply.contains("Your chest lies")
@@ -222,15 +223,12 @@ test "players bury and dig at the same time, and every dig counts" with scenario
   with_server(() => {
     _ = start_round()
     digs = ["dig h6\ndone\n", "dig a1\ndig j9\n", "dig h6\ndig j9\n", "dig g6\ndone\n"]
-    seen = simulate(only: [], () => {
-      _ = tasks.map([("ann", red_burial), ("cat", blue_burial)], ((name, text)) => send(name, text))
-      tasks.map_index(4, index => send(everyone[index], digs[index]) + receive(everyone[index]))
-    })
-
+    _ = race([("ann", three_line_burial), ("cy", four_line_burial)])
+    seen = race(List.filled_by(4, index => (everyone[index], digs[index])))
     for text in seen {
       expect text.count("=== The reckoning ===") == 1
       expect text.contains("Found by red (+30), blue (+30).")
-      expect text.contains("  red: 90 doubloons (ann and bob)\n  blue: 30 doubloons (cat and dan)")
+      expect text.contains("  red: 90 doubloons (ann and bob)\n  blue: 30 doubloons (cy and di)")
     }
   })
 }
@@ -238,13 +236,11 @@ test "players bury and dig at the same time, and every dig counts" with scenario
 test "a request that races the last dig is answered from just before or after it" with scenarios {
   with_server(() => {
     _ = start_round()
-    _ = send("ann", red_burial)
-    _ = send("cat", "pass\n")
-    for name in ["cat", "dan"] { _ = send(name, "done\n") }
+    _ = send("ann", three_line_burial)
+    _ = send("cy", "pass\n")
+    for name in ["cy", "di"] { _ = send(name, "done\n") }
     lines = ["reckoning\n", "dig j9\ndone\nreckoning\n", "reckoning\n", "reckoning\n"]
-    seen = simulate(only: [], () => {
-      tasks.map_index(4, index => send(everyone[index], lines[index]) + receive(everyone[index]))
-    })
+    seen = race(List.filled_by(4, index => (everyone[index], lines[index])))
 
     told = send("ann", "reckoning\n")
     for text in seen {
@@ -258,24 +254,18 @@ test "an onlooker whose questions race the burying and the digs disturbs nobody"
   with_server(() => {
     _ = start_round()
     _ = join("eve", "gold")
-    _ = send("cat", "pass\n")
+    _ = send("cy", "pass\n")
     for name in everyone { _ = receive(name) }
 
     prying = "look\nread red\ntry inland\nideas j9\npass\ndig j9\ndone\n"
-    burying = race([("ann", red_burial), ("eve", prying)])
+    burying = race([("ann", three_line_burial), ("eve", prying)])
     expect not burying[1].cut_text("=== The island sinks.").0.contains("~")
     expect burying[1].count("You aren't in a round.") == 3
 
-    digging =
-      race([("bob", "dig j9\ndone\n"), ("cat", "done\n"), ("dan", "done\n"), ("eve", prying)])
+    digging = race([("bob", "dig j9\ndone\n"), ("cy", "done\n"), ("di", "done\n"), ("eve", prying)])
     expect digging.all(text => text.count("Found by red (+60).") == 1)
     expect digging[..3].all(text => not text.contains("* eve") and not text.contains("* inland"))
   })
-}
-
-// Sends each connection's text at the same time, and returns what each is sent.
-fn race(texts: [(Text, Text)]) -> List<Text> {
-  simulate(only: [], () => tasks.map(texts, ((name, text)) => send(name, text) + receive(name)))
 }
 
 test "a partner who was cut off gets the note on rejoining" with scenarios {
@@ -285,7 +275,7 @@ test "a partner who was cut off gets the note on rejoining" with scenarios {
     _ = send("bob", "ready\n")
     _ = send("ann", "ready\n")
     close("bob")
-    _ = send("ann", red_burial)
+    _ = send("ann", three_line_burial)
 
     expect send("eve", "join eve red\n").ends_with("That team has two players already.\n")
     expect send("bob", rejoin).contains("3. 4 paces from the tower")
@@ -300,7 +290,7 @@ test "a player who is cut off after the last dig can ask how the voyage ended" w
     rejoin = join("bob", "red")
     for name in ["ann", "bob"] { _ = send(name, "ready\n") }
     _ = join("eve", "blue")
-    _ = send("ann", "write 6 paces south of the statue\nbury J9\n")
+    _ = send("ann", one_line_burial)
     _ = send("bob", "dig A1\ndig A2\n")
     close("bob")
 
@@ -321,17 +311,17 @@ test "a player who is cut off after the last dig can ask how the voyage ended" w
 test "the losers aren't called winners once the winners have left" with scenarios {
   with_server(() => {
     _ = start_round()
-    _ = send("ann", red_burial)
-    _ = send("cat", "pass\n")
-    for name in ["cat", "dan"] { _ = send(name, "done\n") }
+    _ = send("ann", three_line_burial)
+    _ = send("cy", "pass\n")
+    for name in ["cy", "di"] { _ = send(name, "done\n") }
     _ = send("bob", "dig j9\ndone\n")
 
     for name in everyone { _ = send(name, "ready\n") }
     _ = send("bob", "pass\n")
-    expect send("dan", "pass\n").contains("The voyage is over. Team red wins!")
+    expect send("di", "pass\n").contains("The voyage is over. Team red wins!")
 
     for name in ["ann", "bob"] { _ = send(name, "quit\n") }
-    expect not send("dan", "look\n").contains("wins")
+    expect not send("di", "look\n").contains("wins")
   })
 }
 

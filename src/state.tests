@@ -1,7 +1,10 @@
 import random
 import ./chart
 import ./game { Settings }
-import ./helpers { at, cove, later_cove, red_burial, red_note, squares }
+import ./helpers {
+  at, cove, find_key, key_in, later_cove, one_line_burial, three_line_burial, three_line_note,
+  squares,
+}
 import ./island { Island }
 import ./round { Round, Stage }
 import ./square { Square, all_squares }
@@ -47,15 +50,15 @@ fn Harbor.wait(edit self, time: Duration) {
 }
 
 // Ann buries for red, and bob is her partner.
-fn red_ashore() -> Harbor {
+fn ann_burying() -> Harbor {
   var harbor = Harbor()
   for name in ["ann", "bob"] { harbor.send(name, "join {name} red\nready") }
   harbor
 }
 
 test "a chest is buried up to the deadline and not from then on, though the clock isn't checked" {
-  var harbor = red_ashore()
-  harbor.send("ann", red_note)
+  var harbor = ann_burying()
+  harbor.send("ann", three_line_note)
   elapsed = each(5m - 1ms, 5m, 5m + 999ms)
   harbor.now += elapsed
   reply = harbor.ask("ann", "bury j9")
@@ -64,8 +67,8 @@ test "a chest is buried up to the deadline and not from then on, though the cloc
 }
 
 test "a dig counts up to the deadline and not from then on, though the clock isn't checked" {
-  var harbor = red_ashore()
-  harbor.send("ann", red_burial)
+  var harbor = ann_burying()
+  harbor.send("ann", three_line_burial)
   elapsed = each(3m - 1ms, 3m, 3m + 999ms)
   harbor.now += elapsed
   reply = harbor.ask("bob", "dig j9\ndone")
@@ -77,9 +80,9 @@ test "a burier whose pass arrives too late still digs" {
   var harbor = Harbor()
   for (name, team) in teams { harbor.send(name, "join {name} {team}") }
   for (name, _) in teams { harbor.send(name, "ready") }
-  harbor.send("ann", red_burial)
+  harbor.send("ann", three_line_burial)
   harbor.now += each(5m - 1ms, 5m, 5m + 10s)
-  expect harbor.ask("cat", "pass\ndig j9").ends_with("You dig on J9, and have 1 dig left.\n")
+  expect harbor.ask("cy", "pass\ndig j9").ends_with("You dig on J9, and have 1 dig left.\n")
 }
 
 const visitors = 6
@@ -112,10 +115,7 @@ test "whatever players do, the game moves on, and is empty again once they've le
     for line in random_lines(edit rng, keys) { state.handle_line(edit tx, client, line, now) }
 
     output = state.clients.take_output(client)
-    for line in output.text.lines() {
-      if line.starts_with("  rejoin ") { keys.push(line) }
-    }
-
+    if find_key(output.text) is some(key) { keys.push("rejoin {key}") }
     chests_reported += output.text.count("'s chest lies on")
     if output.is_last or rng.chance(0.03) {
       state.disconnect(edit tx, client, now)
@@ -133,12 +133,6 @@ test "whatever players do, the game moves on, and is empty again once they've le
   expect state.game.roster.players.is_empty()
 }
 
-// The key that a player was told on joining.
-fn key_in(text: Str) -> Text {
-  line = text.lines().first_where(line => line.starts_with("  rejoin ")) else panic("no key")
-  line.trim_prefix("  rejoin ")
-}
-
 test "keys are 32 hex digits, none of which is the same for everyone" {
   var harbor = Harbor()
   keys = List.filled_by(12, index => key_in(harbor.ask("p{index}", "join p{index} t{index / 2}")))
@@ -148,7 +142,7 @@ test "keys are 32 hex digits, none of which is the same for everyone" {
 }
 
 test "neither a player's name nor most of their key takes their seat" {
-  var harbor = red_ashore()
+  var harbor = ann_burying()
   key = key_in(harbor.receive("ann"))
   slip = if key[0] == '0' { "1" } else { "0" }
   guess = each("ann", "red", key[..31], key[1..], "{key}0", "{slip}{key[1..]}")
@@ -158,18 +152,18 @@ test "neither a player's name nor most of their key takes their seat" {
 }
 
 test "a connection that has lost its seat can't act for it" {
-  var harbor = red_ashore()
+  var harbor = ann_burying()
   harbor.send("phone", "rejoin {key_in(harbor.receive("ann"))}")
-  harbor.send("ann", "{red_burial}pass\nquit")
+  harbor.send("ann", "{three_line_burial}pass\nquit")
   expect harbor.receive("ann") == "You've rejoined from somewhere else.\n"
-  expect harbor.ask("phone", red_burial).contains("Your chest lies on J9")
+  expect harbor.ask("phone", three_line_burial).contains("Your chest lies on J9")
 }
 
 test "teams that finish level tie" {
-  var harbor = red_ashore()
-  for name in ["cat", "dan"] { harbor.send(name, "join {name} blue") }
+  var harbor = ann_burying()
+  for name in ["cy", "di"] { harbor.send(name, "join {name} blue") }
   for _ in 0..2 {
-    for name in ["ann", "bob", "cat", "dan"] { harbor.send(name, "ready") }
+    for name in ["ann", "bob", "cy", "di"] { harbor.send(name, "ready") }
     harbor.wait(5m)
   }
 
@@ -177,7 +171,7 @@ test "teams that finish level tie" {
 }
 
 // Ann and then bob join red, and nobody is ready yet.
-fn red_aboard(rounds: Int = 4) -> Harbor {
+fn red_pair_seated(rounds: Int = 4) -> Harbor {
   var harbor = Harbor(rounds: rounds)
   for name in ["ann", "bob"] { harbor.send(name, "join {name} red") }
   harbor
@@ -187,14 +181,13 @@ fn Harbor.send_each(edit self, names: [Str], lines: Str) {
   for name in names { @send(name, lines) }
 }
 
-const anns_burial = "write 6 paces south of the statue\nbury J9"
-const bobs_burial = "write 1 pace south of the arch\nbury G8"  // on the second island
+const second_island_burial = "write 1 pace south of the arch\nbury G8"  // on the second island
 
 test "a team that joins during the only round doesn't share a win at 0" {
-  var harbor = red_aboard(rounds: 1)
+  var harbor = red_pair_seated(rounds: 1)
   harbor.send_each(["ann", "bob"], "ready")
   harbor.send("eve", "join eve blue")
-  harbor.send("ann", anns_burial)
+  harbor.send("ann", one_line_burial)
   harbor.send("bob", "dig A1\ndig A2")
   expect harbor.receive("ann").contains("""
     The voyage is over. Team red wins!
@@ -214,7 +207,7 @@ fn Harbor.pass_round(edit self, names: [Str]) -> Text {
 
 // Red and blue have played the first of two rounds, and di has left cy alone in blue.
 fn blue_short_handed() -> Harbor {
-  var harbor = red_aboard(rounds: 2)
+  var harbor = red_pair_seated(rounds: 2)
   for name in ["cy", "di"] { harbor.send(name, "join {name} blue") }
   _ = harbor.pass_round(["ann", "bob", "cy", "di"])
   harbor.send("di", "quit")
@@ -236,21 +229,21 @@ test "a newcomer can't tie by taking the name of a team that played and left" {
 }
 
 test "a stranger doesn't inherit the doubloons of a team that has left" {
-  var harbor = red_aboard()
+  var harbor = red_pair_seated()
   harbor.send_each(["ann", "bob"], "ready")
   harbor.send("eve", "join eve blue")
-  harbor.send("ann", anns_burial)
+  harbor.send("ann", one_line_burial)
   expect harbor.ask("bob", "dig J9\ndone").contains("  red: 60 doubloons (ann and bob)\n")
 
   harbor.send_each(["ann", "bob"], "quit")
   _ = harbor.receive("eve")
   expect harbor.ask("eve", "who") == "  blue: 0 doubloons (eve, who needs a partner)\n"
-  expect harbor.ask("cy", "join cy red\nwho")
-    .ends_with("  red: 0 doubloons (cy, who needs a partner)\n")
+  expect harbor.ask("fay", "join fay red\nwho")
+    .ends_with("  red: 0 doubloons (fay, who needs a partner)\n")
 }
 
 test "a countdown that was called off starts afresh for the next team that's ready" {
-  var harbor = red_aboard()
+  var harbor = red_pair_seated()
   for (name, team) in [("cy", "blue"), ("di", "blue"), ("eve", "green")] {
     harbor.send(name, "join {name} {team}")
   }
@@ -271,7 +264,7 @@ const no_seat = "First type `join NAME TEAM`.\n"
 const offer = "\nType `reckoning` for the last round's report.\nType `ready`"
 
 test "there's no reckoning to repeat until a round has ended, and none without a seat" {
-  var harbor = red_aboard()
+  var harbor = red_pair_seated()
   _ = harbor.receive("ann")
   expect harbor.ask("ann", "reckoning") == no_reckoning
   expect not harbor.ask("ann", "look").contains("reckoning")
@@ -292,16 +285,16 @@ fn reckoning_in(news: Str) -> Text? {
 }
 
 test "a reckoning is kept until the next one, or until every seat is freed" {
-  var harbor = red_aboard()
+  var harbor = red_pair_seated()
   harbor.send_each(["ann", "bob"], "ready")
-  harbor.send("ann", anns_burial)
+  harbor.send("ann", one_line_burial)
   harbor.send("bob", "dig J9\ndone")
   first = reckoning_in(harbor.receive("ann")) else panic("round 1 didn't end")
   expect first.ends_with(
     "\nFound by red (+60).\n\n--- The digs ---\nann (red): none\nbob (red): J9\n"
   )
 
-  for (name, lines) in [("ann", "ready"), ("bob", "ready"), ("bob", bobs_burial)] {
+  for (name, lines) in [("ann", "ready"), ("bob", "ready"), ("bob", second_island_burial)] {
     harbor.send(name, lines)
     _ = harbor.receive("ann")
     expect harbor.ask("ann", "reckoning") == first
@@ -311,7 +304,7 @@ test "a reckoning is kept until the next one, or until every seat is freed" {
   expect second.contains("chest lies on G8") and harbor.ask("ann", "reckoning") == second
 
   harbor.send_each(["ann", "bob"], "quit")
-  expect not harbor.ask("cy", "join cy green").contains("reckoning")
+  expect not harbor.ask("cy", "join cy blue").contains("reckoning")
   expect harbor.ask("cy", "reckoning") == no_reckoning
 }
 
@@ -338,9 +331,9 @@ test "a newcomer is told the same winners, though they've left, while any seat i
 }
 
 test "the digs follow the last report, and come before the scores" {
-  var harbor = red_aboard()
+  var harbor = red_pair_seated()
   harbor.send_each(["ann", "bob"], "ready")
-  harbor.send("ann", anns_burial)
+  harbor.send("ann", one_line_burial)
   expect harbor.ask("bob", "dig K9\ndig J9").contains("""
     Found by red (+60).
 
@@ -353,13 +346,13 @@ test "the digs follow the last report, and come before the scores" {
 }
 
 test "the digs list just the round's players, by the report's order, even one who has quit" {
-  var harbor = red_aboard()
+  var harbor = red_pair_seated()
   for name in ["cy", "di"] { harbor.send(name, "join {name} blue") }
   harbor.send("ann", "quit")
   harbor.send("eve", "join eve red")  // Red's burier now joined after blue's, and after bob.
   harbor.send_each(["bob", "cy", "di", "eve"], "ready")
   for name in ["fay", "gus"] { harbor.send(name, "join {name} gold") }
-  harbor.send("eve", anns_burial)
+  harbor.send("eve", one_line_burial)
   harbor.send("cy", "pass\ndig P12\nquit")
   harbor.send("di", "dig B1\ndig A1")
   expect harbor.ask("bob", "dig J9\ndone").contains("""
@@ -378,7 +371,7 @@ test "the digs list just the round's players, by the report's order, even one wh
 // Hired hands
 
 // Ann has joined red, and typed `lines`.
-fn ann_aboard(lines: Str, rounds: Int = 4) -> Harbor {
+fn ann_alone(lines: Str, rounds: Int = 4) -> Harbor {
   var harbor = Harbor(rounds: rounds)
   _ = harbor.ask("ann", "join ann red\n{lines}")
   harbor
@@ -398,7 +391,7 @@ test "between rounds, just a person who has no teammate is told how to hire one"
   expect not harbor.ask("ann", "hire polly red\nlook\nready").contains("`hire")
   expect not harbor.ask("eve", "join eve green").contains("`hire")
 
-  expect not harbor.ask("ann", anns_burial).contains("`hire")
+  expect not harbor.ask("ann", one_line_burial).contains("`hire")
   expect harbor.receive("eve").contains("\nType `hire NAME green` for a partner.\n")
 
   harbor.send("bob", "join bob green")
@@ -410,13 +403,13 @@ test "between rounds, just a person who has no teammate is told how to hire one"
 }
 
 test "one person and a hand play a round in each role" {
-  var harbor = ann_aboard("")
+  var harbor = ann_alone("")
   expect harbor.ask("ann", "hire polly red") == "* ann hired polly for team red.\n"
   expect harbor.ask("ann", "who") == "  red: 0 doubloons (ann and polly [hired])\n"
   first = harbor.ask("ann", "ready")
   expect first.contains("=== Round 1 of 4") and first.ends_with(" Waiting for ann.\n")
 
-  news = harbor.ask("ann", anns_burial)
+  news = harbor.ask("ann", one_line_burial)
   expect news.contains("Found by red (+60).\n\n--- The digs ---\nann (red): none\npolly (red): J9 ")
   expect holes_in(news, "polly (red)") is ["J9", other] and other != "J9"
   expect not news.contains("* polly")
@@ -432,8 +425,8 @@ test "one person and a hand play a round in each role" {
 }
 
 test "a team of two hands plays and scores beside a person's" {
-  var harbor = ann_aboard("hire polly red\nhire flint blue\nhire gunn blue\nready", rounds: 1)
-  expect harbor.ask("ann", anns_burial).count("Torn from team blue's note: ") == 1
+  var harbor = ann_alone("hire polly red\nhire flint blue\nhire gunn blue\nready", rounds: 1)
+  expect harbor.ask("ann", one_line_burial).count("Torn from team blue's note: ") == 1
 
   news = harbor.ask("ann", "done")
   expect news.cut_text("--- Team blue").0.ends_with("\nFound by red (+30), blue (+30).\n\n")
@@ -453,7 +446,7 @@ test "a team of two hands plays and scores beside a person's" {
 }
 
 test "hands start no countdown and no round without a ready person who has a teammate" {
-  var harbor = ann_aboard("hire flint blue\nhire gunn blue\nready")
+  var harbor = ann_alone("hire flint blue\nhire gunn blue\nready")
   harbor.wait(1h)
   expect harbor.receive("ann") == ""
   expect harbor.ask("bob", "join bob red")
@@ -465,7 +458,7 @@ test "hands start no countdown and no round without a ready person who has a tea
 }
 
 test "a hand is refused a seat as a person would be" {
-  var harbor = ann_aboard("hire polly red")
+  var harbor = ann_alone("hire polly red")
   expect harbor.ask("ann", each("hire ann blue", "hire polly blue"))
     .starts_with("That name is taken.")
   full = "That team has two players already.\n"
@@ -480,20 +473,20 @@ test "a hand is refused a seat as a person would be" {
 }
 
 test "a hand keeps its team's score, until no person has a seat" {
-  var harbor = ann_aboard("hire polly red\nready")
+  var harbor = ann_alone("hire polly red\nready")
   harbor.send("eve", "join eve green")
-  harbor.send("ann", "{anns_burial}\nquit")
+  harbor.send("ann", "{one_line_burial}quit")
   expect harbor.ask("eve", "who")
     .contains("  red: 60 doubloons (polly [hired], who needs a partner)\n")
 
   harbor.send("eve", "quit")
-  _ = harbor.ask("cy", "join cy green")
-  expect harbor.ask("cy", "who") == "  green: 0 doubloons (cy, who needs a partner)\n"
+  _ = harbor.ask("cy", "join cy blue")
+  expect harbor.ask("cy", "who") == "  blue: 0 doubloons (cy, who needs a partner)\n"
   expect harbor.ask("cy", "reckoning") == no_reckoning
 }
 
 test "hands stay while the last person may come back, and then go, even from a round" {
-  var harbor = ann_aboard("hire polly red\nhire flint blue\nhire gunn blue\n{each("", "ready")}")
+  var harbor = ann_alone("hire polly red\nhire flint blue\nhire gunn blue\n{each("", "ready")}")
   harbor.hang_up("ann")
   harbor.wait(30m - 1s)
   expect harbor.ask("eve", "who").count("[hired]") == 3
@@ -502,7 +495,7 @@ test "hands stay while the last person may come back, and then go, even from a r
 }
 
 test "everyone seated hears of a hiring and a dismissal, and only a hand can be dismissed" {
-  var harbor = ann_aboard("")
+  var harbor = ann_alone("")
   _ = harbor.ask("eve", "join eve green")
   _ = harbor.ask("bob", "who")
   _ = harbor.receive("ann")
@@ -522,13 +515,13 @@ test "everyone seated hears of a hiring and a dismissal, and only a hand can be 
 }
 
 test "hands come and go during a round, but not those who are in it" {
-  var harbor = ann_aboard("hire polly red\nready")
+  var harbor = ann_alone("hire polly red\nready")
   expect harbor.ask("ann", "dismiss polly") == "Wait until the round is over.\n"
   harbor.send("ann", "hire flint blue\nhire gunn blue")
   expect harbor.ask("ann", "dismiss gunn\nhire gunn blue")
     .ends_with("* ann dismissed gunn.\n* ann hired gunn for team blue.\n")
 
-  told = reckoning_in(harbor.ask("ann", anns_burial)) else panic("the round didn't end")
+  told = reckoning_in(harbor.ask("ann", one_line_burial)) else panic("the round didn't end")
   expect not told.contains("blue")
   expect told.ends_with(
     "---\nann (red): none\npolly (red): {holes_in(told, "polly (red)").join(" ")}\n"
@@ -542,23 +535,23 @@ test "hands come and go during a round, but not those who are in it" {
 }
 
 test "dismissing the hand of the only ready team calls off the countdown" {
-  var harbor = red_aboard()
-  expect harbor.ask("cy", "join cy green\nhire polly green\nready")
+  var harbor = red_pair_seated()
+  expect harbor.ask("cy", "join cy blue\nhire polly blue\nready")
     .ends_with("* The island surfaces in 2:00, or when everyone is ready.\n")
   expect harbor.ask("ann", "look").ends_with("\n2:00 left. Waiting for ann, bob.\n")
   expect harbor.ask("ann", "dismiss polly\nlook").ends_with("\nWaiting for ann, bob.\n")
 }
 
 test "a team's score and its standing go with its last hand" {
-  var harbor = ann_aboard("hire polly red\nhire flint blue\nhire gunn blue\nready", rounds: 2)
-  _ = harbor.ask("ann", "{anns_burial}\ndone")
+  var harbor = ann_alone("hire polly red\nhire flint blue\nhire gunn blue\nready", rounds: 2)
+  _ = harbor.ask("ann", "{one_line_burial}done")
   expect purses_in(harbor.ask("ann", "dismiss flint\nwho"))["blue"] >= 30
   expect purses_in(harbor.ask("ann", "dismiss gunn\nhire gunn blue\nwho"))["blue"] == 0
   expect not harbor.state.game.roster.contenders.has("blue")
 }
 
 test "a person who takes a dismissed hand's name and seat isn't ready" {
-  var harbor = ann_aboard("hire polly red\ndismiss polly\nready")
+  var harbor = ann_alone("hire polly red\ndismiss polly\nready")
   expect harbor.ask("polly", "join polly red").ends_with("\nWaiting for polly.\n{counting_down}")
 }
 
@@ -573,9 +566,9 @@ fn maps_of_three_rounds(take harbor: Harbor) -> List<(Island, Island)> {
 }
 
 test "with a seed, the maps are the same with hands as without" {
-  maps = maps_of_three_rounds(red_aboard())
+  maps = maps_of_three_rounds(red_pair_seated())
   expect maps[0] != maps[1] and maps[1] != maps[2]
-  expect maps_of_three_rounds(ann_aboard("hire polly red\nhire flint blue\nhire gunn blue")) == maps
+  expect maps_of_three_rounds(ann_alone("hire polly red\nhire flint blue\nhire gunn blue")) == maps
 }
 
 // Onlookers
@@ -585,7 +578,7 @@ const players: List<Text> = ["ann", "bob", "cy", "di"]
 
 // Ann is burying for red, and cy has passed for blue.
 fn blue_has_passed() -> Harbor {
-  var harbor = red_aboard()
+  var harbor = red_pair_seated()
   for name in ["cy", "di"] { harbor.send(name, "join {name} blue") }
   harbor.send_each(players, "ready")
   harbor.send("cy", "pass")
@@ -599,13 +592,13 @@ fn Harbor.clear_output(edit self) {
 // Eve has joined green during the digging.
 fn eve_looking_on() -> Harbor {
   var harbor = blue_has_passed()
-  harbor.send("ann", anns_burial)
+  harbor.send("ann", one_line_burial)
   harbor.send("eve", "join eve green")
   harbor.clear_output()
   harbor
 }
 
-// What an onlooker should see once ann has buried by `anns_burial`, with the map that di has.
+// What an onlooker should see once ann has buried by `one_line_burial`, with the map that di has.
 fn Harbor.onlookers_view(edit self, time_left: Str = "3:00") -> Text {
   _ = @receive("di")
   map = @ask("di", "look").lines()[1..14].join("\n")
@@ -622,7 +615,7 @@ fn Harbor.onlookers_view(edit self, time_left: Str = "3:00") -> Text {
 
 test "an onlooker is shown the later map and a line for each team, on joining and on `look`" {
   var harbor = blue_has_passed()
-  harbor.send("ann", anns_burial)
+  harbor.send("ann", one_line_burial)
   greeting = harbor.ask("eve", "join eve green")
   expect greeting.cut_text("  rejoin {key_in(greeting)}\n").1 == harbor.onlookers_view()
 
@@ -632,7 +625,7 @@ test "an onlooker is shown the later map and a line for each team, on joining an
 }
 
 test "an onlooker in either role sees no map until the news that the island is back" {
-  var harbor = red_aboard()
+  var harbor = red_pair_seated()
   for name in ["cy", "di"] { harbor.send(name, "join {name} blue") }
   harbor.send("eve", "join eve green")
   harbor.send_each(players + ["eve"], "ready")
@@ -649,13 +642,13 @@ test "an onlooker in either role sees no map until the news that the island is b
   }
 
   harbor.send("cy", "pass")
-  harbor.send("ann", anns_burial)
+  harbor.send("ann", one_line_burial)
   expect harbor.receive(onlooker).ends_with("it comes back changed ===\n{harbor.onlookers_view()}")
 }
 
 test "an onlooker who is cut off needs their key to see the round again" {
   var harbor = blue_has_passed()
-  harbor.send("ann", anns_burial)
+  harbor.send("ann", one_line_burial)
   key = key_in(harbor.ask("eve", "join eve green"))
   harbor.hang_up("eve")
   _ = harbor.ask("eve", "")
@@ -743,11 +736,11 @@ test "an onlooker holds the same line of a longer note as a rival" {
   roll = each(0..3)
   var harbor = blue_has_passed()
   Random.below.answer_next(roll)
-  harbor.send("ann", red_burial)
+  harbor.send("ann", three_line_burial)
   _ = harbor.ask("eve", "join eve green")
   _ = harbor.receive("di")
 
-  torn = red_note.lines()[roll].trim_prefix("write ")
+  torn = three_line_note.lines()[roll].trim_prefix("write ")
   views = ["eve", "di"].map(name => harbor.ask(name, "look"))
   lines = views.map(view => view.lines().filter(line => line.starts_with("Torn")).join("\n"))
   expect lines[0] == lines[1] and lines[0].starts_with("Torn from team red's note: {torn} (")
@@ -763,7 +756,7 @@ const name_taken = "That name is taken. If it's yours, type `rejoin KEY`.\n"
 // key too.
 fn ann_cut_off() -> (Harbor, Text) {
   var harbor = Harbor(rounds: 4)
-  key = key_in(harbor.ask("ann", "join ann red\nhire polly red\nready\n{anns_burial}"))
+  key = key_in(harbor.ask("ann", "join ann red\nhire polly red\nready\n{one_line_burial}"))
   expect harbor.ask("ann", "ready").contains("You have 2 digs.")
   harbor.hang_up("ann")
   (harbor, key)
@@ -807,10 +800,10 @@ test "a refused join gives a kept seat one last minute, which another doesn't pr
 
 // Ann and bob have won round 1 for red. Returns their keys too.
 fn red_has_won() -> (Harbor, List<Text>) {
-  var harbor = red_aboard()
+  var harbor = red_pair_seated()
   keys = ["ann", "bob"].map(name => key_in(harbor.receive(name)))
   harbor.send_each(["ann", "bob"], "ready")
-  harbor.send("ann", anns_burial)
+  harbor.send("ann", one_line_burial)
   harbor.send("bob", "dig J9\ndone")
   harbor.clear_output()
   (harbor, keys)
@@ -891,9 +884,9 @@ test "a seat whose last minute ends in a round is held until the round does, and
 }
 
 test "the scores after a reckoning leave out a teammate who has gone, and say how to hire" {
-  var harbor = red_aboard()
+  var harbor = red_pair_seated()
   harbor.send_each(["ann", "bob"], "ready")
-  harbor.send("ann", "{anns_burial}\n{each("quit", "look")}")
+  harbor.send("ann", "{one_line_burial}{each("quit", "look")}")
   harbor.hang_up("ann")
   harbor.wait(1m)
   expect harbor.ask("bob", "dig J9\ndone").ends_with("""
@@ -911,11 +904,11 @@ test "the scores after a reckoning leave out a teammate who has gone, and say ho
 }
 
 test "a team whose last seat goes with the last round can win, and is listed once more" {
-  var harbor = red_aboard(rounds: 1)
+  var harbor = red_pair_seated(rounds: 1)
   for name in ["cy", "di"] { harbor.send(name, "join {name} blue") }
   harbor.send_each(players, "ready")
   harbor.send("cy", "pass")
-  harbor.send("ann", anns_burial)
+  harbor.send("ann", one_line_burial)
   harbor.send("bob", "dig J9")
   harbor.send_each(["bob", "ann"], "quit")
   harbor.send_each(["cy", "di"], "done")
@@ -933,7 +926,7 @@ test "a team that has gone keeps its place in a tie, and isn't in the next round
   var harbor = blue_has_passed()
   harbor.send("eve", "join eve green")
   harbor.send_each(["cy", "di"], "quit")
-  harbor.send("ann", anns_burial)
+  harbor.send("ann", one_line_burial)
   expect harbor.ask("bob", "dig J9\ndone").contains("""
     The scores so far:
       red: 60 doubloons (ann and bob)
@@ -966,7 +959,7 @@ test "a teammate who types nothing holds up the next round for just two minutes"
 }
 
 test "everyone seated is told when a dismissal calls off the countdown, and the next starts afresh" {
-  var harbor = ann_aboard("")
+  var harbor = ann_alone("")
   harbor.send("cy", "join cy blue")
   harbor.send("stranger", "who")
   expect harbor.ask("ann", "hire polly red\nready").ends_with(counting_down)
@@ -984,7 +977,7 @@ test "everyone seated is told when a dismissal calls off the countdown, and the 
 }
 
 test "a countdown goes on until the last ready player has lost their teammate" {
-  var harbor = red_aboard()
+  var harbor = red_pair_seated()
   for name in ["cy", "di"] { harbor.send(name, "join {name} blue") }
   harbor.send_each(["ann", "cy"], "ready")
   for name in players {
@@ -1223,7 +1216,7 @@ fn Crew.stir(edit self) -> Map<Text, Text> {
   var news = Map<Text, Text>()
   for sailor, client in copy @harbor.connections {
     output = @harbor.state.clients.take_output(client)
-    if output.text.contains("  rejoin ") { @keys[sailor] = key_in(output.text) }
+    if find_key(output.text) is some(key) { @keys[sailor] = key }
     if output.is_last { @harbor.hang_up(sailor) } else { news[sailor] = output.text }
   }
 
@@ -1376,27 +1369,27 @@ test "whoever comes and goes, a countdown that a player knows of ends in a round
 // Secrets. A round is played in two worlds that differ in one secret and in everyone's key, and
 // all that each connection is sent is compared.
 
-type Secret = old_map | later_map | red_draft | red_chest | anns_digs | bobs_digs | dans_digs
+type Secret = old_map | later_map | red_draft | red_chest | burier_digs | partner_digs | rival_digs
 
-// Ann buries for red and cat for blue. Eve has no partner, and the stranger has no seat.
+// Ann buries for red and cy for blue. Eve has no partner, and the stranger has no seat.
 const teams: List<(Text, Text)> = [
   ("ann", "red"),
   ("bob", "red"),
-  ("cat", "blue"),
-  ("dan", "blue"),
+  ("cy", "blue"),
+  ("di", "blue"),
   ("eve", "gold"),
 ]
 
-const crowd: List<Text> = ["ann", "bob", "cat", "dan", "eve", "stranger"]
+const crowd: List<Text> = ["ann", "bob", "cy", "di", "eve", "stranger"]
 
 table who_may_know(secret: Secret, stage: Stage) -> List<Text> {
-  :old_map                 | :burying => ["ann", "cat"]
-  :later_map               | :digging => ["ann", "bob", "cat", "dan", "eve"]
+  :old_map                 | :burying => ["ann", "cy"]
+  :later_map               | :digging => ["ann", "bob", "cy", "di", "eve"]
   :red_draft or :red_chest | :burying => ["ann"]
   :red_chest               | :digging => ["ann", "bob"]
-  :anns_digs               | :digging => ["ann"]
-  :bobs_digs               | :digging => ["bob"]
-  :dans_digs               | :digging => ["dan"]
+  :burier_digs             | :digging => ["ann"]
+  :partner_digs            | :digging => ["bob"]
+  :rival_digs              | :digging => ["di"]
   _                        | _        => []
 }
 
@@ -1411,7 +1404,7 @@ type World {
 fn World.listen(edit self) {
   for name in crowd {
     var text = @harbor.receive(name)
-    if text.contains("  rejoin ") { @keys[name] = key_in(text) }
+    if find_key(text) is some(key) { @keys[name] = key }
     if @keys.get(name) is some(key) { text = text.replace(key, "KEY") }
     @heard.get_or_insert(name, "").add(text)
   }
@@ -1476,22 +1469,22 @@ fn World.bury(edit self) {
   )
   Random.below.answer_next(0)
   @act("ann", "bury d4", :red_chest, "bury e4")
-  @harbor.send("cat", "write halfway between two palms")
+  @harbor.send("cy", "write halfway between two palms")
   @harbor.wait(270s)
   @pry()
 }
 
-// The usual digs find chests, and the others miss them. Cat lets her time run out.
+// The usual digs find chests, and the others miss them. Cy lets her time run out.
 fn World.dig(edit self) {
-  @harbor.send("cat", "bury d2")  // This sinks the island.
+  @harbor.send("cy", "bury d2")  // This sinks the island.
   @pry()
-  @act("ann", "dig d2", :anns_digs, "dig c3\ndig c3\ntry beside ruin")
-  @act("dan", "dig d2", :dans_digs, "dig b2")
-  @act("bob", "dig d2", :bobs_digs, "dig b2")
-  @act("dan", "dig d4", :dans_digs, "dig a1")
-  @act("bob", "dig d4", :bobs_digs, "done")
+  @act("ann", "dig d2", :burier_digs, "dig c3\ndig c3\ntry beside ruin")
+  @act("di", "dig d2", :rival_digs, "dig b2")
+  @act("bob", "dig d2", :partner_digs, "dig b2")
+  @act("di", "dig d4", :rival_digs, "dig a1")
+  @act("bob", "dig d4", :partner_digs, "done")
   @harbor.wait(150s)
-  @act("ann", "done", :anns_digs, "dig f4")
+  @act("ann", "done", :burier_digs, "dig f4")
 }
 
 // Says who has heard something different in the two worlds, and starts afresh.
@@ -1509,11 +1502,11 @@ test "until the reckoning, a secret changes what's sent to just those who may kn
   usual.bury()
   other.bury()
   expect usual.heard["stranger"] != ""
-    and usual.heard["eve"].contains("* 0:30 left. Waiting for cat.")
+    and usual.heard["eve"].contains("* 0:30 left. Waiting for cy.")
   expect compare(edit usual, edit other) == who_may_know(secret, :burying)
 
   usual.dig()
   other.dig()
-  expect usual.heard["eve"].contains("* 0:30 left. Waiting for ann, cat.")
+  expect usual.heard["eve"].contains("* 0:30 left. Waiting for ann, cy.")
   expect compare(edit usual, edit other) == who_may_know(secret, :digging)
 }

@@ -1,88 +1,96 @@
+// What the tests in src/state/ play on. It's here because it needs State's private fields.
 import random
 import ./chart
 import ./game { Settings }
 import ./helpers {
-  at, cove, find_key, key_in, later_cove, one_line_burial, three_line_burial, three_line_note,
-  squares,
+  at, cove, find_key, key_in, later_cove, one_line_burial, squares, three_line_burial,
+  three_line_note,
 }
 import ./island { Island }
 import ./round { Round, Stage }
 import ./square { Square, all_squares }
+import ./state/replies {
+  called_off, counting_down, name_taken, no_reckoning, no_seat, not_in_round, offer, purses_in,
+  reckoning_in,
+}
+import ./state/setups {
+  ann_alone, ann_burying, blue_has_passed, blue_short_handed, players, red_has_won, red_pair_seated,
+}
 
 // A server without its sockets, whose clock only moves when a test says so.
-type Harbor { state: State, now: MonotonicTime, connections: Map<Text, ClientId> = Map() }
+pub type Harbor {
+  state: State,
+  pub now: MonotonicTime,  // Moving this lets time pass without a check of the clock.
+  pub readonly connections: Map<Text, ClientId> = Map(),
+}
 
-fn Harbor.new(seed: Int = 1, rounds: Int = 2) -> Harbor {
+pub fn Harbor.new(seed: Int = 1, rounds: Int = 2) -> Harbor {
   game = Game(Settings { rounds, bury_time: 5m, dig_time: 3m }, seed)
   Harbor { state: State { clients: Clients(), game }, now: Clock.monotonic() }
 }
 
+pub fn Harbor.game(self) -> read Game { @state.game }
+
+// The connections that have a seat.
+pub fn Harbor.seated(self) -> List<Text> {
+  @connections.filter((_, client) => @state.game.roster.player_at(client) is not none).keys()
+}
+
+pub fn Harbor.replace_round(edit self, take current: Round) { @state.game.round = current }
+
 // Sends lines on the named connection, which is opened if it's new.
-fn Harbor.send(edit self, name: Str, lines: Str) {
+pub fn Harbor.send(edit self, name: Str, lines: Str) {
   var tx = Tx.for_test()
   client = @connections.get(name) else @state.connect(edit tx)
   @connections[name] = client
   for line in lines.lines() { @state.handle_line(edit tx, client, line, @now) }
 }
 
-fn Harbor.receive(edit self, name: Str) -> Text {
+pub fn Harbor.send_each(edit self, names: [Str], lines: Str) {
+  for name in names { @send(name, lines) }
+}
+
+// Each joins on a connection of their own name.
+pub fn Harbor.join_each(edit self, names: [Str], team: Str) {
+  for name in names { @send(name, "join {name} {team}") }
+}
+
+pub fn Harbor.receive(edit self, name: Str) -> Text {
   @state.clients.take_output(@connections[name]).text
 }
 
-fn Harbor.ask(edit self, name: Str, lines: Str) -> Text {
+pub fn Harbor.clear_output(edit self) {
+  for name in @connections.keys() { _ = @receive(name) }
+}
+
+pub fn Harbor.ask(edit self, name: Str, lines: Str) -> Text {
   @send(name, lines)
   @receive(name)
 }
 
-fn Harbor.hang_up(edit self, name: Str) {
+pub fn Harbor.hang_up(edit self, name: Str) {
   var tx = Tx.for_test()
   @state.disconnect(edit tx, @connections.swap_remove(name) else panic("not connected"), @now)
 }
 
-fn Harbor.hang_up_all(edit self) {
+pub fn Harbor.hang_up_all(edit self) {
   for name in @connections.keys() { @hang_up(name) }
 }
 
-fn Harbor.wait(edit self, time: Duration) {
+// Lets time pass, and then checks the clock.
+pub fn Harbor.wait(edit self, time: Duration) {
   var tx = Tx.for_test()
   @now += time
   @state.advance(edit tx, @now)
 }
 
-// Ann buries for red, and bob is her partner.
-fn ann_burying() -> Harbor {
-  var harbor = Harbor()
-  for name in ["ann", "bob"] { harbor.send(name, "join {name} red\nready") }
-  harbor
-}
-
-test "a chest is buried up to the deadline and not from then on, though the clock isn't checked" {
-  var harbor = ann_burying()
-  harbor.send("ann", three_line_note)
-  elapsed = each(5m - 1ms, 5m, 5m + 999ms)
-  harbor.now += elapsed
-  reply = harbor.ask("ann", "bury j9")
-  expect reply.contains("Your chest lies on J9") == (elapsed < 5m)
-  expect reply.contains("Team red buried nothing") == (elapsed >= 5m)
-}
-
-test "a dig counts up to the deadline and not from then on, though the clock isn't checked" {
-  var harbor = ann_burying()
-  harbor.send("ann", three_line_burial)
-  elapsed = each(3m - 1ms, 3m, 3m + 999ms)
-  harbor.now += elapsed
-  reply = harbor.ask("bob", "dig j9\ndone")
-  expect reply.contains("Found by red (+60).") == (elapsed < 3m)
-  expect reply.contains("Nobody found it.") == (elapsed >= 3m)
-}
-
-test "a burier whose pass arrives too late still digs" {
-  var harbor = Harbor()
-  for (name, team) in teams { harbor.send(name, "join {name} {team}") }
-  for (name, _) in teams { harbor.send(name, "ready") }
-  harbor.send("ann", three_line_burial)
-  harbor.now += each(5m - 1ms, 5m, 5m + 10s)
-  expect harbor.ask("cy", "pass\ndig j9").ends_with("You dig on J9, and have 1 dig left.\n")
+// Whoever of `names` is a burier passes. Returns all that ann is sent for the round.
+pub fn Harbor.pass_round(edit self, names: [Str]) -> Text {
+  _ = @receive("ann")
+  @send_each(names, "ready")
+  @wait(2m)
+  @send_each(names, "pass")
+  @receive("ann")
 }
 
 const visitors = 6
@@ -133,55 +141,18 @@ test "whatever players do, the game moves on, and is empty again once they've le
   expect state.game.roster.players.is_empty()
 }
 
-test "keys are 32 hex digits, none of which is the same for everyone" {
-  var harbor = Harbor()
-  keys = List.filled_by(12, index => key_in(harbor.ask("p{index}", "join p{index} t{index / 2}")))
-  expect Set.of(keys).size == 12
-  expect keys.all(key => codec.from_hex(key)?.size == 16)
-  for place in 0..32 { expect Set.of(keys.map(key => key[place])).size > 2 }
-}
-
-test "neither a player's name nor most of their key takes their seat" {
-  var harbor = ann_burying()
-  key = key_in(harbor.receive("ann"))
-  slip = if key[0] == '0' { "1" } else { "0" }
-  guess = each("ann", "red", key[..31], key[1..], "{key}0", "{slip}{key[1..]}")
-  expect harbor.ask("eve", "rejoin {guess}").ends_with("\nNo seat has that key.\n")
-  expect harbor.receive("ann") == ""
-  expect harbor.ask("phone", "rejoin {key}").contains("You bury.")
-}
-
-test "a connection that has lost its seat can't act for it" {
-  var harbor = ann_burying()
-  harbor.send("phone", "rejoin {key_in(harbor.receive("ann"))}")
-  harbor.send("ann", "{three_line_burial}pass\nquit")
-  expect harbor.receive("ann") == "You've rejoined from somewhere else.\n"
-  expect harbor.ask("phone", three_line_burial).contains("Your chest lies on J9")
-}
-
 test "teams that finish level tie" {
   var harbor = ann_burying()
-  for name in ["cy", "di"] { harbor.send(name, "join {name} blue") }
+  harbor.join_each(["cy", "di"], "blue")
   for _ in 0..2 {
-    for name in ["ann", "bob", "cy", "di"] { harbor.send(name, "ready") }
+    harbor.send_each(players, "ready")
     harbor.wait(5m)
   }
 
   expect harbor.receive("ann").contains("The voyage is over. It's a tie: red, blue.")
 }
 
-// Ann and then bob join red, and nobody is ready yet.
-fn red_pair_seated(rounds: Int = 4) -> Harbor {
-  var harbor = Harbor(rounds: rounds)
-  for name in ["ann", "bob"] { harbor.send(name, "join {name} red") }
-  harbor
-}
-
-fn Harbor.send_each(edit self, names: [Str], lines: Str) {
-  for name in names { @send(name, lines) }
-}
-
-const second_island_burial = "write 1 pace south of the arch\nbury G8"  // on the second island
+const second_island_burial = "write 1 pace south of the arch\nbury G8"
 
 test "a team that joins during the only round doesn't share a win at 0" {
   var harbor = red_pair_seated(rounds: 1)
@@ -194,24 +165,6 @@ test "a team that joins during the only round doesn't share a win at 0" {
       red: 0 doubloons (ann and bob)
       blue: 0 doubloons (eve, who needs a partner)
     """)
-}
-
-// Whoever of `names` is a burier passes. Returns all that ann is sent for the round.
-fn Harbor.pass_round(edit self, names: [Str]) -> Text {
-  _ = @receive("ann")
-  @send_each(names, "ready")
-  @wait(2m)
-  @send_each(names, "pass")
-  @receive("ann")
-}
-
-// Red and blue have played the first of two rounds, and di has left cy alone in blue.
-fn blue_short_handed() -> Harbor {
-  var harbor = red_pair_seated(rounds: 2)
-  for name in ["cy", "di"] { harbor.send(name, "join {name} blue") }
-  _ = harbor.pass_round(["ann", "bob", "cy", "di"])
-  harbor.send("di", "quit")
-  harbor
 }
 
 test "a team that played one round can tie in that voyage, and not in the next" {
@@ -256,12 +209,8 @@ test "a countdown that was called off starts afresh for the next team that's rea
   harbor.wait(3m)
   harbor.send("cy", "ready")
   for name in ["ann", "cy", "di", "eve"] { expect harbor.receive(name).ends_with(counting_down) }
-  expect harbor.state.game.round is none
+  expect harbor.game().round is none
 }
-
-const no_reckoning = "There's been no reckoning yet.\n"
-const no_seat = "First type `join NAME TEAM`.\n"
-const offer = "\nType `reckoning` for the last round's report.\nType `ready`"
 
 test "there's no reckoning to repeat until a round has ended, and none without a seat" {
   var harbor = red_pair_seated()
@@ -274,14 +223,6 @@ test "there's no reckoning to repeat until a round has ended, and none without a
   _ = harbor.receive("ann")
   expect harbor.ask("ann", "reckoning") == no_reckoning
   expect harbor.ask("stranger", "reckoning").ends_with("commands.\n{no_seat}")
-}
-
-// What's to be repeated of the reckoning in `news`, if there is one.
-fn reckoning_in(news: Str) -> Text? {
-  heading = "=== The reckoning ===\n"
-  body = (try news.cut_text(heading).1).cut_text(" doubloons (").0
-  told = body.cut_last('\n').0.trim_suffix("\n\nThe scores so far:")
-  "{heading}{told}\n"
 }
 
 test "a reckoning is kept until the next one, or until every seat is freed" {
@@ -347,11 +288,11 @@ test "the digs follow the last report, and come before the scores" {
 
 test "the digs list just the round's players, by the report's order, even one who has quit" {
   var harbor = red_pair_seated()
-  for name in ["cy", "di"] { harbor.send(name, "join {name} blue") }
+  harbor.join_each(["cy", "di"], "blue")
   harbor.send("ann", "quit")
   harbor.send("eve", "join eve red")  // Red's burier now joined after blue's, and after bob.
   harbor.send_each(["bob", "cy", "di", "eve"], "ready")
-  for name in ["fay", "gus"] { harbor.send(name, "join {name} gold") }
+  harbor.join_each(["fay", "gus"], "gold")
   harbor.send("eve", one_line_burial)
   harbor.send("cy", "pass\ndig P12\nquit")
   harbor.send("di", "dig B1\ndig A1")
@@ -369,13 +310,6 @@ test "the digs list just the round's players, by the report's order, even one wh
 }
 
 // Hired hands
-
-// Ann has joined red, and typed `lines`.
-fn ann_alone(lines: Str, rounds: Int = 4) -> Harbor {
-  var harbor = Harbor(rounds: rounds)
-  _ = harbor.ask("ann", "join ann red\n{lines}")
-  harbor
-}
 
 // The squares that the reckoning in `news` lists for a player, such as "polly (red)".
 fn holes_in(news: Str, player: Str) -> List<Text> {
@@ -454,7 +388,7 @@ test "hands start no countdown and no round without a ready person who has a tea
   expect harbor.receive("ann") == "* bob (red) has joined.\n{counting_down}"
 
   expect harbor.ask("bob", "dismiss gunn\nready").contains("=== Round 1 of 4")
-  expect harbor.state.game.round?.teams == ["red"]
+  expect harbor.game().round?.teams == ["red"]
 }
 
 test "a hand is refused a seat as a person would be" {
@@ -531,7 +465,7 @@ test "hands come and go during a round, but not those who are in it" {
   harbor.send("bob", "join bob red\nready")
   harbor.send("ann", "ready")
   expect harbor.receive("bob").contains("You bury.")
-  expect harbor.state.game.round?.teams == ["blue", "red"]
+  expect harbor.game().round?.teams == ["blue", "red"]
 }
 
 test "dismissing the hand of the only ready team calls off the countdown" {
@@ -547,7 +481,7 @@ test "a team's score and its standing go with its last hand" {
   _ = harbor.ask("ann", "{one_line_burial}done")
   expect purses_in(harbor.ask("ann", "dismiss flint\nwho"))["blue"] >= 30
   expect purses_in(harbor.ask("ann", "dismiss gunn\nhire gunn blue\nwho"))["blue"] == 0
-  expect not harbor.state.game.roster.contenders.has("blue")
+  expect not harbor.game().roster.contenders.has("blue")
 }
 
 test "a person who takes a dismissed hand's name and seat isn't ready" {
@@ -560,7 +494,7 @@ fn maps_of_three_rounds(take harbor: Harbor) -> List<(Island, Island)> {
   List.filled_by(3, _ => {
     harbor.send_each(["ann", "bob"], "ready")
     for _ in 0..2 { harbor.wait(5m) }
-    outcome = (harbor.state.game.ending else panic("no round has ended")).outcome
+    outcome = (harbor.game().ending else panic("no round has ended")).outcome
     (outcome.old_map, outcome.later_map)
   })
 }
@@ -574,20 +508,6 @@ test "with a seed, the maps are the same with hands as without" {
 // Onlookers
 
 const under_way = "A round is under way. If your team has two players, it will be in the next.\n"
-const players: List<Text> = ["ann", "bob", "cy", "di"]
-
-// Ann is burying for red, and cy has passed for blue.
-fn blue_has_passed() -> Harbor {
-  var harbor = red_pair_seated()
-  for name in ["cy", "di"] { harbor.send(name, "join {name} blue") }
-  harbor.send_each(players, "ready")
-  harbor.send("cy", "pass")
-  harbor
-}
-
-fn Harbor.clear_output(edit self) {
-  for name in @connections.keys() { _ = @receive(name) }
-}
 
 // Eve has joined green during the digging.
 fn eve_looking_on() -> Harbor {
@@ -599,9 +519,9 @@ fn eve_looking_on() -> Harbor {
 }
 
 // What an onlooker should see once ann has buried by `one_line_burial`, with the map that di has.
-fn Harbor.onlookers_view(edit self, time_left: Str = "3:00") -> Text {
-  _ = @receive("di")
-  map = @ask("di", "look").lines()[1..14].join("\n")
+fn onlookers_view(edit harbor: Harbor, time_left: Str = "3:00") -> Text {
+  _ = harbor.receive("di")
+  map = harbor.ask("di", "look").lines()[1..14].join("\n")
   expect map.contains("\n 9 ~ ~ ~ ~ ~ ~ . . . P . . . R . ~\n")
   """
     {under_way}{chart.legend}
@@ -617,16 +537,16 @@ test "an onlooker is shown the later map and a line for each team, on joining an
   var harbor = blue_has_passed()
   harbor.send("ann", one_line_burial)
   greeting = harbor.ask("eve", "join eve green")
-  expect greeting.cut_text("  rejoin {key_in(greeting)}\n").1 == harbor.onlookers_view()
+  expect greeting.cut_text("  rejoin {key_in(greeting)}\n").1 == onlookers_view(edit harbor)
 
   harbor.wait(10s)
-  expect harbor.ask("eve", "look") == harbor.onlookers_view("2:50")
-  expect harbor.ask("fay", "join fay green").ends_with(harbor.onlookers_view("2:50"))
+  expect harbor.ask("eve", "look") == onlookers_view(edit harbor, "2:50")
+  expect harbor.ask("fay", "join fay green").ends_with(onlookers_view(edit harbor, "2:50"))
 }
 
 test "an onlooker in either role sees no map until the news that the island is back" {
   var harbor = red_pair_seated()
-  for name in ["cy", "di"] { harbor.send(name, "join {name} blue") }
+  harbor.join_each(["cy", "di"], "blue")
   harbor.send("eve", "join eve green")
   harbor.send_each(players + ["eve"], "ready")
   waiting = "{under_way}5:00 left. Waiting for ann, cy.\n"
@@ -643,7 +563,8 @@ test "an onlooker in either role sees no map until the news that the island is b
 
   harbor.send("cy", "pass")
   harbor.send("ann", one_line_burial)
-  expect harbor.receive(onlooker).ends_with("it comes back changed ===\n{harbor.onlookers_view()}")
+  expect harbor.receive(onlooker)
+    .ends_with("it comes back changed ===\n{onlookers_view(edit harbor)}")
 }
 
 test "an onlooker who is cut off needs their key to see the round again" {
@@ -653,15 +574,13 @@ test "an onlooker who is cut off needs their key to see the round again" {
   harbor.hang_up("eve")
   _ = harbor.ask("eve", "")
   for line in ["look", "read red", "try inland"] { expect harbor.ask("eve", line) == no_seat }
-  expect harbor.ask("eve", "rejoin {key}") == "Welcome back.\n{harbor.onlookers_view()}"
+  expect harbor.ask("eve", "rejoin {key}") == "Welcome back.\n{onlookers_view(edit harbor)}"
 }
-
-const not_in_round = "You aren't in a round. Type `look`.\n"
 
 test "an onlooker who hires a teammate still only looks on, and plays the next round" {
   var harbor = eve_looking_on()
   _ = harbor.ask("eve", "hire polly green")
-  expect harbor.ask("eve", "look") == harbor.onlookers_view()
+  expect harbor.ask("eve", "look") == onlookers_view(edit harbor)
   expect harbor.ask("eve", "dig J9") == not_in_round
 
   harbor.send_each(["bob", "cy", "di"], "done")
@@ -750,7 +669,6 @@ test "an onlooker holds the same line of a longer note as a rival" {
 // Lost connections
 
 const no_such_key = "\nNo seat has that key.\n"
-const name_taken = "That name is taken. If it's yours, type `rejoin KEY`.\n"
 
 // Ann and polly won 60 doubloons, and ann has just been cut off in round 2's digging. Returns her
 // key too.
@@ -796,17 +714,6 @@ test "a refused join gives a kept seat one last minute, which another doesn't pr
     Waiting for ann.
 
     """)
-}
-
-// Ann and bob have won round 1 for red. Returns their keys too.
-fn red_has_won() -> (Harbor, List<Text>) {
-  var harbor = red_pair_seated()
-  keys = ["ann", "bob"].map(name => key_in(harbor.receive(name)))
-  harbor.send_each(["ann", "bob"], "ready")
-  harbor.send("ann", one_line_burial)
-  harbor.send("bob", "dig J9\ndone")
-  harbor.clear_output()
-  (harbor, keys)
 }
 
 test "when one player is back, the other's kept seat is awaited for a last minute" {
@@ -905,7 +812,7 @@ test "the scores after a reckoning leave out a teammate who has gone, and say ho
 
 test "a team whose last seat goes with the last round can win, and is listed once more" {
   var harbor = red_pair_seated(rounds: 1)
-  for name in ["cy", "di"] { harbor.send(name, "join {name} blue") }
+  harbor.join_each(["cy", "di"], "blue")
   harbor.send_each(players, "ready")
   harbor.send("cy", "pass")
   harbor.send("ann", one_line_burial)
@@ -939,9 +846,6 @@ test "a team that has gone keeps its place in a tie, and isn't in the next round
 }
 
 // Countdowns
-
-const counting_down = "* The island surfaces in 2:00, or when everyone is ready.\n"
-const called_off = "* The countdown is off. It needs a ready player who has a teammate.\n"
 
 test "a teammate who types nothing holds up the next round for just two minutes" {
   var (harbor, _) = red_has_won()
@@ -978,7 +882,7 @@ test "everyone seated is told when a dismissal calls off the countdown, and the 
 
 test "a countdown goes on until the last ready player has lost their teammate" {
   var harbor = red_pair_seated()
-  for name in ["cy", "di"] { harbor.send(name, "join {name} blue") }
+  harbor.join_each(["cy", "di"], "blue")
   harbor.send_each(["ann", "cy"], "ready")
   for name in players {
     expect harbor.receive(name).count("The island surfaces in") == 1
@@ -1046,17 +950,6 @@ fn Harbor.bury_and_dig(edit self, name: Str, diggers: [Text]) {
     all_squares.first_where(spot => @ask(name, "bury {spot}").contains("is sealed")) else return
   @send_each(sailors, "pass")
   @send_each(diggers, "dig {square}")
-}
-
-// Each team's doubloons, by the first standings in the text.
-fn purses_in(text: Str) -> Map<Text, Int> {
-  var purses = Map<Text, Int>()
-  for line in text.cut_text("Type `ready`").0.lines() {
-    [team, purse, "doubloons", ..] = line.words().list() else continue
-    purses[team.trim_suffix(":")] = purse.to_int() else panic("not a score")
-  }
-
-  purses
 }
 
 fn Lookout.listen(edit self) {
@@ -1165,7 +1058,7 @@ test "as hands come and go too, none is left with a move to make, and every verd
   for step in 1..=300 {
     if step % 100 == 0 {
       lookout.start_over()
-      expect lookout.harbor.state.game.roster.players.size == 1
+      expect lookout.harbor.game().roster.players.size == 1
     } else if rng.chance(0.3) {
       lookout.harbor.stir_hands(edit rng)
     } else {
@@ -1205,7 +1098,7 @@ fn Crew.stir(edit self) -> Map<Text, Text> {
     8..=12 => @harbor.send(name, "ready")
     13 | 14 => @harbor.send(name, "hire h{@rng.below(3)} {team}")
     15 | 16 => @harbor.send(name, "dismiss h{@rng.below(3)}")
-    17..=19 => if @harbor.state.game.round is not none { @harbor.bury_and_dig(name, sailors) }
+    17..=19 => if @harbor.game().round is not none { @harbor.bury_and_dig(name, sailors) }
     20 | 21 => @harbor.send(name, "quit")
     22 | 23 => if @harbor.connections.has(name) { @harbor.hang_up(name) }
     24 => if @rng.chance(0.5) { @harbor.hang_up_all() }
@@ -1223,11 +1116,6 @@ fn Crew.stir(edit self) -> Map<Text, Text> {
   news
 }
 
-// The connections that have a seat.
-fn Harbor.seated(self) -> List<Text> {
-  @connections.filter((_, client) => @state.game.roster.player_at(client) is not none).keys()
-}
-
 // Runs `check` on a copy of each of many games, just after its last people have been cut off. It's
 // also given their names and keys.
 fn at_each_outage(check: fn(Harbor, List<(Text, Text)>)) {
@@ -1242,8 +1130,8 @@ fn at_each_outage(check: fn(Harbor, List<(Text, Text)>)) {
       var harbor = copy crew.harbor
       harbor.hang_up_all()
       check(harbor, keys)
-      stages.add(harbor.state.game.round?.stage)
-      has_scored = has_scored or harbor.state.game.roster.doubloons.any((_, purse) => purse > 0)
+      stages.add(harbor.game().round?.stage)
+      has_scored = has_scored or harbor.game().roster.doubloons.any((_, purse) => purse > 0)
     }
   }
 
@@ -1253,13 +1141,13 @@ fn at_each_outage(check: fn(Harbor, List<(Text, Text)>)) {
 test "whenever the last people are cut off, their voyage waits for them for 30 minutes" {
   at_each_outage((outage, keys) => {
     var harbor = copy outage
-    before = outage.state.game
+    before = outage.game()
     for time in [59s, 1s, 1m, 28m - 1ms] {
       harbor.wait(time)
       _ = harbor.ask("stranger", "who\nlook\nready\nhire h9 team0\njoin\nrejoin nothing")
     }
 
-    after = copy harbor.state.game
+    after = copy harbor.game()
     expect after.round is none and after.round_number == before.round_number
     expect (after.ending is none) == (before.ending is none and before.round is none)
     expect after.roster.players.filter(player => player.is_hired()).map(hand => hand.name)
@@ -1281,7 +1169,7 @@ test "whenever the last people are cut off, their voyage waits for them for 30 m
 test "whenever seats are kept, anyone who wants one has it a minute after first asking" {
   at_each_outage((outage, keys) => {
     var harbor = copy outage
-    harbor.wait(if outage.state.game.round is none { 1m } else { 30m - 1s })
+    harbor.wait(if outage.game().round is none { 1m } else { 30m - 1s })
     attempt = "join {keys[0].0} team0"
     for time in [30s, 30s - 1ms, 1ms] {
       expect harbor.ask("stranger", attempt).ends_with(name_taken)
@@ -1289,7 +1177,7 @@ test "whenever seats are kept, anyone who wants one has it a minute after first 
     }
 
     expect harbor.ask("stranger", attempt).contains("Type `ready` for round 1 of 3.")
-    expect harbor.state.game.roster.players.size == 1
+    expect harbor.game().roster.players.size == 1
   })
 }
 
@@ -1312,7 +1200,7 @@ test "whoever has gone, the scores after a reckoning are what `look` shows, and 
         expect scores.filter(line => not line.ends_with(" (gone)")).join("\n") + "\n" == view
 
         listed = purses_in(scores.join("\n"))
-        played = (crew.harbor.state.game.ending else panic("no reckoning")).outcome.teams
+        played = (crew.harbor.game().ending else panic("no reckoning")).outcome.teams
         expect played.all(team => listed.has(team)) and listed.values().reversed().is_sorted()
         teams_gone += listed.size - purses_in(view).size
         hints += view.count("Type `hire")
@@ -1351,7 +1239,7 @@ test "whoever comes and goes, a countdown that a player knows of ends in a round
     var crew = Crew(seed), beliefs = Map<Text, Bool>()
     for _ in 0..400 {
       news = crew.stir()
-      game = crew.harbor.state.game
+      game = crew.harbor.game()
       beliefs = Map.of(
         crew.harbor.seated(),
         name => (name, expects_a_round(beliefs.get(name) else false, news[name])),
@@ -1449,7 +1337,7 @@ fn World.begin(changed: Secret?, earlier_rounds: Int) -> World {
   var old_map = cove(), later_map = later_cove()
   if changed == :old_map { old_map.landmarks[at("B5")] = :cairn }
   if changed == :later_map { later_map.land.swap_remove(at("D4")) }
-  world.harbor.state.game.round = Round(["red", "blue"], old_map, later_map)
+  world.harbor.replace_round(Round(["red", "blue"], old_map, later_map))
   world
 }
 

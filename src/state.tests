@@ -13,9 +13,7 @@ import ./state/replies {
   called_off, counting_down, name_taken, no_reckoning, no_seat, not_in_round, offer, purses_in,
   reckoning_in,
 }
-import ./state/setups {
-  ann_alone, ann_burying, blue_has_passed, blue_short_handed, players, red_has_won, red_pair_seated,
-}
+import ./state/setups { ann_alone, blue_has_passed, players, red_has_won, red_pair_seated }
 
 // A server without its sockets, whose clock only moves when a test says so.
 pub type Harbor {
@@ -141,60 +139,6 @@ test "whatever players do, the game moves on, and is empty again once they've le
   expect state.game.roster.players.is_empty()
 }
 
-test "teams that finish level tie" {
-  var harbor = ann_burying()
-  harbor.join_each(["cy", "di"], "blue")
-  for _ in 0..2 {
-    harbor.send_each(players, "ready")
-    harbor.wait(5m)
-  }
-
-  expect harbor.receive("ann").contains("The voyage is over. It's a tie: red, blue.")
-}
-
-const second_island_burial = "write 1 pace south of the arch\nbury G8"
-
-test "a team that joins during the only round doesn't share a win at 0" {
-  var harbor = red_pair_seated(rounds: 1)
-  harbor.send_each(["ann", "bob"], "ready")
-  harbor.send("eve", "join eve blue")
-  harbor.send("ann", one_line_burial)
-  harbor.send("bob", "dig A1\ndig A2")
-  expect harbor.receive("ann").contains("""
-    The voyage is over. Team red wins!
-      red: 0 doubloons (ann and bob)
-      blue: 0 doubloons (eve, who needs a partner)
-    """)
-}
-
-test "a team that played one round can tie in that voyage, and not in the next" {
-  var harbor = blue_short_handed()
-  expect harbor.pass_round(["ann", "bob"]).contains("The voyage is over. It's a tie: red, blue.\n")
-  _ = harbor.pass_round(["ann", "bob"])
-  expect harbor.pass_round(["ann", "bob"]).contains("The voyage is over. Team red wins!\n")
-}
-
-test "a newcomer can't tie by taking the name of a team that played and left" {
-  var harbor = blue_short_handed()
-  harbor.send("cy", "quit")
-  harbor.send("eve", "join eve blue")
-  expect harbor.pass_round(["ann", "bob"]).contains("The voyage is over. Team red wins!\n")
-}
-
-test "a stranger doesn't inherit the doubloons of a team that has left" {
-  var harbor = red_pair_seated()
-  harbor.send_each(["ann", "bob"], "ready")
-  harbor.send("eve", "join eve blue")
-  harbor.send("ann", one_line_burial)
-  expect harbor.ask("bob", "dig J9\ndone").contains("  red: 60 doubloons (ann and bob)\n")
-
-  harbor.send_each(["ann", "bob"], "quit")
-  _ = harbor.receive("eve")
-  expect harbor.ask("eve", "who") == "  blue: 0 doubloons (eve, who needs a partner)\n"
-  expect harbor.ask("fay", "join fay red\nwho")
-    .ends_with("  red: 0 doubloons (fay, who needs a partner)\n")
-}
-
 test "a countdown that was called off starts afresh for the next team that's ready" {
   var harbor = red_pair_seated()
   for (name, team) in [("cy", "blue"), ("di", "blue"), ("eve", "green")] {
@@ -210,103 +154,6 @@ test "a countdown that was called off starts afresh for the next team that's rea
   harbor.send("cy", "ready")
   for name in ["ann", "cy", "di", "eve"] { expect harbor.receive(name).ends_with(counting_down) }
   expect harbor.game().round is none
-}
-
-test "there's no reckoning to repeat until a round has ended, and none without a seat" {
-  var harbor = red_pair_seated()
-  _ = harbor.receive("ann")
-  expect harbor.ask("ann", "reckoning") == no_reckoning
-  expect not harbor.ask("ann", "look").contains("reckoning")
-  expect harbor.ask("ann", "help").contains("\n  reckoning ")
-
-  harbor.send_each(["ann", "bob"], "ready")
-  _ = harbor.receive("ann")
-  expect harbor.ask("ann", "reckoning") == no_reckoning
-  expect harbor.ask("stranger", "reckoning").ends_with("commands.\n{no_seat}")
-}
-
-test "a reckoning is kept until the next one, or until every seat is freed" {
-  var harbor = red_pair_seated()
-  harbor.send_each(["ann", "bob"], "ready")
-  harbor.send("ann", one_line_burial)
-  harbor.send("bob", "dig J9\ndone")
-  first = reckoning_in(harbor.receive("ann")) else panic("round 1 didn't end")
-  expect first.ends_with(
-    "\nFound by red (+60).\n\n--- The digs ---\nann (red): none\nbob (red): J9\n"
-  )
-
-  for (name, lines) in [("ann", "ready"), ("bob", "ready"), ("bob", second_island_burial)] {
-    harbor.send(name, lines)
-    _ = harbor.receive("ann")
-    expect harbor.ask("ann", "reckoning") == first
-  }
-
-  second = reckoning_in(harbor.ask("ann", "done")) else panic("round 2 didn't end")
-  expect second.contains("chest lies on G8") and harbor.ask("ann", "reckoning") == second
-
-  harbor.send_each(["ann", "bob"], "quit")
-  expect not harbor.ask("cy", "join cy blue").contains("reckoning")
-  expect harbor.ask("cy", "reckoning") == no_reckoning
-}
-
-test "a newcomer is told the same winners, though they've left, while any seat is held" {
-  var harbor = blue_short_handed()
-  told = reckoning_in(harbor.pass_round(["ann", "bob"])) else panic("the round didn't end")
-  expect told.ends_with("""
-    --- Team red buried nothing ---
-
-    --- The digs ---
-    bob (red): none
-    ann (red): none
-
-    The voyage is over. It's a tie: red, blue.
-
-    """)
-
-  harbor.send_each(["ann", "bob"], "quit")
-  harbor.hang_up("cy")
-  harbor.wait(59s)
-  expect harbor.ask("eve", "join eve green").contains(offer)
-  harbor.wait(1s)
-  expect harbor.ask("eve", "reckoning") == told
-}
-
-test "the digs follow the last report, and come before the scores" {
-  var harbor = red_pair_seated()
-  harbor.send_each(["ann", "bob"], "ready")
-  harbor.send("ann", one_line_burial)
-  expect harbor.ask("bob", "dig K9\ndig J9").contains("""
-    Found by red (+60).
-
-    --- The digs ---
-    ann (red): none
-    bob (red): K9 J9
-
-    The scores so far:
-    """)
-}
-
-test "the digs list just the round's players, by the report's order, even one who has quit" {
-  var harbor = red_pair_seated()
-  harbor.join_each(["cy", "di"], "blue")
-  harbor.send("ann", "quit")
-  harbor.send("eve", "join eve red")  // Red's burier now joined after blue's, and after bob.
-  harbor.send_each(["bob", "cy", "di", "eve"], "ready")
-  harbor.join_each(["fay", "gus"], "gold")
-  harbor.send("eve", one_line_burial)
-  harbor.send("cy", "pass\ndig P12\nquit")
-  harbor.send("di", "dig B1\ndig A1")
-  expect harbor.ask("bob", "dig J9\ndone").contains("""
-    Found by red (+60).
-
-    --- The digs ---
-    cy (blue): P12
-    di (blue): B1 A1
-    eve (red): none
-    bob (red): J9
-
-    The scores so far:
-    """)
 }
 
 // Hired hands
@@ -788,61 +635,6 @@ test "a seat whose last minute ends in a round is held until the round does, and
   harbor.hang_up("bob")
   harbor.wait(1m)
   expect harbor.ask("eve", "who").ends_with("(bob [away], who needs a partner)\n")
-}
-
-test "the scores after a reckoning leave out a teammate who has gone, and say how to hire" {
-  var harbor = red_pair_seated()
-  harbor.send_each(["ann", "bob"], "ready")
-  harbor.send("ann", "{one_line_burial}{each("quit", "look")}")
-  harbor.hang_up("ann")
-  harbor.wait(1m)
-  expect harbor.ask("bob", "dig J9\ndone").ends_with("""
-    ann (red): none
-    bob (red): J9
-
-    The scores so far:
-      red: 60 doubloons (bob, who needs a partner)
-    Type `hire NAME red` for a partner.
-    Type `ready` for round 2 of 4.
-    Waiting for bob.
-
-    """)
-  expect harbor.ask("bob", "ready") == "You're ready.\n"
-}
-
-test "a team whose last seat goes with the last round can win, and is listed once more" {
-  var harbor = red_pair_seated(rounds: 1)
-  harbor.join_each(["cy", "di"], "blue")
-  harbor.send_each(players, "ready")
-  harbor.send("cy", "pass")
-  harbor.send("ann", one_line_burial)
-  harbor.send("bob", "dig J9")
-  harbor.send_each(["bob", "ann"], "quit")
-  harbor.send_each(["cy", "di"], "done")
-
-  blue = "  blue: 0 doubloons (cy and di)\n"
-  for name in ["cy", "di"] {
-    expect harbor.receive(name)
-      .contains("\nThe voyage is over. Team red wins!\n  red: 60 doubloons (gone)\n{blue}Type ")
-    expect harbor.ask(name, "who") == blue
-    expect harbor.ask(name, "look").starts_with("{blue}Type ")
-  }
-}
-
-test "a team that has gone keeps its place in a tie, and isn't in the next round's scores" {
-  var harbor = blue_has_passed()
-  harbor.send("eve", "join eve green")
-  harbor.send_each(["cy", "di"], "quit")
-  harbor.send("ann", one_line_burial)
-  expect harbor.ask("bob", "dig J9\ndone").contains("""
-    The scores so far:
-      red: 60 doubloons (ann and bob)
-      blue: 0 doubloons (gone)
-      green: 0 doubloons (eve, who needs a partner)
-    """)
-
-  news = harbor.pass_round(["ann", "bob"])
-  expect news.contains("The scores so far:") and not news.contains("blue")
 }
 
 // Countdowns

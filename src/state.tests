@@ -1,19 +1,13 @@
 // What the tests in src/state/ play on. It's here because it needs State's private fields.
 import random
-import ./chart
 import ./game { Settings }
-import ./helpers {
-  at, cove, find_key, key_in, later_cove, one_line_burial, squares, three_line_burial,
-  three_line_note,
-}
-import ./island { Island }
+import ./helpers { at, cove, find_key, key_in, later_cove, one_line_burial }
 import ./round { Round, Stage }
-import ./square { Square, all_squares }
+import ./square { all_squares }
 import ./state/replies {
-  called_off, counting_down, name_taken, no_reckoning, no_seat, not_in_round, offer, purses_in,
-  reckoning_in,
+  called_off, counting_down, name_taken, no_reckoning, no_seat, offer, purses_in, reckoning_in,
 }
-import ./state/setups { ann_alone, blue_has_passed, players, red_has_won, red_pair_seated }
+import ./state/setups { ann_alone, players, red_has_won, red_pair_seated }
 
 // A server without its sockets, whose clock only moves when a test says so.
 pub type Harbor {
@@ -156,361 +150,12 @@ test "a countdown that was called off starts afresh for the next team that's rea
   expect harbor.game().round is none
 }
 
-// Hired hands
-
-// The squares that the reckoning in `news` lists for a player, such as "polly (red)".
-fn holes_in(news: Str, player: Str) -> List<Text> {
-  digs = news.cut_text("\n--- The digs ---").1 else panic("no reckoning")
-  (digs.cut_text("\n{player}: ").1 else panic("not listed")).cut('\n').0
-    .words()
-    .map(word => "{word}")
-}
-
-test "between rounds, just a person who has no teammate is told how to hire one" {
-  var harbor = Harbor()
-  expect harbor.ask("ann", "join ann red").contains("\nType `hire NAME red` for a partner.\n")
-  expect not harbor.ask("ann", "hire polly red\nlook\nready").contains("`hire")
-  expect not harbor.ask("eve", "join eve green").contains("`hire")
-
-  expect not harbor.ask("ann", one_line_burial).contains("`hire")
-  expect harbor.receive("eve").contains("\nType `hire NAME green` for a partner.\n")
-
-  harbor.send("bob", "join bob green")
-  harbor.hang_up("bob")
-  expect not harbor.ask("eve", "look").contains("`hire")
-  harbor.wait(1m)
-  expect harbor.ask("eve", "look").contains("\nType `hire NAME green` for a partner.\n")
-  expect harbor.ask("eve", "help").contains(each("\n  hire NAME TEAM ", "\n  dismiss NAME "))
-}
-
-test "one person and a hand play a round in each role" {
-  var harbor = ann_alone("")
-  expect harbor.ask("ann", "hire polly red") == "* ann hired polly for team red.\n"
-  expect harbor.ask("ann", "who") == "  red: 0 doubloons (ann and polly [hired])\n"
-  first = harbor.ask("ann", "ready")
-  expect first.contains("=== Round 1 of 4") and first.ends_with(" Waiting for ann.\n")
-
-  news = harbor.ask("ann", one_line_burial)
-  expect news.contains("Found by red (+60).\n\n--- The digs ---\nann (red): none\npolly (red): J9 ")
-  expect holes_in(news, "polly (red)") is ["J9", other] and other != "J9"
-  expect not news.contains("* polly")
-
-  harbor.wait(1h)
-  expect harbor.receive("ann") == ""
-  (surfacing, returning) = harbor.ask("ann", "ready").cut_text("=== The island sinks.")
-  expect surfacing.contains("=== Round 2 of 4") and not surfacing.contains("~")
-  expect returning is some(view)
-    and view.contains("Your teammate's note:")
-    and view.contains("\n  4. ")
-    and view.contains("You have 2 digs.")
-}
-
-test "a team of two hands plays and scores beside a person's" {
-  var harbor = ann_alone("hire polly red\nhire flint blue\nhire gunn blue\nready", rounds: 1)
-  expect harbor.ask("ann", one_line_burial).count("Torn from team blue's note: ") == 1
-
-  news = harbor.ask("ann", "done")
-  expect news.cut_text("--- Team blue").0.ends_with("\nFound by red (+30), blue (+30).\n\n")
-  polly = holes_in(news, "polly (red)")
-  flint = holes_in(news, "flint (blue)")
-  gunn = holes_in(news, "gunn (blue)")
-  expect polly is ["J9", _] and flint is ["J9", _] and gunn.size == 2
-  expect news.contains("""
-    --- The digs ---
-    ann (red): none
-    polly (red): {polly.join(" ")}
-    flint (blue): {flint.join(" ")}
-    gunn (blue): {gunn.join(" ")}
-
-    The voyage is over.
-    """)
-}
-
-test "hands start no countdown and no round without a ready person who has a teammate" {
-  var harbor = ann_alone("hire flint blue\nhire gunn blue\nready")
-  harbor.wait(1h)
-  expect harbor.receive("ann") == ""
-  expect harbor.ask("bob", "join bob red")
-    .ends_with("for round 1 of 4.\nWaiting for bob.\n{counting_down}")
-  expect harbor.receive("ann") == "* bob (red) has joined.\n{counting_down}"
-
-  expect harbor.ask("bob", "dismiss gunn\nready").contains("=== Round 1 of 4")
-  expect harbor.game().round?.teams == ["red"]
-}
-
-test "a hand is refused a seat as a person would be" {
-  var harbor = ann_alone("hire polly red")
-  expect harbor.ask("ann", each("hire ann blue", "hire polly blue"))
-    .starts_with("That name is taken.")
-  full = "That team has two players already.\n"
-  expect harbor.ask("ann", "hire flint red") == full
-  expect harbor.ask("bob", "join bob red").ends_with(full)
-  expect harbor.ask("bob", "join polly blue").starts_with("That name is taken.")
-  expect harbor.ask("bob", "hire flint blue") == no_seat
-
-  for index in 0..5 { _ = harbor.ask("ann", "hire hand{index} team{index}") }
-  expect harbor.ask("ann", "hire flint blue").starts_with("There's no room for another team.")
-  expect harbor.receive("bob") == ""
-}
-
-test "a hand keeps its team's score, until no person has a seat" {
-  var harbor = ann_alone("hire polly red\nready")
-  harbor.send("eve", "join eve green")
-  harbor.send("ann", "{one_line_burial}quit")
-  expect harbor.ask("eve", "who")
-    .contains("  red: 60 doubloons (polly [hired], who needs a partner)\n")
-
-  harbor.send("eve", "quit")
-  _ = harbor.ask("cy", "join cy blue")
-  expect harbor.ask("cy", "who") == "  blue: 0 doubloons (cy, who needs a partner)\n"
-  expect harbor.ask("cy", "reckoning") == no_reckoning
-}
-
-test "hands stay while the last person may come back, and then go, even from a round" {
-  var harbor = ann_alone("hire polly red\nhire flint blue\nhire gunn blue\n{each("", "ready")}")
-  harbor.hang_up("ann")
-  harbor.wait(30m - 1s)
-  expect harbor.ask("eve", "who").count("[hired]") == 3
-  harbor.wait(1s)
-  expect harbor.ask("eve", "who") == "Nobody has joined yet.\n"
-}
-
-test "everyone seated hears of a hiring and a dismissal, and only a hand can be dismissed" {
-  var harbor = ann_alone("")
-  _ = harbor.ask("eve", "join eve green")
-  _ = harbor.ask("bob", "who")
-  _ = harbor.receive("ann")
-  harbor.send("eve", "hire Polly red")
-  for name in ["ann", "eve"] {
-    expect harbor.receive(name) == "* eve hired polly for team red.\n"
-  }
-
-  expect harbor.ask("bob", "dismiss polly") == no_seat
-  expect harbor.ask("ann", "dismiss {each("ann", "eve", "nobody", "red", "é")}")
-    == "No hired hand has that name.\n"
-
-  harbor.send("ann", "dismiss POLLY")
-  for name in ["ann", "eve"] { expect harbor.receive(name) == "* ann dismissed polly.\n" }
-  expect harbor.receive("bob") == ""
-  expect not harbor.ask("ann", "who").contains("polly")
-}
-
-test "hands come and go during a round, but not those who are in it" {
-  var harbor = ann_alone("hire polly red\nready")
-  expect harbor.ask("ann", "dismiss polly") == "Wait until the round is over.\n"
-  harbor.send("ann", "hire flint blue\nhire gunn blue")
-  expect harbor.ask("ann", "dismiss gunn\nhire gunn blue")
-    .ends_with("* ann dismissed gunn.\n* ann hired gunn for team blue.\n")
-
-  told = reckoning_in(harbor.ask("ann", one_line_burial)) else panic("the round didn't end")
-  expect not told.contains("blue")
-  expect told.ends_with(
-    "---\nann (red): none\npolly (red): {holes_in(told, "polly (red)").join(" ")}\n"
-  )
-  expect harbor.ask("ann", "dismiss polly\nreckoning") == "* ann dismissed polly.\n{told}"
-
-  harbor.send("bob", "join bob red\nready")
-  harbor.send("ann", "ready")
-  expect harbor.receive("bob").contains("You bury.")
-  expect harbor.game().round?.teams == ["blue", "red"]
-}
-
 test "dismissing the hand of the only ready team calls off the countdown" {
   var harbor = red_pair_seated()
   expect harbor.ask("cy", "join cy blue\nhire polly blue\nready")
     .ends_with("* The island surfaces in 2:00, or when everyone is ready.\n")
   expect harbor.ask("ann", "look").ends_with("\n2:00 left. Waiting for ann, bob.\n")
   expect harbor.ask("ann", "dismiss polly\nlook").ends_with("\nWaiting for ann, bob.\n")
-}
-
-test "a team's score and its standing go with its last hand" {
-  var harbor = ann_alone("hire polly red\nhire flint blue\nhire gunn blue\nready", rounds: 2)
-  _ = harbor.ask("ann", "{one_line_burial}done")
-  expect purses_in(harbor.ask("ann", "dismiss flint\nwho"))["blue"] >= 30
-  expect purses_in(harbor.ask("ann", "dismiss gunn\nhire gunn blue\nwho"))["blue"] == 0
-  expect not harbor.game().roster.contenders.has("blue")
-}
-
-test "a person who takes a dismissed hand's name and seat isn't ready" {
-  var harbor = ann_alone("hire polly red\ndismiss polly\nready")
-  expect harbor.ask("polly", "join polly red").ends_with("\nWaiting for polly.\n{counting_down}")
-}
-
-// The two maps of each of three rounds, in which every person lets their time run out.
-fn maps_of_three_rounds(take harbor: Harbor) -> List<(Island, Island)> {
-  List.filled_by(3, _ => {
-    harbor.send_each(["ann", "bob"], "ready")
-    for _ in 0..2 { harbor.wait(5m) }
-    outcome = (harbor.game().ending else panic("no round has ended")).outcome
-    (outcome.old_map, outcome.later_map)
-  })
-}
-
-test "with a seed, the maps are the same with hands as without" {
-  maps = maps_of_three_rounds(red_pair_seated())
-  expect maps[0] != maps[1] and maps[1] != maps[2]
-  expect maps_of_three_rounds(ann_alone("hire polly red\nhire flint blue\nhire gunn blue")) == maps
-}
-
-// Onlookers
-
-const under_way = "A round is under way. If your team has two players, it will be in the next.\n"
-
-// Eve has joined green during the digging.
-fn eve_looking_on() -> Harbor {
-  var harbor = blue_has_passed()
-  harbor.send("ann", one_line_burial)
-  harbor.send("eve", "join eve green")
-  harbor.clear_output()
-  harbor
-}
-
-// What an onlooker should see once ann has buried by `one_line_burial`, with the map that di has.
-fn onlookers_view(edit harbor: Harbor, time_left: Str = "3:00") -> Text {
-  _ = harbor.receive("di")
-  map = harbor.ask("di", "look").lines()[1..14].join("\n")
-  expect map.contains("\n 9 ~ ~ ~ ~ ~ ~ . . . P . . . R . ~\n")
-  """
-    {under_way}{chart.legend}
-    {map}
-    Torn from team red's note: 6 paces south of the statue (1 square)
-    Team blue buried nothing.
-    {time_left} left. Waiting for bob, cy, di.
-
-    """
-}
-
-test "an onlooker is shown the later map and a line for each team, on joining and on `look`" {
-  var harbor = blue_has_passed()
-  harbor.send("ann", one_line_burial)
-  greeting = harbor.ask("eve", "join eve green")
-  expect greeting.cut_text("  rejoin {key_in(greeting)}\n").1 == onlookers_view(edit harbor)
-
-  harbor.wait(10s)
-  expect harbor.ask("eve", "look") == onlookers_view(edit harbor, "2:50")
-  expect harbor.ask("fay", "join fay green").ends_with(onlookers_view(edit harbor, "2:50"))
-}
-
-test "an onlooker in either role sees no map until the news that the island is back" {
-  var harbor = red_pair_seated()
-  harbor.join_each(["cy", "di"], "blue")
-  harbor.send("eve", "join eve green")
-  harbor.send_each(players + ["eve"], "ready")
-  waiting = "{under_way}5:00 left. Waiting for ann, cy.\n"
-  expect harbor.receive("eve").ends_with("the island surfaces ===\n{waiting}")
-  greeting = harbor.ask("fay", "join fay green")
-  expect greeting.ends_with("{key_in(greeting)}\n{waiting}")
-
-  harbor.clear_output()
-  onlooker = each("eve", "fay")
-  expect harbor.ask(onlooker, "look") == waiting
-  for line in ["read red", "try inland", "ideas J9", "ideas A1"] {
-    expect harbor.ask(onlooker, line) == "Only buriers see the island before it sinks.\n"
-  }
-
-  harbor.send("cy", "pass")
-  harbor.send("ann", one_line_burial)
-  expect harbor.receive(onlooker)
-    .ends_with("it comes back changed ===\n{onlookers_view(edit harbor)}")
-}
-
-test "an onlooker who is cut off needs their key to see the round again" {
-  var harbor = blue_has_passed()
-  harbor.send("ann", one_line_burial)
-  key = key_in(harbor.ask("eve", "join eve green"))
-  harbor.hang_up("eve")
-  _ = harbor.ask("eve", "")
-  for line in ["look", "read red", "try inland"] { expect harbor.ask("eve", line) == no_seat }
-  expect harbor.ask("eve", "rejoin {key}") == "Welcome back.\n{onlookers_view(edit harbor)}"
-}
-
-test "an onlooker who hires a teammate still only looks on, and plays the next round" {
-  var harbor = eve_looking_on()
-  _ = harbor.ask("eve", "hire polly green")
-  expect harbor.ask("eve", "look") == onlookers_view(edit harbor)
-  expect harbor.ask("eve", "dig J9") == not_in_round
-
-  harbor.send_each(["bob", "cy", "di"], "done")
-  told = reckoning_in(harbor.receive("eve")) else panic("the round didn't end")
-  expect not told.contains("green")
-
-  harbor.send_each(players + ["eve"], "ready")
-  news = harbor.receive("eve")
-  expect news.contains("=== Round 2 of 4") and news.contains("You bury.")
-}
-
-// The squares that have a star on the map that begins `reply`.
-fn starred_in(reply: Str) -> List<Square> {
-  rows = reply.lines()[1..13]
-  all_squares.filter(square => rows[square.row].get(4 + 2 * square.column) == '*')
-}
-
-test "an onlooker reads the torn line, and holds no other note" {
-  var harbor = eve_looking_on()
-  reading = harbor.ask("eve", "read red")
-  expect starred_in(reading) == [at("J9")]
-  expect reading.ends_with("\n* 6 paces south of the statue (1 square)\n")
-
-  team = each("blue", "green")
-  expect harbor.ask("eve", "read {team}") == "You hold no note from team {team}.\n"
-}
-
-test "an onlooker tries phrases and asks for ideas, and nobody else is sent anything" {
-  var harbor = eve_looking_on()
-  ideas = harbor.ask("di", "ideas J9")
-  marked = harbor.ask("eve", "try beside the tower")
-  expect starred_in(marked) == squares("K4 L4 K5 M5 K6 L6 M6 B7 C7 D7 D8")
-  expect marked.ends_with("\n* beside the tower (11 squares)\n")
-  expect harbor.ask("eve", "ideas A1") == "A1 is in the sea.\n"
-  expect harbor.ask("eve", "ideas J9") == ideas and ideas.starts_with("J9 is:\n")
-
-  harbor.send("eve", "look\nread red")
-  for name in players { expect harbor.receive(name) == "" }
-}
-
-const players_moves: List<Text> = ["write inland", "erase 1", "bury J9", "pass", "dig J9", "done"]
-
-test "an onlooker makes no move and isn't awaited, and nobody asks questions between rounds" {
-  var harbor = blue_has_passed()
-  _ = harbor.ask("eve", "join eve green")
-  for line in players_moves { expect harbor.ask("eve", line) == not_in_round }
-
-  harbor = eve_looking_on()
-  for line in players_moves { expect harbor.ask("eve", line) == not_in_round }
-  harbor.send_each(["bob", "cy", "di"], "done")
-  expect harbor.receive("eve").contains("""
-    Nobody found it.
-
-    --- Team blue buried nothing ---
-
-    --- The digs ---
-    ann (red): none
-    bob (red): none
-    cy (blue): none
-    di (blue): none
-
-    The scores so far:
-    """)
-
-  harbor.clear_output()
-  for line in ["read red", "try inland", "ideas J9"] {
-    for name in ["eve", "di"] { expect harbor.ask(name, line) == not_in_round }
-  }
-}
-
-test "an onlooker holds the same line of a longer note as a rival" {
-  roll = each(0..3)
-  var harbor = blue_has_passed()
-  Random.below.answer_next(roll)
-  harbor.send("ann", three_line_burial)
-  _ = harbor.ask("eve", "join eve green")
-  _ = harbor.receive("di")
-
-  torn = three_line_note.lines()[roll].trim_prefix("write ")
-  views = ["eve", "di"].map(name => harbor.ask(name, "look"))
-  lines = views.map(view => view.lines().filter(line => line.starts_with("Torn")).join("\n"))
-  expect lines[0] == lines[1] and lines[0].starts_with("Torn from team red's note: {torn} (")
-  expect harbor.ask("eve", "read red") == harbor.ask("di", "read red")
 }
 
 // Lost connections

@@ -1,13 +1,12 @@
 // What the tests in src/state/ play on. It's here because it needs State's private fields.
 import random
 import ./game { Settings }
-import ./helpers { at, cove, find_key, key_in, later_cove, one_line_burial }
+import ./helpers { at, cove, find_key, later_cove }
 import ./round { Round, Stage }
 import ./square { all_squares }
 import ./state/replies {
   called_off, counting_down, name_taken, no_reckoning, no_seat, offer, purses_in, reckoning_in,
 }
-import ./state/setups { ann_alone, players, red_has_won, red_pair_seated }
 
 // A server without its sockets, whose clock only moves when a test says so.
 pub type Harbor {
@@ -131,219 +130,6 @@ test "whatever players do, the game moves on, and is empty again once they've le
   state.advance(edit tx, now + 30m)
   expect state.game.round is none and state.game.round_number == 0
   expect state.game.roster.players.is_empty()
-}
-
-test "a countdown that was called off starts afresh for the next team that's ready" {
-  var harbor = red_pair_seated()
-  for (name, team) in [("cy", "blue"), ("di", "blue"), ("eve", "green")] {
-    harbor.send(name, "join {name} {team}")
-  }
-
-  harbor.send_each(["ann", "bob"], "ready")
-  expect harbor.receive("eve").ends_with("{counting_down}* bob (red) is ready.\n")
-  harbor.send("bob", "quit")
-  expect harbor.ask("eve", "look").ends_with("for round 1 of 4.\nWaiting for cy, di, eve.\n")
-
-  harbor.wait(3m)
-  harbor.send("cy", "ready")
-  for name in ["ann", "cy", "di", "eve"] { expect harbor.receive(name).ends_with(counting_down) }
-  expect harbor.game().round is none
-}
-
-test "dismissing the hand of the only ready team calls off the countdown" {
-  var harbor = red_pair_seated()
-  expect harbor.ask("cy", "join cy blue\nhire polly blue\nready")
-    .ends_with("* The island surfaces in 2:00, or when everyone is ready.\n")
-  expect harbor.ask("ann", "look").ends_with("\n2:00 left. Waiting for ann, bob.\n")
-  expect harbor.ask("ann", "dismiss polly\nlook").ends_with("\nWaiting for ann, bob.\n")
-}
-
-// Lost connections
-
-const no_such_key = "\nNo seat has that key.\n"
-
-// Ann and polly won 60 doubloons, and ann has just been cut off in round 2's digging. Returns her
-// key too.
-fn ann_cut_off() -> (Harbor, Text) {
-  var harbor = Harbor(rounds: 4)
-  key = key_in(harbor.ask("ann", "join ann red\nhire polly red\nready\n{one_line_burial}"))
-  expect harbor.ask("ann", "ready").contains("You have 2 digs.")
-  harbor.hang_up("ann")
-  (harbor, key)
-}
-
-test "the only person has her voyage back after 29 minutes" {
-  var (harbor, key) = ann_cut_off()
-  harbor.wait(each(63s, 29m, 30m - 1ms))
-  expect harbor.ask("ann", "rejoin {key}").ends_with("""
-    Welcome back.
-      red: 60 doubloons (ann and polly [hired]){offer} for round 3 of 4.
-    Waiting for ann.
-
-    """)
-  expect harbor.ask("ann", "reckoning").ends_with("---\npolly (red): none\nann (red): none\n")
-}
-
-test "after 30 minutes, the only person's voyage is abandoned" {
-  var (harbor, key) = ann_cut_off()
-  harbor.wait(1m)
-  harbor.wait(each(29m, 30m))
-  expect harbor.ask("ann", "rejoin {key}").ends_with(no_such_key)
-  expect harbor.ask("eve", "who").ends_with("\nNobody has joined yet.\n")
-}
-
-test "a refused join gives a kept seat one last minute, which another doesn't prolong" {
-  var (harbor, _) = ann_cut_off()
-  harbor.wait(5m)
-  expect harbor.ask("new", "join ann red").ends_with(name_taken)
-  harbor.wait(30s)
-  expect harbor.ask("new", "join ann red") == name_taken
-  harbor.wait(32s)
-  expect harbor.ask("new", "join ann red").ends_with("""
-      red: 0 doubloons (ann, who needs a partner)
-    Type `hire NAME red` for a partner.
-    Type `ready` for round 1 of 4.
-    Waiting for ann.
-
-    """)
-}
-
-test "when one player is back, the other's kept seat is awaited for a last minute" {
-  var (harbor, keys) = red_has_won()
-  for name in ["ann", "bob"] { harbor.hang_up(name) }
-  harbor.wait(5m)
-  view = harbor.ask("ann", "rejoin {keys[0]}")
-  expect view.contains("\n  red: 60 doubloons (ann and bob [away])\n")
-  expect view.ends_with("\nWaiting for ann, bob.\n")
-
-  elapsed = each(50s, 62s)
-  harbor.wait(elapsed)
-  reply = harbor.ask("bob", "rejoin {keys[1]}")
-  if elapsed == 50s {
-    expect reply.contains("Welcome back.\n  red: 60 doubloons (ann and bob)\n")
-  } else {
-    expect reply.ends_with(no_such_key)
-    expect harbor.ask("ann", "who") == "  red: 60 doubloons (ann, who needs a partner)\n"
-  }
-}
-
-test "a join that's seated or refused gives a whole last minute, even in the thirtieth" {
-  var (harbor, key) = ann_cut_off()
-  harbor.wait(29m + 50s)
-  harbor.send("eve", each("join eve green", "join eve red", "join polly green"))
-  elapsed = each(1m - 1ms, 1m)
-  harbor.wait(elapsed)
-  expect harbor.ask("ann", "rejoin {key}").contains("Welcome back.") == (elapsed < 1m)
-}
-
-test "a seat that's taken back in its last minute can be kept for 30 minutes again" {
-  var (harbor, key) = ann_cut_off()
-  harbor.wait(5m)
-  harbor.send("eve", "join eve red")
-  harbor.send("ann", "rejoin {key}")
-  harbor.hang_up("ann")
-  harbor.wait(29m)
-  expect harbor.ask("ann", "rejoin {key}").contains("  red: 60 doubloons")
-}
-
-test "a seat isn't kept for a player who quit, though a teammate's is" {
-  var (harbor, keys) = red_has_won()
-  harbor.send_each(["ann", "bob"], each("look", "ready"))
-  harbor.hang_up("bob")
-  harbor.send("ann", "quit")
-  harbor.hang_up("ann")
-  harbor.wait(5m)
-  expect harbor.ask("ann", "rejoin {keys[0]}").ends_with(no_such_key)
-  expect harbor.ask("bob", "rejoin {keys[1]}").contains("(bob, who needs a partner)")
-}
-
-test "no countdown runs while nobody is connected, and one starts afresh on a return" {
-  var harbor = Harbor()
-  key = key_in(harbor.ask("ann", "join ann red\nhire polly red"))
-  harbor.send("cy", "join cy blue")
-  harbor.send("ann", "ready")
-  harbor.wait(110s)
-  harbor.hang_up_all()
-  harbor.wait(each(0s, 20s, 10m))
-  expect harbor.ask("ann", "rejoin {key}").ends_with("1 of 2.\nWaiting for cy.\n{counting_down}")
-}
-
-test "a seat whose last minute ends in a round is held until the round does, and isn't kept again" {
-  var (harbor, keys) = red_has_won()
-  harbor.send("ann", "ready")
-  harbor.hang_up_all()
-  harbor.wait(5m)
-  expect harbor.ask("bob", "rejoin {keys[1]}\nready").contains("You bury.")
-  harbor.wait(2m)
-  expect harbor.ask("bob", "who") == "  red: 60 doubloons (ann [away] and bob)\n"
-
-  harbor.hang_up("bob")
-  harbor.wait(1m)
-  expect harbor.ask("eve", "who").ends_with("(bob [away], who needs a partner)\n")
-}
-
-// Countdowns
-
-test "a teammate who types nothing holds up the next round for just two minutes" {
-  var (harbor, _) = red_has_won()
-  expect harbor.ask("ann", "ready") == "You're ready.\n{counting_down}"
-  expect harbor.receive("bob") == "* ann (red) is ready.\n{counting_down}"
-
-  harbor.wait(2m - 1ms)
-  expect harbor.receive("ann") == ""
-  harbor.wait(1ms)
-  for name in ["ann", "bob"] {
-    news = harbor.receive(name)
-    expect news.starts_with("\n=== Round 2 of 4") and news.contains("You bury.") == (name == "bob")
-    expect not news.contains("The countdown is off.")
-  }
-}
-
-test "everyone seated is told when a dismissal calls off the countdown, and the next starts afresh" {
-  var harbor = ann_alone("")
-  harbor.send("cy", "join cy blue")
-  harbor.send("stranger", "who")
-  expect harbor.ask("ann", "hire polly red\nready").ends_with(counting_down)
-  harbor.wait(30s)
-  harbor.clear_output()
-
-  harbor.send("cy", "dismiss polly")
-  harbor.wait(1s)
-  for name in ["ann", "cy"] {
-    expect harbor.receive(name) == "* cy dismissed polly.\n{called_off}"
-  }
-
-  expect harbor.receive("stranger") == ""
-  expect harbor.ask("ann", "hire polly red") == "* ann hired polly for team red.\n{counting_down}"
-}
-
-test "a countdown goes on until the last ready player has lost their teammate" {
-  var harbor = red_pair_seated()
-  harbor.join_each(["cy", "di"], "blue")
-  harbor.send_each(["ann", "cy"], "ready")
-  for name in players {
-    expect harbor.receive(name).count("The island surfaces in") == 1
-  }
-
-  harbor.send("bob", "quit")
-  for name in ["ann", "cy"] { expect harbor.receive(name) == "* bob (red) has left.\n" }
-  harbor.send("di", "quit")
-  for name in ["ann", "cy"] {
-    expect harbor.receive(name) == "* di (blue) has left.\n{called_off}"
-  }
-}
-
-test "a countdown is called off when a lost connection's seat is freed, and not before" {
-  var (harbor, _) = red_has_won()
-  harbor.send(each("ann", "bob"), "ready")
-  harbor.send("eve", "join eve green")
-  harbor.hang_up("bob")
-  harbor.clear_output()
-  harbor.wait(1m - 1ms)
-  expect harbor.receive("ann") == ""
-  harbor.wait(1ms)
-  harbor.wait(2m)
-  for name in ["ann", "eve"] { expect harbor.receive(name) == called_off }
 }
 
 // Long games, in which players come and go at random. A lookout sits alone in a team, and keeps a

@@ -4,12 +4,11 @@
 Each hand's note, digs and pay are read from the reckonings, and checked against voyage.py's model
 of the phrases. An argument sets the number of rounds, for a closer measure of the hands' play.
 """
-import os
 import re
-import subprocess
 import sys
 
-from voyage import TEAMS, Client, Island, name_of
+from server import Client, running_server
+from voyage import TEAMS, Island, name_of
 
 ROUNDS = int(sys.argv[1]) if len(sys.argv) > 1 else 60
 PERSON = f"a{TEAMS[0][:15]}"
@@ -96,15 +95,8 @@ def play_voyage():
 
 
 def main():
-    command = [os.environ["PROGRAM"], "--listen", f"127.0.0.1:{os.environ['PORT']}",
-               "--rounds", str(ROUNDS)]
-    with subprocess.Popen(command, stdout=subprocess.PIPE) as server:
-        try:
-            assert server.stdout.readline().startswith(b"listening")
-            play_voyage()
-        finally:
-            server.terminate()
-    assert server.returncode == 0
+    with running_server("--rounds", str(ROUNDS)):
+        play_voyage()
 
 
 if __name__ == "__main__":

@@ -4,12 +4,11 @@
 One person plays with nine hands. What the onlooker is shown is checked against what that rival is
 shown, and against voyage.py's model of the phrases. An argument sets the number of rounds.
 """
-import os
 import re
-import subprocess
 import sys
 
-from voyage import TEAMS, Client, Island, name_of
+from server import Client, running_server
+from voyage import TEAMS, Island, name_of
 
 ROUNDS = int(sys.argv[1]) if len(sys.argv) > 1 else 10
 PLAYING = TEAMS[:5]
@@ -64,14 +63,8 @@ def follow_voyage():
 
 
 def main():
-    command = [os.environ["PROGRAM"], "--listen", f"127.0.0.1:{os.environ['PORT']}"]
-    with subprocess.Popen(command, stdout=subprocess.PIPE) as server:
-        try:
-            assert server.stdout.readline().startswith(b"listening")
-            follow_voyage()
-        finally:
-            server.terminate()
-    assert server.returncode == 0
+    with running_server():
+        follow_voyage()
 
 
 if __name__ == "__main__":

@@ -4,11 +4,10 @@
 The bots see only what a player sees. They read the drawn maps with their own model of the
 phrases, and check each acceptance, clue, report and score against it.
 """
-import os
 import random
 import re
-import socket
-import subprocess
+
+from server import Client, running_server
 
 ROUNDS = 6
 TEAMS = [f"team{number}".ljust(16, "x") for number in range(6)]
@@ -73,23 +72,6 @@ class Island:
     def best_guesses(self, note):
         squares = rng.sample(sorted(self.land), len(self.land))
         return sorted(squares, key=lambda at: -sum(at in self.read([line]) for line in note))[:2]
-
-
-class Client:
-    def __init__(self):
-        self.socket = socket.create_connection(("127.0.0.1", int(os.environ["PORT"])), timeout=30)
-        self.lines = self.socket.makefile()
-
-    def send(self, line):
-        self.socket.sendall(f"{line}\r\n".encode())
-
-    def until(self, pattern):
-        text = ""
-        for line in self.lines:
-            text += line
-            if re.search(pattern, line):
-                return text
-        raise AssertionError(f"closed before {pattern!r}:\n{text}")
 
 
 def bury(burier, island):
@@ -199,19 +181,12 @@ def play_voyage():
 
 
 def main():
-    command = [os.environ["PROGRAM"], "--listen", f"127.0.0.1:{os.environ['PORT']}",
-               "--rounds", str(ROUNDS), "--seed", "1"]
-    with subprocess.Popen(command, stdout=subprocess.PIPE) as server:
-        try:
-            assert server.stdout.readline().startswith(b"listening")
-            crowd = [Client() for _ in range(100)]
-            play_voyage()
-            for onlooker in crowd:
-                onlooker.send("join late comers")
-                assert "~" not in onlooker.until("no room for another team")
-        finally:
-            server.terminate()
-    assert server.returncode == 0
+    with running_server("--rounds", str(ROUNDS), "--seed", "1"):
+        crowd = [Client() for _ in range(100)]
+        play_voyage()
+        for latecomer in crowd:
+            latecomer.send("join late comers")
+            assert "~" not in latecomer.until("no room for another team")
 
 
 if __name__ == "__main__":

@@ -343,3 +343,21 @@ test "a shutdown doesn't wait for an idle client" with scenarios {
     expect elapsed_ms < 1000
   })
 }
+
+test "an idle client is told of a shutdown, and its connection is closed" with scenarios {
+  with_server(() => {
+    _ = receive("ann")
+    send_sigterm()
+    reply = write_bytes("ann", "", 1s)
+    expect reply.bytes() == "The server is shutting down.\n" and reply.is_closed()
+  })
+}
+
+test "the server doesn't start with a bad option, and names it" with scenarios {
+  (option, value) = each(("--rounds", "0"), ("--bury-time", "500ms"))
+  scenarios.run(main, autostart: false, () => {
+    ending = scenarios.run_command("--listen 127.0.0.1:8090 {option} {value}")
+    expect ending.exit_code == 2 and ending.stdout == ""
+    expect ending.stderr.contains(option)
+  })
+}

@@ -80,6 +80,20 @@ test "a join that's seated or refused gives a whole last minute, even in the thi
   expect harbor.ask("ann", "rejoin {key}").contains("Welcome back.") == (elapsed < 1m)
 }
 
+test "a join that isn't well formed is a typo, and starts no last minute" {
+  var harbor = Harbor()
+  key = key_in(harbor.ask("ann", "join ann red\nhire polly red\nready\n{one_line_burial}"))
+  harbor.hang_up("ann")
+  harbor.wait(65s)
+  expect harbor.ask("new", "join Ann! red").ends_with(
+    "\nType `join NAME TEAM`. Each is one word of up to 16 letters (a to z) or digits.\n"
+  )
+
+  harbor.wait(65s)
+  expect harbor.ask("ann", "rejoin {key}")
+    .contains("\nWelcome back.\n  red: 60 doubloons (ann and polly [hired])\n")
+}
+
 test "a seat that's taken back in its last minute can be kept for 30 minutes again" {
   var (harbor, key) = ann_cut_off()
   harbor.wait(5m)

@@ -1,7 +1,7 @@
-// The list of digs, and repeating a reckoning.
+// What a reckoning lists, and asking for it again.
 import /src/helpers { one_line_burial }
 import ./replies { no_reckoning, no_seat, offer, reckoning_in }
-import ./setups { blue_short_handed, red_pair_seated }
+import ./setups { ann_burying, blue_short_handed, red_pair_seated }
 
 const second_island_burial = "write 1 pace south of the arch\nbury G8"
 
@@ -62,6 +62,21 @@ test "a newcomer is told the same winners, though they've left, while any seat i
   expect harbor.ask("eve", "join eve green").contains(offer)
   harbor.wait(1s)
   expect harbor.ask("eve", "reckoning") == told
+}
+
+test "a chest that the sea covered is found, and its report says what the sea took" {
+  var harbor = ann_burying()
+  harbor.send("ann", "write 2 paces east of the arch\nwrite within 1 pace of the cairn\nbury K2")
+  report = harbor.ask("bob", "dig K2\ndone").replace(" (torn off)", "")
+  expect report.contains("""
+    "within 1 pace of the cairn": NO LONGER TRUE
+        covered 14 squares then, and 9 now
+        the sea took the cairn on K2
+        the coast wore back
+        lost J2 K2 J3 K3 L3
+    Read today,
+    """)
+  expect report.contains("\nThe sea now covers the chest.\nFound by red (+60).\n\n--- The digs")
 }
 
 test "the digs follow the last report, and come before the scores" {

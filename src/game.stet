@@ -54,6 +54,14 @@ pub fn Game.new(settings: Settings, seed: Int?) -> Game {
 
 pub fn Game.is_voyage_over(self) -> Bool { @round is none and @round_number == @settings.rounds }
 
+// A round has been asked for, and starts by the deadline. The claim is here because those of
+// `advance` rely on this word.
+pub fn Game.is_counting_down(self) -> Bool {
+  claim result == (@round is none and @deadline is not none)
+
+  @round is none and @deadline is not none
+}
+
 // A team that wasn't whole when the round began sits it out.
 pub fn Game.is_playing(self, player: Player) -> Bool {
   @round is some(current) and current.teams.has(player.seat.team)
@@ -307,6 +315,7 @@ fn Game.is_due(self, now: MonotonicTime) -> Bool {
   @awaited(now).is_empty() or (@deadline is some(limit) and now >= limit)
 }
 
+// The step between rounds: it starts a countdown, calls one off, or starts a round.
 fn Game.gather(edit self, now: MonotonicTime) -> Event? {
   proved require @round is none
 
@@ -342,7 +351,7 @@ fn Game.gather(edit self, now: MonotonicTime) -> Event? {
 
   if not @roster.is_anyone_connected()
       or not players.any(player => @is_ready_with_teammate(player)) {
-    if @deadline is none { return none }
+    if not @is_counting_down() { return none }
     @deadline = none
     return :called_off
   }
@@ -357,7 +366,7 @@ fn Game.gather(edit self, now: MonotonicTime) -> Event? {
     return :surfaced
   }
 
-  if @deadline is not none { return none }
+  if @is_counting_down() { return none }
   @deadline = now + countdown
   :counting_down
 }
@@ -424,6 +433,7 @@ fn Game.start_stage(edit self, now: MonotonicTime, length: Duration) {
   }
 }
 
+// The step during a round: it gives a warning, or ends the stage.
 fn Game.play(edit self, now: MonotonicTime) -> Event? {
   proved require every player in @roster.players {
     @is_playing(player) or not player.has_lapsed(now)
@@ -462,11 +472,7 @@ fn Game.play(edit self, now: MonotonicTime) -> Event? {
     }
   }
 
-  if not @is_due(now) {
-    if @has_warned or not @is_near_deadline(now) { return none }
-    @has_warned = true
-    return :running_out
-  }
+  if not @is_due(now) { return @warn(now) }
 
   edit current = @round else panic("no round is being played")
   if current.stage is :burying {
@@ -476,6 +482,19 @@ fn Game.play(edit self, now: MonotonicTime) -> Event? {
   }
 
   finished = current.finish()
+  :reckoned(@reckon(finished, now))
+}
+
+// Gives a stage's one warning, once its deadline is near.
+fn Game.warn(edit self, now: MonotonicTime) -> Event? {
+  is_near = @deadline is some(limit) and limit - now <= last_call
+  if @has_warned or not is_near { return none }
+  @has_warned = true
+  :running_out
+}
+
+// Ends the round, pays its teams, and keeps what there is to tell of it.
+fn Game.reckon(edit self, take finished: Outcome, now: MonotonicTime) -> Ending {
   names = @roster.names()
   @roster.settle(finished)
   @round = none
@@ -490,9 +509,5 @@ fn Game.play(edit self, now: MonotonicTime) -> Event? {
 
   @roster.free_seats([], now)  // The scores that follow mustn't show those who have gone.
   @ending = Frozen.of(ending)
-  :reckoned(ending)
-}
-
-fn Game.is_near_deadline(self, now: MonotonicTime) -> Bool {
-  @deadline is some(limit) and limit - now <= last_call
+  ending
 }

@@ -149,9 +149,7 @@ test "whoever comes and goes, a countdown that a player knows of ends in a round
         crew.harbor.seated(),
         name => (name, expects_a_round(beliefs.get(name) else false, news[name])),
       )
-      expect beliefs.all(
-        (_, belief) => belief == (game.round is none and game.deadline is not none)
-      )
+      expect beliefs.all((_, belief) => belief == game.is_counting_down())
       times_called_off += news.count((_, text) => text.contains(called_off))
     }
   }

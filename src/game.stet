@@ -54,13 +54,8 @@ pub fn Game.new(settings: Settings, seed: Int?) -> Game {
 
 pub fn Game.is_voyage_over(self) -> Bool { @round is none and @round_number == @settings.rounds }
 
-// A round has been asked for, and starts by the deadline. The claim is here because those of
-// `advance` rely on this word.
-pub fn Game.is_counting_down(self) -> Bool {
-  claim result == (@round is none and @deadline is not none)
-
-  @round is none and @deadline is not none
-}
+// A round has been asked for, and starts by the deadline.
+pub fn Game.is_counting_down(self) -> Bool { @round is none and @deadline is not none }
 
 // A team that wasn't whole when the round began sits it out.
 pub fn Game.is_playing(self, player: Player) -> Bool {
@@ -105,12 +100,12 @@ pub spec fn Game.is_stalled(self, now: MonotonicTime) -> Bool {
   }
 }
 
-// A team of two has a ready person in it.
-spec fn Game.has_ready_team(self) -> Bool {
-  any one in @roster.players {
+// One of the people who are `ready` is in a team of two.
+spec fn has_ready_team(players: [Player], ready: Set<Text>) -> Bool {
+  any one in players {
     one.presence is not :hired
-      and @ready.has(one.name)
-      and any other in @roster.players { other.seat == one.seat.mate() }
+      and ready.has(one.name)
+      and any other in players { other.seat == one.seat.mate() }
   }
 }
 
@@ -120,42 +115,71 @@ spec fn is_fresh(rng: Rng, seed: Int, seeds: Int) -> Bool {
 }
 
 // Takes the next step, if one is due. Call it until it returns none.
+//
+// All that the clock promises is claimed here, by subject: the countdown, stages, hands, seats,
+// scores, the reckoning and islands. The claims of the private methods below are steps of the
+// proof, unless they say otherwise.
 pub fn Game.advance(edit self, now: MonotonicTime) -> Event? {
-  // A round starts with a deadline, which isn't put off while its stage lasts.
-  claim if old @round is none and @round is not none { @deadline == now + @settings.bury_time }
-  claim if @round is not none and @round?.stage == old @round?.stage { @deadline == old @deadline }
-  claim if old @round?.stage == :burying and @round?.stage == :digging {
-    @deadline == now + @settings.dig_time
-  }
+  spec was_counting_down = (old self).is_counting_down()
 
-  // Between rounds, the clock runs only while a team of two has a ready person.
-  claim if @round is none and @deadline is not none { @has_ready_team() }
+  // THE COUNTDOWN
 
-  // No countdown runs, and no round starts, while nobody is connected.
+  // It runs only while a team of two has a ready person, and a round starts only with one.
+  claim if @is_counting_down() { has_ready_team(@roster.players, @ready) }
+  claim if result is some(:surfaced) { has_ready_team(@roster.players, old @ready) }
+
+  // Neither happens while nobody is connected.
   claim if old @round is none and @deadline is not none {
     any player in @roster.players { player.presence is :here(_) }
   }
 
-  // A countdown is announced as it starts, and is never shortened or put off.
-  claim if old @round is none and @round is none and @deadline is not none {
-    if old @deadline is none {
-      result is some(:counting_down) and @deadline == now + countdown
-    } else {
-      @deadline == old @deadline
+  // Nobody can put off the round of a player who is ready for it.
+  claim if result is none { not @is_stalled(now) }
+
+  // It's announced as it starts, lasts two minutes, and is never shortened or put off.
+  claim (result is some(:counting_down)) == (@is_counting_down() and not was_counting_down)
+  claim if @is_counting_down() {
+    if was_counting_down { @deadline == old @deadline } else { @deadline == now + 2m }
+  }
+
+  // No round starts before it has run out, unless everyone is ready or gone.
+  claim if result is some(:surfaced) {
+    (old @deadline is some(limit) and now >= limit) or every player in old @roster.players {
+      (old @ready).has(player.name) or player.is_hired() or player.is_gone(now)
     }
   }
 
   // It's called off just when it ends without a round.
-  claim (result is some(:called_off))
-    == (old @round is none and old @deadline is not none and @deadline is none)
+  claim (result is some(:called_off)) == (was_counting_down and @deadline is none)
 
-  // It isn't called off while a team of two has a ready person, and anyone is connected.
+  // That isn't while a team of two has a ready person, and anyone is connected.
   claim if result is some(:called_off) {
-    not @has_ready_team() or every player in @roster.players { player.presence is not :here(_) }
+    not has_ready_team(@roster.players, @ready)
+      or every player in @roster.players { player.presence is not :here(_) }
   }
 
-  // Only `gather` starts a round, so its claim about the countdown covers them all.
-  claim if old @round is none and @round is not none { Game.gather returned some(:surfaced) }
+  // STAGES
+
+  // A round is announced as it starts, and one that goes on is the same round.
+  claim (result is some(:surfaced)) == (old @round is none and @round is not none)
+  claim if old @round is some(was) and @round is some(current) { current.continues(was) }
+
+  // Every team of two is in it, even a team of two hands.
+  claim if result is some(:surfaced) and @round is some(current) {
+    every one in @roster.players {
+      if any other in @roster.players { other.seat == one.seat.mate() } {
+        current.teams.has(one.seat.team)
+      }
+    }
+  }
+
+  // Each stage starts with a deadline, which isn't put off while it lasts.
+  claim if result is some(:surfaced) { @deadline == now + @settings.bury_time }
+  claim if old @round?.stage == :burying and @round?.stage == :digging {
+    @deadline == now + @settings.dig_time
+  }
+
+  claim if @round is not none and @round?.stage == old @round?.stage { @deadline == old @deadline }
 
   // Whatever the players do, no stage outlasts its deadline.
   claim if old @round is some(was) and old @deadline is some(limit) and now >= limit {
@@ -164,8 +188,23 @@ pub fn Game.advance(edit self, now: MonotonicTime) -> Event? {
 
   claim if result is none { not @is_overdue(now) }
 
-  // Nobody can put off the round of a player who is ready for it.
-  claim if result is none { not @is_stalled(now) }
+  // A stage ends early only if every person who still had a part to play in it has gone.
+  claim if old @round is some(was)
+      and @round?.stage != was.stage
+      and not (old self).is_overdue(now) {
+    every player in old @roster.players {
+      if was.teams.has(player.seat.team) and was.is_waiting_for(player.seat) {
+        match player.presence {
+          :here(_) => false
+          :away(since) => now >= since + 1m
+          :leaving(at) => now >= at
+          :kept(_) | :hired => true
+        }
+      }
+    }
+  }
+
+  // HANDS
 
   // Hands never hold up a stage. It goes on only while it's waiting for a person.
   claim if @round is some(current) and result is none | some(:running_out) {
@@ -185,27 +224,10 @@ pub fn Game.advance(edit self, now: MonotonicTime) -> Event? {
     @roster.players.is_empty() or any player in @roster.players { player.presence is not :hired }
   }
 
-  // Hands move only as a stage opens.
+  // Hands move only as a stage opens, and `start_stage` promises that it moves for nobody else.
   claim never uses hand.take_turn except [Game.start_stage]
 
-  // A stage ends early only if every person who still had a part to play in it has gone.
-  claim if old @round is some(was)
-      and @round?.stage != was.stage
-      and not (old self).is_overdue(now) {
-    every player in old @roster.players {
-      if was.teams.has(player.seat.team) and was.is_waiting_for(player.seat) {
-        match player.presence {
-          :here(_) => false
-          :away(since) => now >= since + 1m
-          :leaving(at) => now >= at
-          :kept(_) | :hired => true
-        }
-      }
-    }
-  }
-
-  // A round that goes on is the same round.
-  claim if old @round is some(was) and @round is some(current) { current.continues(was) }
+  // SEATS
 
   // While a round lasts, all of its players keep their seats, even those who have gone.
   claim if old @round is some(was) and @round is not none {
@@ -228,11 +250,7 @@ pub fn Game.advance(edit self, now: MonotonicTime) -> Event? {
     every player in @roster.players { player.presence is :kept(_) or not player.is_gone(now) }
   }
 
-  // Each round is reckoned once, as it ends, by its own chests and digs.
-  claim (result is some(:reckoned(_))) == (old @round is not none and @round is none)
-  claim if result is some(:reckoned(ending)) {
-    old @round is some(was) and was.ends_as(ending.outcome)
-  }
+  // SCORES
 
   // A purse grows by just its team's shares at a reckoning, and is emptied only for a new voyage.
   claim every team, purse in @roster.doubloons {
@@ -280,12 +298,22 @@ pub fn Game.advance(edit self, now: MonotonicTime) -> Event? {
     }
   }
 
+  // THE RECKONING
+
+  // Each round is reckoned once, as it ends, by its own chests and digs.
+  claim (result is some(:reckoned(_))) == (old @round is not none and @round is none)
+  claim if result is some(:reckoned(ending)) {
+    old @round is some(was) and was.ends_as(ending.outcome)
+  }
+
   // What's kept is the reckoning that was announced, until the next or until every seat is freed.
   claim match result {
     some(:reckoned(ending)) => @ending is some(kept) and identical(kept.value, ending)
     _ if @round is none and @roster.players.is_empty() => @ending is none
     else => identical(@ending, old @ending)
   }
+
+  // ISLANDS
 
   // Every round is played on a newly raised island, and on what a century made of that island.
   claim before Round.new(_, old_map, later_map) {
@@ -322,17 +350,14 @@ fn Game.gather(edit self, now: MonotonicTime) -> Event? {
   claim (@round is not none) == (result is some(:surfaced))
   claim if @round is not none { @deadline == now + @settings.bury_time }
 
-  // Hands never start a round by themselves.
-  claim if result is some(:surfaced) { (old self).has_ready_team() }
+  claim if result is some(:surfaced) { has_ready_team(old @roster.players, old @ready) }
 
-  // No round starts before its countdown has run out, unless everyone is ready or gone.
   claim if result is some(:surfaced) {
     (old @deadline is some(limit) and now >= limit) or every player in old @roster.players {
       (old @ready).has(player.name) or player.is_hired() or player.is_gone(now)
     }
   }
 
-  // Only a new voyage touches the scores.
   claim if result is some(:surfaced) and old @round_number == @settings.rounds {
     @roster.contenders.is_empty() and every team, purse in @roster.doubloons {
       purse == 0 and (old @roster.doubloons).has(team)
@@ -356,7 +381,7 @@ fn Game.gather(edit self, now: MonotonicTime) -> Event? {
     return :called_off
   }
 
-  prove @has_ready_team()
+  prove has_ready_team(@roster.players, @ready)
   prove every player in @roster.players {
     if @ready.has(player.name) { (old @ready).has(player.name) }
   }
@@ -381,7 +406,6 @@ fn Game.is_ready_with_teammate(self, player: Player) -> Bool {
 fn Game.start_round(edit self, now: MonotonicTime) {
   claim @deadline == now + @settings.bury_time
 
-  // Every whole team is in the round, even a team of two hands.
   claim @round is some(current) and every one in @roster.players {
     if any other in @roster.players { other.seat == one.seat.mate() } {
       current.teams.has(one.seat.team)
@@ -410,7 +434,7 @@ fn Game.reseed(edit self) {
 }
 
 fn Game.start_stage(edit self, now: MonotonicTime, length: Duration) {
-  // The server moves only for hands, and only for those that are in the round.
+  // This is a promise: the server moves only for hands, and only for those that are in the round.
   claim before hand.take_turn(current, seat) {
     current.teams.has(seat.team)
       and any player in old @roster.players { player.seat == seat and player.presence is :hired }

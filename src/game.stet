@@ -197,8 +197,8 @@ pub fn Game.advance(edit self, now: MonotonicTime) -> Event? {
         match player.presence {
           :here(_) => false
           :away(since) => now >= since + 1m
-          :leaving(at) => now >= at
-          :kept(_) | :hired => true
+          :last_minute(until) => now >= until
+          :kept(_) | :quit | :hired => true
         }
       }
     }

@@ -66,7 +66,7 @@ test "the countdown stops if the ready team breaks up" {
   now = Clock.monotonic()
   game.make_ready(2)
   expect game.advance(now) is :counting_down
-  game.roster.quit(ClientId(0), now)
+  game.roster.quit(ClientId(0))
   expect game.advance(now + 2m) is :called_off
   expect game.advance(now + 2m) is none
 }
@@ -86,7 +86,7 @@ test "a round waits a minute for a lost connection, and keeps the seat to its en
   var game = two_teams()
   now = Clock.monotonic()
   game.begin(now)
-  game.roster.quit(ClientId(0), now)
+  game.roster.quit(ClientId(0))
   game.roster.lose_connection(ClientId(2), now)
   expect game.advance(now + 59s) is none
   expect game.advance(now + 1m) is :returned
@@ -159,7 +159,7 @@ test "a newcomer isn't ready for having the name of a ready player who left" {
   var game = two_teams()
   now = Clock.monotonic()
   game.make_ready(1)
-  game.roster.quit(ClientId(0), now)
+  game.roster.quit(ClientId(0))
   expect game.advance(now) is none
   game.roster.join(ClientId(9), "ann", "red", "another key")
   expect game.awaited(now).any(player => player.name == "ann")

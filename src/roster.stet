@@ -10,12 +10,28 @@ const keep_time = 30m  // how long after the loss its seat is kept, if nobody el
 // Everyone sees a name, so it mustn't be able to pass for a message or control a terminal.
 pub type Name = Text where 1 <= it.size <= 16, it.bytes.all(byte => byte is 'a'..='z' | '0'..='9')
 
+// A person's seat starts `here`, and `Roster.rejoin` brings it back there from any other case.
+//
+//   here         becomes `away` if the connection is lost, or `quit`
+//   away         lapses after a minute, but then becomes `kept` if nobody is connected
+//   kept         lapses 30 minutes after the loss, or becomes `last_minute` if anyone comes
+//   last_minute  lapses when that minute is up
+//   quit         lapses at once
+//
+// A seat that has lapsed is kept or freed only once its team isn't in a round.
 pub type Presence =
   | here(ClientId)
-  | away(since: MonotonicTime)  // The connection was lost.
-  | kept(until: MonotonicTime)  // The seat would have been freed, but nobody was connected.
-  | leaving(at: MonotonicTime)  // The player quit, or a kept seat has its last minute.
+  | away(since: MonotonicTime)
+  | kept(until: MonotonicTime)
+  | last_minute(until: MonotonicTime)
+  | quit
   | hired
+
+// What the game owes a player at some moment.
+type Hold =
+  | awaited  // They have their seat, and the game waits for them.
+  | kept     // They have their seat, but nothing waits for them.
+  | lapsed   // Only a round holds their seat.
 
 pub type Player {
   pub readonly name: Name,
@@ -26,27 +42,26 @@ pub type Player {
 
 pub fn Player.is_hired(self) -> Bool { @presence is :hired }
 
-// Nothing waits for a player who is gone.
-pub fn Player.is_gone(self, now: MonotonicTime) -> Bool {
+fn Player.hold(self, now: MonotonicTime) -> Hold {
   match @presence {
-    :away(since) => now >= since + grace
-    :kept(_) => true
-    :leaving(at) => now >= at
-    :here(_) | :hired => false
+    :here(_) | :hired => :awaited
+    :away(since) if now < since + grace => :awaited
+    :kept(until) if now < until => :kept
+    :last_minute(until) if now < until => :awaited
+    :away(_) | :kept(_) | :last_minute(_) | :quit => :lapsed
   }
 }
 
-// Only a round holds the seat of a player whose time has lapsed.
-pub fn Player.has_lapsed(self, now: MonotonicTime) -> Bool {
-  if @presence is :kept(until) { now >= until } else { @is_gone(now) }
-}
+pub fn Player.is_gone(self, now: MonotonicTime) -> Bool { @hold(now) is not :awaited }
+
+pub fn Player.has_lapsed(self, now: MonotonicTime) -> Bool { @hold(now) is :lapsed }
 
 // The connection was lost less than 30 minutes ago, and no last minute has been given.
 pub spec fn Player.may_be_kept(self, now: MonotonicTime) -> Bool {
   match @presence {
     :away(since) => now < since + 30m
     :kept(until) => now < until
-    :here(_) | :leaving(_) | :hired => false
+    :here(_) | :last_minute(_) | :quit | :hired => false
   }
 }
 
@@ -213,15 +228,15 @@ pub fn Roster.lose_connection(edit self, client: ClientId, now: MonotonicTime) {
   if @find(client) is some(index) { @players[index].presence = :away(now) }
 }
 
-pub fn Roster.quit(edit self, client: ClientId, now: MonotonicTime) {
-  if @find(client) is some(index) { @players[index].presence = :leaving(now) }
+pub fn Roster.quit(edit self, client: ClientId) {
+  if @find(client) is some(index) { @players[index].presence = :quit }
 }
 
 // Gives each kept seat one last minute, since someone has come who may want it.
 pub fn Roster.stop_keeping(edit self, now: MonotonicTime) {
   @players = @players.map(player => {
     if player.presence is :kept(_) {
-      Player { ..player, presence: :leaving(now + grace) }
+      Player { ..player, presence: :last_minute(now + grace) }
     } else {
       player
     }

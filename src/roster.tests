@@ -46,7 +46,7 @@ test "while anyone is connected, a seat is held for a minute, or as long as its 
   var roster = red_team()
   roster.join(stranger, "eve", "blue", "eve's key")
   now = Clock.monotonic()
-  roster.quit(ann, now)
+  roster.quit(ann)
   roster.lose_connection(bob, now)
 
   roster.free_seats(["red"], now + 1h)

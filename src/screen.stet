@@ -139,7 +139,7 @@ fn members(players: Roster, team: Str) -> Text {
     .filter(player => player.seat.team == team)
     .map(player => match player.presence {
       :here(_) => "{player.name}"
-      :away(_) | :kept(_) | :leaving(_) => "{player.name} [away]"
+      :away(_) | :kept(_) | :last_minute(_) | :quit => "{player.name} [away]"
       :hired => "{player.name} [hired]"
     })
 

@@ -117,7 +117,7 @@ fn State.run(edit self, edit tx: Tx, client: ClientId, request: Command, now: Mo
           and (player.presence == was.presence
             or (was.presence == :here(client) and request is :quit)
             or (request is :rejoin(key) and was.has_key(key))
-            or (was.presence is :kept(_) and player.presence == :leaving(now + 1m)))
+            or (was.presence is :kept(_) and player.presence == :last_minute(now + 1m)))
       }
   }
 
@@ -200,7 +200,7 @@ fn State.run(edit self, edit tx: Tx, client: ClientId, request: Command, now: Mo
     :play(move) => @play(edit tx, client, move)
     :quit => {
       @announce(edit tx, client, :left)
-      @game.roster.quit(client, now)
+      @game.roster.quit(client)
       @clients.dismiss(edit tx, client, "Fair winds.")
     }
   }

@@ -335,7 +335,7 @@ pub fn Game.advance(edit self, now: MonotonicTime) -> Event? {
 
   claim before Round.new(_, _, _) { (old @is_seeded) or Random.below.calls.size >= 2 }
 
-  @roster.free_seats(@round?.teams else [], now)
+  @roster.keep_or_free_seats(@round?.teams else [], now)
   if @round is none { @gather(now) } else { @play(now) }
 }
 
@@ -531,7 +531,7 @@ fn Game.reckon(edit self, take finished: Outcome, now: MonotonicTime) -> Ending 
     winners: if @is_voyage_over() { @roster.leaders() } else { none },
   }
 
-  @roster.free_seats([], now)  // The scores that follow mustn't show those who have gone.
+  @roster.keep_or_free_seats([], now)  // The scores that follow mustn't show those who have gone.
   @ending = Frozen.of(ending)
   ending
 }

@@ -4,8 +4,8 @@ import ./clients { ClientId }
 import ./outcome { Outcome, max_teams }
 import ./round { Role, Seat }
 
-const grace = 1m       // how long a lost connection is waited for
-const keep_time = 30m  // how long after the loss its seat is kept, if nobody else is there
+const grace = 1m        // how long a lost connection is waited for
+const keep_limit = 30m  // how long after the loss its seat is kept, if nobody else is there
 
 // Everyone sees a name, so it mustn't be able to pass for a message or control a terminal.
 pub type Name = Text where 1 <= it.size <= 16, it.bytes.all(byte => byte is 'a'..='z' | '0'..='9')
@@ -116,7 +116,7 @@ pub type Roster {
   }
 
   // A connection only comes to speak for a player by joining or rejoining, and no key is changed.
-  claim every method except [join, hire, rejoin] {
+  claim every method except [join, hire, seat_newcomer, rejoin] {
     every player in @players {
       any was in old @players {
         was.name == player.name
@@ -170,8 +170,7 @@ pub fn Roster.join(edit self, client: ClientId, name: Name, team: Name, key: Str
   }
 
   if @find(client) is not none { fail Refusal.already_joined }
-  @players.push(Player { name, seat: @seat_for(name, team), presence: :here(client), key })
-  if not @doubloons.has(team) { @doubloons[team] = 0 }
+  @seat_newcomer(name, team, :here(client), key)
 }
 
 pub fn Roster.hire(edit self, name: Name, team: Name) {
@@ -186,17 +185,20 @@ pub fn Roster.hire(edit self, name: Name, team: Name) {
     identical(self, old self)
   }
 
-  @players.push(Player { name, seat: @seat_for(name, team), presence: :hired, key: none })
-  if not @doubloons.has(team) { @doubloons[team] = 0 }
+  @seat_newcomer(name, team, :hired, key: none)
 }
 
-// The seat that a newcomer gets, whether a person or a hand. A team's first player buries first.
-fn Roster.seat_for(self, name: Name, team: Name) -> Seat {
+// Seats a person or a hand. A team's first player buries first.
+fn Roster.seat_newcomer(edit self, name: Name, team: Name, presence: Presence, take key: Text?) {
+  proved require (key is none) == (presence is :hired)
+
   if @players.any(player => player.name == name) { fail Refusal.name_taken }
   if @doubloons.size >= max_teams and not @doubloons.has(team) { fail Refusal.too_many_teams }
   role = Role.all.first_where(role => @player_in(Seat { team, role }) is none)
     else fail Refusal.team_full
-  Seat { team, role }
+
+  @players.push(Player { name, seat: Seat { team, role }, presence, key })
+  if not @doubloons.has(team) { @doubloons[team] = 0 }
 }
 
 // Moves a player to a new connection, and returns where they were.
@@ -233,7 +235,7 @@ pub fn Roster.quit(edit self, client: ClientId) {
 }
 
 // Gives each kept seat one last minute, since someone has come who may want it.
-pub fn Roster.stop_keeping(edit self, now: MonotonicTime) {
+pub fn Roster.give_last_minute(edit self, now: MonotonicTime) {
   @players = @players.map(player => {
     if player.presence is :kept(_) {
       Player { ..player, presence: :last_minute(now + grace) }
@@ -243,10 +245,10 @@ pub fn Roster.stop_keeping(edit self, now: MonotonicTime) {
   })
 }
 
-// Frees the seats of those who have gone, unless they're kept, and the hands' too once no person
-// has one. The teams that are `playing` hold theirs, or a rival could sit down in one and read the
-// whole note.
-pub fn Roster.free_seats(edit self, playing: [Text], now: MonotonicTime) {
+// Deals with each seat that has lapsed: it's kept if it may be, and is otherwise freed. The hands'
+// are freed once no person has one. The teams that are `playing` hold theirs, or a rival could sit
+// down in one and read the whole note.
+pub fn Roster.keep_or_free_seats(edit self, playing: [Text], now: MonotonicTime) {
   claim every player in old @players {
     if playing.has(player.seat.team) { @players.has(player) }
   }
@@ -278,7 +280,7 @@ pub fn Roster.free_seats(edit self, playing: [Text], now: MonotonicTime) {
 fn Roster.keep_seats(edit self, playing: [Text], now: MonotonicTime) {
   claim every was in old @players {
     if was.presence is :away(since) and was.is_gone(now) and not playing.has(was.seat.team) {
-      @players.has(Player { ..was, presence: :kept(since + keep_time) })
+      @players.has(Player { ..was, presence: :kept(since + keep_limit) })
     } else {
       @players.has(was)
     }
@@ -288,7 +290,7 @@ fn Roster.keep_seats(edit self, playing: [Text], now: MonotonicTime) {
     if player.presence is :away(since)
         and player.is_gone(now)
         and not playing.has(player.seat.team) {
-      Player { ..player, presence: :kept(since + keep_time) }
+      Player { ..player, presence: :kept(since + keep_limit) }
     } else {
       player
     }

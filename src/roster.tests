@@ -49,13 +49,13 @@ test "while anyone is connected, a seat is held for a minute, or as long as its 
   roster.quit(ann)
   roster.lose_connection(bob, now)
 
-  roster.free_seats(["red"], now + 1h)
+  roster.keep_or_free_seats(["red"], now + 1h)
   expect roster.players.size == 3
 
-  roster.free_seats([], now + 59s)
+  roster.keep_or_free_seats([], now + 59s)
   expect roster.players.map(player => player.name) == ["bob", "eve"]
 
-  roster.free_seats([], now + 1m)
+  roster.keep_or_free_seats([], now + 1m)
   expect roster.players.map(player => player.name) == ["eve"]
     and roster.doubloons.keys() == ["blue"]
 }

@@ -214,7 +214,7 @@ fn State.join(
   team: Name,
   now: MonotonicTime,
 ) {
-  @game.roster.stop_keeping(now)  // The join may be refused just because a seat is kept.
+  @game.roster.give_last_minute(now)  // The join may be refused just because a seat is kept.
   key = codec.hex(Random.bytes(16))
   @game.roster.join(client, name, team, key)
   @announce(edit tx, client, :joined)
@@ -229,7 +229,7 @@ fn State.rejoin(edit self, edit tx: Tx, client: ClientId, key: Str, now: Monoton
     @clients.dismiss(edit tx, earlier, screen.replaced)
   }
 
-  @game.roster.stop_keeping(now)
+  @game.roster.give_last_minute(now)
   @announce(edit tx, client, :back)
   @clients.tell(edit tx, client, "Welcome back.")
   @show(edit tx, client, now)

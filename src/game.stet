@@ -117,7 +117,8 @@ spec fn is_fresh(rng: Rng, seed: Int, seeds: Int) -> Bool {
 // Takes the next step, if one is due. Call it until it returns none.
 //
 // All that the clock promises is claimed here, by subject: the countdown, stages, hands, seats,
-// scores, the reckoning and islands. The claims of the private methods below are steps of the
+// scores, the reckoning and islands. These claims spell out their times and read `presence`, so
+// that they don't share a slip with the code. Those of the private methods below are steps of the
 // proof, unless they say otherwise.
 pub fn Game.advance(edit self, now: MonotonicTime) -> Event? {
   spec was_counting_down = (old self).is_counting_down()
@@ -145,7 +146,7 @@ pub fn Game.advance(edit self, now: MonotonicTime) -> Event? {
   // No round starts before it has run out, unless everyone is ready or gone.
   claim if result is some(:surfaced) {
     (old @deadline is some(limit) and now >= limit) or every player in old @roster.players {
-      (old @ready).has(player.name) or player.is_hired() or player.is_gone(now)
+      (old @ready).has(player.name) or player.presence is :hired or player.may_be_left_behind(now)
     }
   }
 
@@ -194,12 +195,7 @@ pub fn Game.advance(edit self, now: MonotonicTime) -> Event? {
       and not (old self).is_overdue(now) {
     every player in old @roster.players {
       if was.teams.has(player.seat.team) and was.is_waiting_for(player.seat) {
-        match player.presence {
-          :here(_) => false
-          :away(since) => now >= since + 1m
-          :last_minute(until) => now >= until
-          :kept(_) | :quit | :hired => true
-        }
+        player.presence is :hired or player.may_be_left_behind(now)
       }
     }
   }
@@ -247,7 +243,9 @@ pub fn Game.advance(edit self, now: MonotonicTime) -> Event? {
 
   // Outside a round, nobody who has gone for good still has a seat to be shown in.
   claim if @round is none {
-    every player in @roster.players { player.presence is :kept(_) or not player.is_gone(now) }
+    every player in @roster.players {
+      player.presence is :kept(_) or not player.may_be_left_behind(now)
+    }
   }
 
   // SCORES
@@ -292,7 +290,7 @@ pub fn Game.advance(edit self, now: MonotonicTime) -> Event? {
   }
 
   claim if result is some(:reckoned(ending))
-      and any person in @roster.players { not person.is_hired() } {
+      and any person in @roster.players { person.presence is not :hired } {
     every team: Text {
       ending.purses.has(team) == (ending.outcome.teams.has(team) or @roster.doubloons.has(team))
     }
@@ -354,7 +352,7 @@ fn Game.gather(edit self, now: MonotonicTime) -> Event? {
 
   claim if result is some(:surfaced) {
     (old @deadline is some(limit) and now >= limit) or every player in old @roster.players {
-      (old @ready).has(player.name) or player.is_hired() or player.is_gone(now)
+      (old @ready).has(player.name) or player.presence is :hired or player.is_gone(now)
     }
   }
 
@@ -467,7 +465,7 @@ fn Game.play(edit self, now: MonotonicTime) -> Event? {
   claim if @round is not none and @round?.stage == old @round?.stage { @deadline == old @deadline }
   claim if @round is some(current) and result is none | some(:running_out) {
     any player in @roster.players {
-      not player.is_hired() and current.is_waiting_for(player.seat)
+      player.presence is not :hired and current.is_waiting_for(player.seat)
     }
   }
 
@@ -476,7 +474,7 @@ fn Game.play(edit self, now: MonotonicTime) -> Event? {
       and not (old self).is_overdue(now) {
     every player in old @roster.players {
       if was.teams.has(player.seat.team) and was.is_waiting_for(player.seat) {
-        player.is_hired() or player.is_gone(now)
+        player.presence is :hired or player.is_gone(now)
       }
     }
   }
@@ -490,7 +488,7 @@ fn Game.play(edit self, now: MonotonicTime) -> Event? {
   }
 
   claim if result is some(:reckoned(ending))
-      and any person in @roster.players { not person.is_hired() } {
+      and any person in @roster.players { person.presence is not :hired } {
     every team, _ in ending.purses {
       ending.outcome.teams.has(team) or @roster.doubloons.has(team)
     }

@@ -56,6 +56,20 @@ pub fn Player.is_gone(self, now: MonotonicTime) -> Bool { @hold(now) is not :awa
 
 pub fn Player.has_lapsed(self, now: MonotonicTime) -> Bool { @hold(now) is :lapsed }
 
+// Terms for claims. They spell out `1m` and `30m`, and claims read `presence` instead of asking
+// `is_hired`, on purpose: a slip in the constants or the methods above then fails a proof, and
+// doesn't change what's promised. Only a claim that's a step of another's proof may use those.
+
+// The player quit, or has had their minute to come back, so the game may go on without them.
+pub spec fn Player.may_be_left_behind(self, now: MonotonicTime) -> Bool {
+  match @presence {
+    :away(since) => now >= since + 1m
+    :last_minute(until) => now >= until
+    :kept(_) | :quit => true
+    :here(_) | :hired => false
+  }
+}
+
 // The connection was lost less than 30 minutes ago, and no last minute has been given.
 pub spec fn Player.may_be_kept(self, now: MonotonicTime) -> Bool {
   match @presence {
@@ -96,7 +110,7 @@ pub type Roster {
   claim every player in @players { @players.count(other => other.seat == player.seat) == 1 }
 
   // Every person has a key, and no hand has one.
-  claim every player in @players { (player.key is none) == player.is_hired() }
+  claim every player in @players { (player.key is none) == (player.presence is :hired) }
 
   // A team keeps its purse as long as it has a player, and no longer.
   claim every player in @players { @doubloons.has(player.seat.team) }
@@ -178,7 +192,7 @@ pub fn Roster.hire(edit self, name: Name, team: Name) {
   claim if succeeds {
     @players.last() is some(added)
       and @players == old @players + [added]
-      and added.is_hired()
+      and added.presence is :hired
       and added.name == name
       and added.seat.team == team
   } else {
@@ -249,18 +263,19 @@ pub fn Roster.give_last_minute(edit self, now: MonotonicTime) {
 // are freed once no person has one. The teams that are `playing` hold theirs, or a rival could sit
 // down in one and read the whole note.
 pub fn Roster.keep_or_free_seats(edit self, playing: [Text], now: MonotonicTime) {
+  // These claims, and those of the two halves below, are steps of the proof of `Game.advance`.
   claim every player in old @players {
     if playing.has(player.seat.team) { @players.has(player) }
   }
 
   claim every player in @players {
-    playing.has(player.seat.team) or any person in @players { not person.is_hired() }
+    playing.has(player.seat.team) or any person in @players { person.presence is not :hired }
   }
 
   claim every player in @players { playing.has(player.seat.team) or not player.has_lapsed(now) }
 
   claim every was in old @players {
-    if not was.has_lapsed(now) and any person in @players { not person.is_hired() } {
+    if not was.has_lapsed(now) and any person in @players { person.presence is not :hired } {
       @players.has(was)
     }
   }
@@ -300,18 +315,20 @@ fn Roster.keep_seats(edit self, playing: [Text], now: MonotonicTime) {
 // Once the seats that are to be kept have been marked, frees the rest of those that are due.
 fn Roster.free_lapsed_seats(edit self, playing: [Text], now: MonotonicTime) {
   claim every was in old @players {
-    if playing.has(was.seat.team) or not (was.is_hired() or was.has_lapsed(now)) {
+    if playing.has(was.seat.team) or not (was.presence is :hired or was.has_lapsed(now)) {
       @players.has(was)
     }
   }
 
   claim every was in old @players {
-    if was.is_hired() and any person in @players { not person.is_hired() } { @players.has(was) }
+    if was.presence is :hired and any person in @players { person.presence is not :hired } {
+      @players.has(was)
+    }
   }
 
   claim every player in @players {
     playing.has(player.seat.team)
-      or (not player.has_lapsed(now) and any person in @players { not person.is_hired() })
+      or (not player.has_lapsed(now) and any person in @players { person.presence is not :hired })
   }
 
   @players.retain(player => playing.has(player.seat.team) or not player.has_lapsed(now))
@@ -334,12 +351,13 @@ pub fn Roster.dismiss(edit self, name: Str, playing: [Text]) {
   // The hand of that name loses its seat, and nobody else does.
   claim if succeeds {
     any was in old @players {
-      was.is_hired() and was.name == name and not @players.has(was)
+      was.presence is :hired and was.name == name and not @players.has(was)
     }
   }
 
   claim every was in old @players {
-    @players.has(was) or (was.is_hired() and was.name == name and not playing.has(was.seat.team))
+    @players.has(was)
+      or (was.presence is :hired and was.name == name and not playing.has(was.seat.team))
   }
 
   hand = @players.first_where(player => player.is_hired() and player.name == name)

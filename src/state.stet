@@ -110,7 +110,7 @@ fn State.run(edit self, edit tx: Tx, client: ClientId, request: Command, now: Mo
   // Nor does any give a seat to a connection that didn't send its key, or free one, unless it's
   // that of a hand who is dismissed while it isn't in a round.
   claim every was in old @game.roster.players {
-    (was.is_hired() and request == :dismiss(was.name) and not @game.is_playing(was))
+    (was.presence is :hired and request == :dismiss(was.name) and not @game.is_playing(was))
       or any player in @game.roster.players {
         player.seat == was.seat
           and player.name == was.name

@@ -75,43 +75,54 @@ pub fn recount(ending: Ending) -> Text {
   }
 }
 
-// Where things stand for one player. Under a reckoning's headline, it gives that reckoning's
-// scores, and doesn't offer to repeat it.
-pub fn look(voyage: Game, player: Player, now: MonotonicTime, is_news: Bool) -> Text {
+// What one player is shown under an event's headline, if anything.
+pub fn news(voyage: Game, event: Event, player: Player, now: MonotonicTime) -> Text? {
+  match event {
+    :counting_down | :called_off | :running_out => none
+    :surfaced | :returned => look(voyage, player, now)
+    :reckoned(ending) => with_clock(scores_after(ending, voyage, player.seat), voyage, now)
+  }
+}
+
+// Where things stand for one player.
+pub fn look(voyage: Game, player: Player, now: MonotonicTime) -> Text {
   situation = match voyage.round {
-    none => between_rounds(voyage, player.seat, is_news)
+    none => between_rounds(voyage, player.seat)
     some(current) if voyage.is_playing(player) => briefing.describe(current, player.seat)
     some(current) if current.stage is :burying => under_way  // Only buriers see the old map.
     some(current) => "{under_way}\n{briefing.describe(current, player.seat)}"
   }
 
+  with_clock(situation, voyage, now)
+}
+
+fn between_rounds(voyage: Game, seat: Seat) -> Text {
+  offer = if voyage.ending is none { "" } else { "Type `reckoning` for the last round's report.\n" }
+  "{standings(voyage.roster)}\n{hint_to_hire(voyage.roster, seat)}{offer}{call_to_ready(voyage)}"
+}
+
+// A reckoning's own scores, which include the teams whose last seats went with its round.
+fn scores_after(ending: Ending, voyage: Game, seat: Seat) -> Text {
+  scores = list_teams(ending.purses, voyage.roster)
+  "{scores}\n{hint_to_hire(voyage.roster, seat)}{call_to_ready(voyage)}"
+}
+
+// A whole line, or nothing for a player who has a teammate.
+fn hint_to_hire(players: Roster, seat: Seat) -> Text {
+  is_alone = players.player_in(seat.mate()) is none
+  if is_alone { "Type `hire NAME {seat.team}` for a partner.\n" } else { "" }
+}
+
+fn call_to_ready(voyage: Game) -> Text {
+  if voyage.is_voyage_over() { return "Type `ready` for a new voyage." }
+  "Type `ready` for round {voyage.round_number + 1} of {voyage.settings.rounds}."
+}
+
+// Adds the time that's left and who is awaited, if anyone is.
+fn with_clock(take situation: Text, voyage: Game, now: MonotonicTime) -> Text {
   if voyage.awaited(now).is_empty() { return situation }
   clock = if voyage.deadline is none { "" } else { "{time_left(voyage, now)} left. " }
   "{situation}\n{clock}{waiting_for(voyage, now)}"
-}
-
-fn between_rounds(voyage: Game, seat: Seat, is_news: Bool) -> Text {
-  next = if voyage.is_voyage_over() {
-    "a new voyage"
-  } else {
-    "round {voyage.round_number + 1} of {voyage.settings.rounds}"
-  }
-
-  offer = if is_news or voyage.ending is none {
-    ""
-  } else {
-    "Type `reckoning` for the last round's report.\n"
-  }
-
-  is_alone = voyage.roster.player_in(seat.mate()) is none
-  hint = if is_alone { "Type `hire NAME {seat.team}` for a partner.\n" } else { "" }
-  purses = if is_news and voyage.ending is some(ending) {
-    ending.purses
-  } else {
-    voyage.roster.doubloons
-  }
-
-  "{standings(purses, voyage.roster)}\n{hint}{offer}Type `ready` for {next}."
 }
 
 // Minutes and seconds, rounded up. A deadline can pass just before the game notices it.
@@ -125,9 +136,13 @@ fn waiting_for(voyage: Game, now: MonotonicTime) -> Text {
   "Waiting for {voyage.awaited(now).map(player => player.name).join(", ")}."
 }
 
-// The teams, richest first. A reckoning's purses may include those of teams that have just gone.
-pub fn standings(purses: Map<Text, Int>, players: Roster) -> Text {
-  if purses.is_empty() { return "Nobody has joined yet." }
+pub fn standings(players: Roster) -> Text {
+  if players.doubloons.is_empty() { return "Nobody has joined yet." }
+  list_teams(players.doubloons, players)
+}
+
+// The teams that have `purses`, richest first, each with whoever is seated in it now.
+fn list_teams(purses: Map<Text, Int>, players: Roster) -> Text {
   purses.entry_list()
     .sorted_by(entry => -entry.value)
     .map(entry => "  {entry.key}: {entry.value} doubloons ({members(players, entry.key)})")

@@ -82,17 +82,11 @@ pub proof fn onlookers_ask_as_rivals(current: Round, onlooker: Seat, rival: Seat
 }
 
 // This covers an onlooker too, and `round.same_to_onlooker` says how little one may know.
-pub proof fn look_keeps_secrets(
-  one: Game,
-  other: Game,
-  player: Player,
-  now: MonotonicTime,
-  is_news: Bool,
-) {
+pub proof fn look_keeps_secrets(one: Game, other: Game, player: Player, now: MonotonicTime) {
   require one.is_same_to(player.seat, other)
 
-  claim if screen.look(one, player, now, is_news) returns text
-      and screen.look(other, player, now, is_news) returns other_text {
+  claim if screen.look(one, player, now) returns text
+      and screen.look(other, player, now) returns other_text {
     text == other_text
   }
 
@@ -101,6 +95,24 @@ pub proof fn look_keeps_secrets(
   if one.round is some(mine) and other.round is some(theirs) {
     briefing_keeps_secrets(mine, theirs, player.seat)
   }
+}
+
+pub proof fn news_keeps_secrets(
+  one: Game,
+  other: Game,
+  event: Event,
+  player: Player,
+  now: MonotonicTime,
+) {
+  require one.is_same_to(player.seat, other)
+
+  claim if screen.news(one, event, player, now) returns text
+      and screen.news(other, event, player, now) returns other_text {
+    text == other_text
+  }
+
+  same_awaited(one, other, player.seat, now)
+  look_keeps_secrets(one, other, player, now)
 }
 
 // Only the event of the reckoning holds anything, and by then the round has no secrets.

@@ -76,7 +76,7 @@ pub fn State.advance(edit self, edit tx: Tx, now: MonotonicTime) {
   // Each connection is sent only the headline, and what its own player sees.
   claim before Clients.tell(_, _, to, message) {
     (last screen.headline returned text and message == text)
-      or (last screen.look(_, player, _, _) returned view
+      or (last screen.news(_, _, player, _) returned some(view)
         and message == view
         and player.presence == :here(to))
   }
@@ -86,8 +86,8 @@ pub fn State.advance(edit self, edit tx: Tx, now: MonotonicTime) {
     for player in @game.roster.players {
       :here(client) = player.presence else continue
       @clients.tell(edit tx, client, headline)
-      if event is :surfaced | :returned | :reckoned(_) {
-        @clients.tell(edit tx, client, screen.look(@game, player, now, is_news: true))
+      if screen.news(@game, event, player, now) is some(view) {
+        @clients.tell(edit tx, client, view)
       }
     }
   }
@@ -154,7 +154,7 @@ fn State.run(edit self, edit tx: Tx, client: ClientId, request: Command, now: Mo
   }
 
   // A connection looks and moves only as the player who is on it.
-  claim before screen.look(_, player, _, _) { player.presence == :here(client) }
+  claim before screen.look(_, player, _) { player.presence == :here(client) }
   claim before moves.answer(_, seat, _) { (old @game).roster.player_at(client)?.seat == seat }
   claim before moves.reply(_, seat, _, _) { (old @game).roster.player_at(client)?.seat == seat }
 
@@ -189,7 +189,7 @@ fn State.run(edit self, edit tx: Tx, client: ClientId, request: Command, now: Mo
   match request {
     :help => @clients.tell(edit tx, client, command.help)
     :phrases => @clients.tell(edit tx, client, wording.guide)
-    :who => @clients.tell(edit tx, client, screen.standings(@game.roster.doubloons, @game.roster))
+    :who => @clients.tell(edit tx, client, screen.standings(@game.roster))
     :join(name, team) => @join(edit tx, client, name, team, now)
     :rejoin(key) => @rejoin(edit tx, client, key, now)
     :hire(name, team) => @hire(edit tx, client, name, team)
@@ -252,7 +252,7 @@ fn State.seated(self, client: ClientId) -> Player {
 }
 
 fn State.show(edit self, edit tx: Tx, client: ClientId, now: MonotonicTime) {
-  @clients.tell(edit tx, client, screen.look(@game, @seated(client), now, is_news: false))
+  @clients.tell(edit tx, client, screen.look(@game, @seated(client), now))
 }
 
 fn State.repeat_reckoning(edit self, edit tx: Tx, client: ClientId) {

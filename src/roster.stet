@@ -162,6 +162,13 @@ pub fn Roster.is_anyone_connected(self) -> Bool {
   @players.any(player => player.presence is :here(_))
 }
 
+// Visits everyone who has both a seat and a connection, in the order that they joined.
+pub fn Roster.for_each_connected(self, visit: fn(ClientId, Player)) {
+  for player in @players {
+    if player.presence is :here(client) { visit(client, player) }
+  }
+}
+
 pub fn Roster.player_in(self, seat: Seat) -> Player? {
   @players.first_where(player => player.seat == seat)
 }

@@ -19,25 +19,33 @@ pub const replaced = "You've rejoined from somewhere else."
 
 const under_way = "A round is under way. If your team has two players, it will be in the next."
 
-// All that players are told of each other's doings. No case holds anything, such as a square.
-pub table Deed | wording: Str {
-  joined       | "has joined"
-  ready        | "is ready"
-  done         | "is done"
-  cut_off      | "lost their connection"
-  back         | "is back"
-  left         | "has left"
-}
+// All that players are told of each other's doings. No case holds anything from a round, such as a
+// square.
+pub type Deed =
+  | joined
+  | ready
+  | done
+  | cut_off
+  | back
+  | left
+  | hired(hand: Name, team: Name)
+  | dismissed(hand: Text)
+
+// The announcement of a hiring or a dismissal is also the reply to whoever asked for it.
+pub fn Deed.is_told_to_doer(self) -> Bool { self is :hired(_, _) | :dismissed(_) }
 
 pub fn announcement(name: Name, team: Str, deed: Deed) -> Text {
-  "* {name} ({team}) {deed.wording}."
+  match deed {
+    :joined => "* {name} ({team}) has joined."
+    :ready => "* {name} ({team}) is ready."
+    :done => "* {name} ({team}) is done."
+    :cut_off => "* {name} ({team}) lost their connection."
+    :back => "* {name} ({team}) is back."
+    :left => "* {name} ({team}) has left."
+    :hired(hand, hands_team) => "* {name} hired {hand} for team {hands_team}."
+    :dismissed(hand) => "* {name} dismissed {hand}."
+  }
 }
-
-pub fn hiring(person: Name, hand: Name, team: Name) -> Text {
-  "* {person} hired {hand} for team {team}."
-}
-
-pub fn dismissal(person: Name, hand: Str) -> Text { "* {person} dismissed {hand}." }
 
 // What everyone is told of an event that has just happened.
 pub fn headline(voyage: Game, event: Event, now: MonotonicTime) -> Text {

@@ -83,13 +83,12 @@ pub fn State.advance(edit self, edit tx: Tx, now: MonotonicTime) {
 
   while @game.advance(now) is some(event) {
     headline = screen.headline(@game, event, now)
-    for player in @game.roster.players {
-      :here(client) = player.presence else continue
+    @game.roster.for_each_connected((client, player) => {
       @clients.tell(edit tx, client, headline)
       if screen.news(@game, event, player, now) is some(view) {
         @clients.tell(edit tx, client, view)
       }
-    }
+    })
   }
 }
 
@@ -136,8 +135,6 @@ fn State.run(edit self, edit tx: Tx, client: ClientId, request: Command, now: Mo
     to == client
       or message == screen.replaced
       or (last screen.announcement returned text and message == text)
-      or (last screen.hiring returned hired and message == hired)
-      or (last screen.dismissal returned dismissed and message == dismissed)
   }
 
   // Any seated player can have the kept reckoning, which no command changes. Only they are sent it.
@@ -236,15 +233,15 @@ fn State.rejoin(edit self, edit tx: Tx, client: ClientId, key: Str, now: Monoton
 }
 
 fn State.hire(edit self, edit tx: Tx, client: ClientId, name: Name, team: Name) {
-  person = @seated(client)
+  _ = @seated(client)
   @game.roster.hire(name, team)
-  @tell_everyone(edit tx, screen.hiring(person.name, name, team))
+  @announce(edit tx, client, :hired(name, team))
 }
 
 fn State.dismiss(edit self, edit tx: Tx, client: ClientId, name: Str) {
-  person = @seated(client)
+  _ = @seated(client)
   @game.roster.dismiss(name, @game.round?.teams else [])
-  @tell_everyone(edit tx, screen.dismissal(person.name, name))
+  @announce(edit tx, client, :dismissed(name))
 }
 
 fn State.seated(self, client: ClientId) -> Player {
@@ -288,18 +285,11 @@ fn State.follow(edit self, edit tx: Tx, client: ClientId, onlooker: Player, move
   fail Refused { reason: "You aren't in a round. Type `look`." }
 }
 
-// Tells the other players what the one at `client` has done, if that client has a seat.
+// Tells the players what the one at `client` has done, if that client has a seat.
 fn State.announce(edit self, edit tx: Tx, client: ClientId, deed: Deed) {
   doer = @game.roster.player_at(client) else return
-  for player in @game.roster.players {
-    if player.presence is :here(other) and other != client {
-      @clients.tell(edit tx, other, screen.announcement(doer.name, doer.seat.team, deed))
-    }
-  }
-}
-
-fn State.tell_everyone(edit self, edit tx: Tx, message: Str) {
-  for player in @game.roster.players {
-    if player.presence is :here(client) { @clients.tell(edit tx, client, message) }
-  }
+  message = screen.announcement(doer.name, doer.seat.team, deed)
+  @game.roster.for_each_connected((listener, _) => {
+    if listener != client or deed.is_told_to_doer() { @clients.tell(edit tx, listener, message) }
+  })
 }

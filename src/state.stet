@@ -92,32 +92,58 @@ pub fn State.advance(edit self, edit tx: Tx, now: MonotonicTime) {
   }
 }
 
+// All that a request from `client` may make of a player who stays seated.
+spec fn may_become(
+  was: Player,
+  player: Player,
+  client: ClientId,
+  request: Command,
+  now: MonotonicTime,
+) -> Bool {
+  player.seat == was.seat
+    and player.name == was.name
+    and (player.presence == was.presence
+      or (was.presence == :here(client) and request is :quit)
+      or (request is :rejoin(key) and was.has_key(key))
+      or (was.presence is :kept(_) and player.presence == :last_minute(now + 1m)))
+}
+
+// Carries out one command. All that's promised of any command is claimed here, by subject: the
+// round, scores, seats, replies, the reckoning and onlookers. As in `Game.advance`, the claims
+// spell out their times and read `presence`, so that they don't share a slip with the code.
 fn State.run(edit self, edit tx: Tx, client: ClientId, request: Command, now: MonotonicTime) {
-  // No command ends or replaces a round, moves a deadline, or changes a score or who can win.
+  spec asker = (old @game).roster.player_at(client)
+
+  // THE ROUND
+
+  // No command ends or replaces a round, or moves a deadline.
   claim @game.round?.stage == old @game.round?.stage and @game.deadline == old @game.deadline
   claim if old @game.round is some(was) and @game.round is some(current) { current.continues(was) }
+
+  // A connection looks and moves only as the player who is on it.
+  claim before screen.look(_, player, _) { player.presence == :here(client) }
+  claim before moves.answer(_, seat, _) { asker?.seat == seat }
+  claim before moves.reply(_, seat, _, _) { asker?.seat == seat }
+
+  // SCORES
+
+  // No command changes a score or who can win, except that a team goes with its last hand.
   claim every team, purse in @game.roster.doubloons {
     purse == ((old @game.roster.doubloons).get(team) else 0)
   }
 
-  // The one exception is that a team is forgotten when its last hand is dismissed.
   claim request is :dismiss(_) or identical(@game.roster.contenders, old @game.roster.contenders)
   claim every team, _ in @game.roster.doubloons {
     @game.roster.contenders.has(team) == (old @game.roster.contenders).has(team)
   }
 
-  // Nor does any give a seat to a connection that didn't send its key, or free one, unless it's
-  // that of a hand who is dismissed while it isn't in a round.
+  // SEATS
+
+  // No command gives a seat to a connection that didn't send its key. None frees a seat, unless it
+  // dismisses a hand who isn't in a round.
   claim every was in old @game.roster.players {
     (was.presence is :hired and request == :dismiss(was.name) and not @game.is_playing(was))
-      or any player in @game.roster.players {
-        player.seat == was.seat
-          and player.name == was.name
-          and (player.presence == was.presence
-            or (was.presence == :here(client) and request is :quit)
-            or (request is :rejoin(key) and was.has_key(key))
-            or (was.presence is :kept(_) and player.presence == :last_minute(now + 1m)))
-      }
+      or any player in @game.roster.players { may_become(was, player, client, request, now) }
   }
 
   // Any join, and a rejoin that succeeds, leave no seat kept. Nothing else touches one.
@@ -130,6 +156,8 @@ fn State.run(edit self, edit tx: Tx, client: ClientId, request: Command, now: Mo
     }
   }
 
+  // REPLIES
+
   // The reply goes to the connection that asked. Any other only gets an announcement or a goodbye.
   claim before Clients.tell(_, _, to, message) {
     to == client
@@ -137,10 +165,12 @@ fn State.run(edit self, edit tx: Tx, client: ClientId, request: Command, now: Mo
       or (last screen.announcement returned text and message == text)
   }
 
+  // THE RECKONING
+
   // Any seated player can have the kept reckoning, which no command changes. Only they are sent it.
   claim identical(@game.ending, old @game.ending)
   claim if request is :reckoning {
-    succeeds == ((old @game).roster.player_at(client) is not none and @game.ending is not none)
+    succeeds == (asker is not none and @game.ending is not none)
       and Clients.tell.calls.size == if succeeds { 1 } else { 0 }
   }
 
@@ -150,31 +180,26 @@ fn State.run(edit self, edit tx: Tx, client: ClientId, request: Command, now: Mo
     }
   }
 
-  // A connection looks and moves only as the player who is on it.
-  claim before screen.look(_, player, _) { player.presence == :here(client) }
-  claim before moves.answer(_, seat, _) { (old @game).roster.player_at(client)?.seat == seat }
-  claim before moves.reply(_, seat, _, _) { (old @game).roster.player_at(client)?.seat == seat }
+  // ONLOOKERS
 
   // An onlooker can't move in the round.
   claim before moves.answer(current, seat, _) { current.teams.has(seat.team) }
 
   // Looking, and any move that an onlooker tries, change nothing and tell nobody else anything.
-  spec is_following = request is :look
-    or (request is :play(_)
-      and (old @game).roster.player_at(client) is some(asker)
-      and not (old @game).is_playing(asker))
-  claim if is_following { identical(@game, old @game) }
+  spec is_only_looking = request is :look
+    or (request is :play(_) and asker is some(onlooker) and not (old @game).is_playing(onlooker))
+  claim if is_only_looking { identical(@game, old @game) }
   claim before Clients.tell(_, _, to, _) {
-    if is_following { to == client }
+    if is_only_looking { to == client }
   }
 
   // An onlooker's `read`, `try` and `ideas` are answered in any round, and no other move is.
-  claim if is_following and request is :play(move) {
+  claim if is_only_looking and request is :play(move) {
     succeeds == (@game.round is not none and move is :read(_) | :try_phrase(_) | :ideas(_))
   }
 
   claim before Clients.tell(_, _, _, message) {
-    if is_following and request is :play(move) {
+    if is_only_looking and request is :play(move) {
       last moves.reply(current, _, asked, _) returned text
         and message == text
         and asked == move

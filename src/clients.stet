@@ -40,7 +40,7 @@ pub fn Clients.tell(edit self, edit tx: Tx, client: ClientId, message: Str) {
 }
 
 // Queues a last message, after which the connection ends.
-pub fn Clients.dismiss(edit self, edit tx: Tx, client: ClientId, message: Str) {
+pub fn Clients.tell_last(edit self, edit tx: Tx, client: ClientId, message: Str) {
   @tell(edit tx, client, message)
   @outboxes.at_to_edit(client).is_last = true
 }

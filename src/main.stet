@@ -6,7 +6,7 @@ import shared_state
 import tasks
 import server/listener
 import ./game { Game, Settings }
-import ./secrecy
+import ./secrecy  // Nothing calls it. The import makes its proofs count among the program's own.
 import ./state { Shared }
 import ./talk
 
@@ -39,14 +39,14 @@ fn main() {
       port => Console.line("listening on {address.line_with_port(port)}"),
       connection => talk.handle_connection(edit connection, idle_timeout),
       talk.send_goodbye,
-      background: keep_time,
+      background: watch_clock,
     )
     if not has_listened { tasks.quit(1) }
   }
 }
 
 // Moves the game on when a deadline passes and nobody is typing.
-fn keep_time() {
+fn watch_clock() {
   while tasks.sleep(1s) is :woke {
     shared_state.change(Shared, (shared, tx) => shared.advance(edit tx, Clock.monotonic()))
   }

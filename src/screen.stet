@@ -2,7 +2,7 @@
 import ./briefing
 import ./game { Ending, Event, Game }
 import ./reckoning
-import ./roster { Name, Player, Roster }
+import ./roster { Name, Player, Refusal, Roster }
 import ./round { Seat }
 
 pub const welcome = """
@@ -48,19 +48,18 @@ pub fn announcement(name: Name, team: Str, deed: Deed) -> Text {
 }
 
 // What everyone is told of an event that has just happened.
-pub fn headline(voyage: Game, event: Event, now: MonotonicTime) -> Text {
+pub fn headline(game: Game, event: Event, now: MonotonicTime) -> Text {
   // A reckoning is announced in the words that repeat it.
   claim if event is :reckoned(ending) {
     result == "\n{recount(ending)}" or result == "\n{recount(ending)}\n\nThe scores so far:"
   }
 
   match event {
-    :counting_down =>
-      "* The island surfaces in {time_left(voyage, now)}, or when everyone is ready."
+    :counting_down => "* The island surfaces in {time_left(game, now)}, or when everyone is ready."
     :called_off => "* The countdown is off. It needs a ready player who has a teammate."
-    :running_out => "* {time_left(voyage, now)} left. {waiting_for(voyage, now)}"
+    :running_out => "* {time_left(game, now)} left. {waiting_for(game, now)}"
     :surfaced =>
-      "\n=== Round {voyage.round_number} of {voyage.settings.rounds}: the island surfaces ==="
+      "\n=== Round {game.round_number} of {game.settings.rounds}: the island surfaces ==="
     :returned => "\n=== The island sinks. A century passes, and it comes back changed ==="
     :reckoned(ending) if ending.winners is none => "\n{recount(ending)}\n\nThe scores so far:"
     :reckoned(ending) => "\n{recount(ending)}"
@@ -84,81 +83,81 @@ pub fn recount(ending: Ending) -> Text {
 }
 
 // What one player is shown under an event's headline, if anything.
-pub fn news(voyage: Game, event: Event, player: Player, now: MonotonicTime) -> Text? {
+pub fn news(game: Game, event: Event, player: Player, now: MonotonicTime) -> Text? {
   match event {
     :counting_down | :called_off | :running_out => none
-    :surfaced | :returned => look(voyage, player, now)
-    :reckoned(ending) => with_clock(scores_after(ending, voyage, player.seat), voyage, now)
+    :surfaced | :returned => look(game, player, now)
+    :reckoned(ending) => with_clock(scores_after(ending, game, player.seat), game, now)
   }
 }
 
 // Where things stand for one player.
-pub fn look(voyage: Game, player: Player, now: MonotonicTime) -> Text {
-  situation = match voyage.round {
-    none => between_rounds(voyage, player.seat)
-    some(current) if voyage.is_playing(player) => briefing.describe(current, player.seat)
+pub fn look(game: Game, player: Player, now: MonotonicTime) -> Text {
+  situation = match game.round {
+    none => between_rounds(game, player.seat)
+    some(current) if game.is_playing(player) => briefing.describe(current, player.seat)
     some(current) if current.stage is :burying => under_way  // Only buriers see the old map.
     some(current) => "{under_way}\n{briefing.describe(current, player.seat)}"
   }
 
-  with_clock(situation, voyage, now)
+  with_clock(situation, game, now)
 }
 
-fn between_rounds(voyage: Game, seat: Seat) -> Text {
-  offer = if voyage.ending is none { "" } else { "Type `reckoning` for the last round's report.\n" }
-  "{standings(voyage.roster)}\n{hint_to_hire(voyage.roster, seat)}{offer}{call_to_ready(voyage)}"
+fn between_rounds(game: Game, seat: Seat) -> Text {
+  offer = if game.ending is none { "" } else { "Type `reckoning` for the last round's report.\n" }
+  "{standings(game.roster)}\n{hint_to_hire(game.roster, seat)}{offer}{call_to_ready(game)}"
 }
 
 // A reckoning's own scores, which include the teams whose last seats went with its round.
-fn scores_after(ending: Ending, voyage: Game, seat: Seat) -> Text {
-  scores = list_teams(ending.purses, voyage.roster)
-  "{scores}\n{hint_to_hire(voyage.roster, seat)}{call_to_ready(voyage)}"
+fn scores_after(ending: Ending, game: Game, seat: Seat) -> Text {
+  scores = list_teams(ending.purses, game.roster)
+  "{scores}\n{hint_to_hire(game.roster, seat)}{call_to_ready(game)}"
 }
 
 // A whole line, or nothing for a player who has a teammate.
-fn hint_to_hire(players: Roster, seat: Seat) -> Text {
-  is_alone = players.player_in(seat.mate()) is none
+fn hint_to_hire(roster: Roster, seat: Seat) -> Text {
+  is_alone = roster.player_in(seat.mate()) is none
   if is_alone { "Type `hire NAME {seat.team}` for a partner.\n" } else { "" }
 }
 
-fn call_to_ready(voyage: Game) -> Text {
-  if voyage.is_voyage_over() { return "Type `ready` for a new voyage." }
-  "Type `ready` for round {voyage.round_number + 1} of {voyage.settings.rounds}."
+fn call_to_ready(game: Game) -> Text {
+  if game.is_voyage_over() { return "Type `ready` for a new voyage." }
+  "Type `ready` for round {game.round_number + 1} of {game.settings.rounds}."
 }
 
 // Adds the time that's left and who is awaited, if anyone is.
-fn with_clock(take situation: Text, voyage: Game, now: MonotonicTime) -> Text {
-  if voyage.awaited(now).is_empty() { return situation }
-  clock = if voyage.deadline is none { "" } else { "{time_left(voyage, now)} left. " }
-  "{situation}\n{clock}{waiting_for(voyage, now)}"
+fn with_clock(take situation: Text, game: Game, now: MonotonicTime) -> Text {
+  if game.awaited(now).is_empty() { return situation }
+  clock = if game.deadline is none { "" } else { "{time_left(game, now)} left. " }
+  "{situation}\n{clock}{waiting_for(game, now)}"
 }
 
 // Minutes and seconds, rounded up. A deadline can pass just before the game notices it.
-fn time_left(voyage: Game, now: MonotonicTime) -> Text {
-  deadline = voyage.deadline else panic("nothing is being timed")
+fn time_left(game: Game, now: MonotonicTime) -> Text {
+  deadline = game.deadline else panic("nothing is being timed")
   seconds = max((deadline - now).ms().ceil_div(1000), 0)
   "{seconds / 60}:{(seconds % 60).zero_pad(2)}"
 }
 
-fn waiting_for(voyage: Game, now: MonotonicTime) -> Text {
-  "Waiting for {voyage.awaited(now).map(player => player.name).join(", ")}."
+fn waiting_for(game: Game, now: MonotonicTime) -> Text {
+  "Waiting for {game.awaited(now).map(player => player.name).join(", ")}."
 }
 
-pub fn standings(players: Roster) -> Text {
-  if players.doubloons.is_empty() { return "Nobody has joined yet." }
-  list_teams(players.doubloons, players)
+pub fn standings(roster: Roster) -> Text {
+  if roster.doubloons.is_empty() { return "Nobody has joined yet." }
+  list_teams(roster.doubloons, roster)
 }
 
 // The teams that have `purses`, richest first, each with whoever is seated in it now.
-fn list_teams(purses: Map<Text, Int>, players: Roster) -> Text {
+fn list_teams(purses: Map<Text, Int>, roster: Roster) -> Text {
   purses.entry_list()
     .sorted_by(entry => -entry.value)
-    .map(entry => "  {entry.key}: {entry.value} doubloons ({members(players, entry.key)})")
+    .map(entry => "  {entry.key}: {entry.value} doubloons ({members(roster, entry.key)})")
     .join("\n")
 }
 
-fn members(players: Roster, team: Str) -> Text {
-  names = players.players
+fn members(roster: Roster, team: Str) -> Text {
+  names = roster.players
     .filter(player => player.seat.team == team)
     .map(player => match player.presence {
       :here(_) => "{player.name}"
@@ -173,7 +172,7 @@ fn members(players: Roster, team: Str) -> Text {
   }
 }
 
-pub fn explain(refusal: roster.Refusal) -> Text {
+pub fn explain(refusal: Refusal) -> Text {
   match refusal {
     :already_joined => "You've already joined."
     :name_taken => "That name is taken. If it's yours, type `rejoin KEY`."

@@ -18,8 +18,8 @@ data Refused { reason: Text }
 
 fn State.visit_tables(edit self, edit visitor: Visitor) { @clients.visit_tables(edit visitor) }
 
-pub fn new(take voyage: Game) -> SharedState<State> {
-  shared_state.new(State { clients: Clients(), game: voyage }, State.visit_tables)
+pub fn new(take game: Game) -> SharedState<State> {
+  shared_state.new(State { clients: Clients(), game }, State.visit_tables)
 }
 
 pub fn State.connect(edit self, edit tx: Tx) -> ClientId {
@@ -60,7 +60,7 @@ pub fn State.handle_line(edit self, edit tx: Tx, client: ClientId, line: Str, no
   request = command.parse(line) catch e { return @clients.tell(edit tx, client, e.advice()) }
   @run(edit tx, client, request, now) catch e {
     match e {
-      roster.Refusal(:wrong_key) => @clients.dismiss(edit tx, client, screen.explain(:wrong_key))
+      roster.Refusal(:wrong_key) => @clients.tell_last(edit tx, client, screen.explain(:wrong_key))
       roster.Refusal(refusal) => @clients.tell(edit tx, client, screen.explain(refusal))
       Refused(refused) => @clients.tell(edit tx, client, refused.reason)
     }
@@ -223,7 +223,7 @@ fn State.run(edit self, edit tx: Tx, client: ClientId, request: Command, now: Mo
     :quit => {
       @announce(edit tx, client, :left)
       @game.roster.quit(client)
-      @clients.dismiss(edit tx, client, "Fair winds.")
+      @clients.tell_last(edit tx, client, "Fair winds.")
     }
   }
 }
@@ -248,7 +248,7 @@ fn State.join(
 fn State.rejoin(edit self, edit tx: Tx, client: ClientId, key: Str, now: MonotonicTime) {
   // The old connection may be dead without the server knowing it yet.
   if @game.roster.rejoin(client, key) is :here(earlier) {
-    @clients.dismiss(edit tx, earlier, screen.replaced)
+    @clients.tell_last(edit tx, earlier, screen.replaced)
   }
 
   @game.roster.give_last_minute(now)
@@ -292,7 +292,7 @@ fn State.ready(edit self, edit tx: Tx, client: ClientId) {
 
 fn State.play(edit self, edit tx: Tx, client: ClientId, move: Move) {
   player = @seated(client)
-  if not @game.is_playing(player) { return @follow(edit tx, client, player, move) }
+  if not @game.is_playing(player) { return @answer_onlooker(edit tx, client, player, move) }
 
   edit current = @game.round else panic("a player who is playing has a round")
 
@@ -301,8 +301,8 @@ fn State.play(edit self, edit tx: Tx, client: ClientId, move: Move) {
   if was_awaited and not current.is_waiting_for(player.seat) { @announce(edit tx, client, :done) }
 }
 
-// Answers an onlooker's question. The round is only read.
-fn State.follow(edit self, edit tx: Tx, client: ClientId, onlooker: Player, move: Move) {
+// An onlooker may only ask questions, so the round is only read.
+fn State.answer_onlooker(edit self, edit tx: Tx, client: ClientId, onlooker: Player, move: Move) {
   if @game.round is some(current) and move.is_question() {
     return @clients.tell(edit tx, client, moves.reply(current, onlooker.seat, move, setback: none))
   }

@@ -345,17 +345,14 @@ fn Game.is_due(self, now: MonotonicTime) -> Bool {
 fn Game.gather(edit self, now: MonotonicTime) -> Event? {
   proved require @round is none
 
-  claim (@round is not none) == (result is some(:surfaced))
-  claim if @round is not none { @deadline == now + @settings.bury_time }
-
-  claim if result is some(:surfaced) { has_ready_team(old @roster.players, old @ready) }
-
+  // A step toward the claim of `advance` that no round starts early.
   claim if result is some(:surfaced) {
     (old @deadline is some(limit) and now >= limit) or every player in old @roster.players {
       (old @ready).has(player.name) or player.presence is :hired or player.is_gone(now)
     }
   }
 
+  // A step toward its claims about seats and scores: only a new voyage touches the roster.
   claim if result is some(:surfaced) and old @round_number == @settings.rounds {
     @roster.contenders.is_empty() and every team, purse in @roster.doubloons {
       purse == 0 and (old @roster.doubloons).has(team)
@@ -402,8 +399,8 @@ fn Game.is_ready_with_teammate(self, player: Player) -> Bool {
 }
 
 fn Game.start_round(edit self, now: MonotonicTime) {
+  // Steps toward the claims of `advance` about how a round starts.
   claim @deadline == now + @settings.bury_time
-
   claim @round is some(current) and every one in @roster.players {
     if any other in @roster.players { other.seat == one.seat.mate() } {
       current.teams.has(one.seat.team)
@@ -438,12 +435,6 @@ fn Game.start_stage(edit self, now: MonotonicTime, length: Duration) {
       and any player in old @roster.players { player.seat == seat and player.presence is :hired }
   }
 
-  claim @deadline == now + length
-  claim old @round is some(was)
-    and @round is some(current)
-    and current.continues(was)
-    and current.stage == was.stage
-
   @deadline = now + length
   @has_warned = length <= last_call  // So short a stage needs no warning.
 
@@ -461,8 +452,8 @@ fn Game.play(edit self, now: MonotonicTime) -> Event? {
     @is_playing(player) or not player.has_lapsed(now)
   }
 
-  claim if result is none { not @is_overdue(now) }
-  claim if @round is not none and @round?.stage == old @round?.stage { @deadline == old @deadline }
+  // Each of these is a step toward the like claim of `advance`. Its proof takes twice as long
+  // without the first two, and isn't found without the others.
   claim if @round is some(current) and result is none | some(:running_out) {
     any player in @roster.players {
       player.presence is not :hired and current.is_waiting_for(player.seat)

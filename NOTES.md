@@ -7,7 +7,7 @@ README.md explains the terms and gives the main rules. There are no open questio
 3. A phrase covers every landmark that fits it. The one that the burier meant counts no more than a look-alike.
 4. In every round, the sea changes the island between the burying and the digging. Unless the host gives a seed, no map helps anyone to foresee its next choices.
 5. My partner gets my whole note, and a rival or an onlooker gets one line of it, chosen by chance. Until the digging is over, nothing that anyone else is sent gives away where my chest is or where I dug, unless I signal it myself, and only the round's buriers see the old map.
-6. A chest is shared equally by the teams that dug on its square, whoever typed first. I can't dig up the one that I buried, and nobody gets extra digs. My team's purse grows by just its shares, once each round.
+6. A chest is shared equally by the teams that dug on its square, whoever typed first. I can't dig up the one that I buried, and nobody gets extra digs. My team's score grows by just its shares, once each round.
 7. Every winner played in this voyage, and no team that played in it and is still here is richer.
 8. A reckoning that I ask for is the one that everyone was sent, and tells me nothing about a round that's still being played.
 9. A player who stalls or vanishes can't hold up a round for ever. No move is made in a stage once its deadline has passed, and a move for one stage does nothing in the other.
@@ -19,8 +19,7 @@ README.md explains the terms and gives the main rules. There are no open questio
 ## Other rules
 ### Joining and leaving
 - The first player to join a team buries first, and a newcomer to a team of one takes the free role.
-- Commands and names ignore case. There's no chat, since a burier could just name the square.
-- A connection is closed for a wrong key, a line of over 256 bytes, 64 KB of unsent output, or silence for an hour longer than a round can last. A typo doesn't close it.
+- Commands and names ignore case, and a typo doesn't close the connection. There's no chat, since a burier could just name the square.
 - Between rounds, a person who has no teammate is told how to hire one on `look`, joining and rejoining, and after a reckoning. A teammate who is away still counts.
 - A team loses its score, and its standing as one that played, when its last seat is freed, and a new voyage starts both again. Once no person has a seat, the voyage is abandoned.
 

@@ -26,6 +26,22 @@ fn race(texts: [(Text, Text)]) -> List<Text> {
 // Joins on a connection named after the player, and returns the line that rejoins.
 fn join(name: Str, team: Str) -> Text { "rejoin {key_in(send(name, "join {name} {team}\n"))}\n" }
 
+test "README.md's example takes one person to a first reckoning" with scenarios {
+  scenarios.run(main, settings: ["--listen", "127.0.0.1:8090", "--seed", "1"], () => {
+    seen = send("ann", "join ann red\nhire polly red\nready\n{three_line_note}bury J9\n")
+    expect seen.count(" (torn off)") == 1
+    expect seen.replace(" (torn off)", "").contains("""
+      "west of the palm": NO LONGER TRUE
+          covered 15 squares then, and 11 now
+          a look-alike palm appeared on J9
+          the palm on N9 toppled into a ruin
+          a look-alike palm appeared on J10
+          lost J9 K9 L9 M9
+      """)
+    expect send("ann", "ready\n").contains("Your teammate's note:")
+  })
+}
+
 test "a typo is forgiven, and quit closes the connection" with scenarios {
   with_server(() => {
     expect receive("ann").starts_with("DIRECTIONS FOR A CENTURY HENCE\n")
